@@ -1,0 +1,15 @@
+# Notes
+
+## Open questions about the spec
+- **What makes a group eligible?** Taken to be: it has at least one item in that round's list. So a group whose items are too few, or too far below the margin, to reach its share keeps building a claim, and the account shows that. Nothing caps a claim or makes it fade.
+- **Who is owed an absent group's share?** The groups that are present, in proportion to their shares. So shares are relative weights, and needn't add up to 1.
+- **What does a seen position earn?** The attention that the user gave for that position. One that wasn't seen earns nothing, and isn't owed to anyone.
+
+## Rules that must always hold
+1. A ranking has exactly the items that I supplied: none lost, added or changed.
+2. Within a group, a better item is never below a worse one.
+3. No item is above one whose score is higher by more than my margin.
+4. A group builds no claim in a round in which it had nothing eligible.
+5. Only a group that has fallen behind is moved above a better item.
+6. The account is honest: a group is credited with just the attention that it was seen to get, is owed its share of what was seen, and the shortfalls add up to zero.
+7. A call that's refused changes nothing.

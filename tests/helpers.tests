@@ -1,0 +1,25 @@
+import exposure { Attention, Balance, Controller, Item, Ranking, Score, Settings, Share }
+
+pub fn settings_of(shares: List<(Text, Share)>, attention: [Attention]) -> Settings {
+  Settings { shares: Map.of_pairs(shares), attention }
+}
+
+// Reads items written as "a1=0.9 b1=0.8". The first letter of an item's id is its group.
+pub fn items_of(text: Str) -> List<Item> {
+  text.words().map(word => {
+    (id, score) = word.cut('=')
+    Item {
+      id,
+      group: id[..1],
+      score: Score.read(score else "") else panic("an item needs a score"),
+    }
+  })
+}
+
+pub fn ids(ranking: Ranking) -> Text {
+  ranking.placements.map(placement => placement.item.id).join(" ")
+}
+
+pub fn shortfalls(controller: Controller) -> List<Balance> {
+  controller.accounts().map((_, account) => account.shortfall())
+}

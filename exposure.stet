@@ -7,6 +7,7 @@
 pub module
 
 import ./core/ledger { Ledger }
+import ./core/ordering { Contender }
 
 // An amount of attention, to six places, in any unit. A Balance is one that may be negative.
 pub type Attention = ledger.Attention
@@ -19,7 +20,10 @@ pub type Share = ledger.Share
 pub type Account = ledger.Account
 
 // An item's relevance, to nine places. Higher is better, and it may be negative.
-pub type Score = Decimal(9)
+pub type Score = ordering.Score
+
+// A difference in score, which isn't negative.
+pub type Margin = ordering.Margin
 
 // The id is only carried along, so that you can tell which item is which.
 pub data Item { id: Text, group: Text, score: Score }
@@ -29,6 +33,9 @@ pub data Settings {
 
   // What each position earns when it's seen, from the top. Later positions earn nothing.
   attention: List<Attention>,
+
+  // No item is put above one whose score is higher by more than this.
+  margin: Margin,
 }
 
 pub data Placement { item: Item }
@@ -53,22 +60,28 @@ pub Problem is Shown {
   }
 }
 
-pub type Controller { attention: List<Attention>, ledger: Ledger }
+pub type Controller { attention: List<Attention>, margin: Margin, ledger: Ledger }
 
 pub fn Controller.new(take settings: Settings) -> Controller {
-  Controller { attention: settings.attention, ledger: Ledger.new(settings.shares) }
+  Settings { shares, attention, margin } = take settings
+  Controller { attention, margin, ledger: Ledger.new(shares) }
 }
 
 // Returns every group's account, in the order of the settings' shares.
 pub fn Controller.accounts(self) -> read Map<Text, Account> { @ledger.accounts }
 
-// Orders the items. This changes no account, so a ranking that's never shown costs nothing.
+// Orders the items by score, and boosts the groups that are behind. This changes no account, so a
+// ranking that's never shown costs nothing.
 pub fn Controller.rank(self, items: [Item]) -> Ranking fails Problem {
-  for item in items { @check_group(item.group) }
-
   var by_score = copy items
   by_score.sort_with((a, b) => a.score > b.score)
-  Ranking { placements: by_score.map(item => Placement { item }), accounts: @accounts() }
+
+  contenders = by_score.map(item => Contender { group: @find_group(item.group), score: item.score })
+  shortfalls = @ledger.accounts.map((_, account) => account.shortfall())
+  order = ordering.balance(contenders, shortfalls, @attention, @margin)
+
+  placements = order.map(index => Placement { item: by_score[index] })
+  Ranking { placements, accounts: @accounts() }
 }
 
 // Enters one showing of a ranking, of which the positions in `seen` were seen. A position that's
@@ -82,7 +95,7 @@ pub fn Controller.record(edit self, ranking: Ranking, seen: [Int]) fails Problem
 
   var earned = Map<Text, Attention>()
   for position, placement in ranking.placements {
-    @check_group(placement.item.group)
+    _ = @find_group(placement.item.group)
     edit sum = earned.get_or_insert(placement.item.group, 0)
     if was_seen[position] and position < @attention.size {
       sum = sum.checked_add(@attention[position]) else fail :too_much_attention
@@ -92,7 +105,8 @@ pub fn Controller.record(edit self, ranking: Ranking, seen: [Int]) fails Problem
   @ledger.settle(earned) catch ledger.Full(_) { fail :too_much_attention }
 }
 
-// A misspelled group would otherwise take attention that appears in no account.
-fn Controller.check_group(self, group: Str) fails Problem {
-  if not @ledger.shares.has(group) { fail :unknown_group(group) }
+// Returns the place of a group's account. An unknown group is refused, since a misspelled one would
+// otherwise take attention that appears in no account.
+fn Controller.find_group(self, group: Str) -> Size fails Problem {
+  @ledger.accounts.position(group) else fail :unknown_group(group)
 }

@@ -1,7 +1,11 @@
-import exposure { Attention, Balance, Controller, Item, Ranking, Score, Settings, Share }
+import exposure { Attention, Balance, Controller, Item, Margin, Ranking, Score, Settings, Share }
 
-pub fn settings_of(shares: List<(Text, Share)>, attention: [Attention]) -> Settings {
-  Settings { shares: Map.of_pairs(shares), attention }
+pub fn settings_of(
+  shares: List<(Text, Share)>,
+  attention: [Attention],
+  margin: Margin = 0.1,
+) -> Settings {
+  Settings { shares: Map.of_pairs(shares), attention, margin }
 }
 
 // Reads items written as "a1=0.9 b1=0.8". The first letter of an item's id is its group.
@@ -22,4 +26,11 @@ pub fn ids(ranking: Ranking) -> Text {
 
 pub fn shortfalls(controller: Controller) -> List<Balance> {
   controller.accounts().map((_, account) => account.shortfall())
+}
+
+// Shows the list once, to a viewer who sees all of it.
+pub fn show(edit controller: Controller, items: Str) -> Ranking {
+  ranking = controller.rank(items_of(items))
+  controller.record(ranking, seen: List.filled_by(ranking.placements.size, position => position))
+  ranking
 }

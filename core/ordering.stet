@@ -22,31 +22,42 @@ pub fn balance(
   var owed = shortfalls.map(shortfall => max(shortfall, 0))
 
   // The items from `position` on are still waiting for a place, and stay in score order.
-  for position in 0..min(order.size, attention.size) {
-    chosen = position + neediest(order[position..], by_score, owed, margin)
-    group = by_score[order[chosen]].group
-    owed[group] = max(owed[group] - attention[position], 0)
-    order[position..chosen + 1].rotate_right(1)
+  slots = attention.first_items(order.size)
+  for position, earns in slots {
+    waiting = order[position..]
+    in_reach = waiting[..count_in_reach(waiting, by_score, margin)]
+    chosen = choose(in_reach, by_score, owed, slots[position..])
+
+    group = by_score[waiting[chosen]].group
+    owed[group] = max(owed[group] - earns, 0)
+    order[position..position + chosen + 1].rotate_right(1)
   }
 
   order
 }
 
-// Returns the place in `waiting` of the item whose group is owed the most, among those within the
-// margin of the first. The earliest wins a tie, which is what keeps each group in score order.
-fn neediest(waiting: [Size], by_score: [Contender], owed: [Balance], margin: Margin) -> Size {
-  best = by_score[waiting[0]]
-  var chosen: Size = 0, most_owed = owed[best.group]
-  for at, index in waiting {
-    contender = by_score[index]
-    if not is_within(margin, best.score, contender.score) { break }
-    if owed[contender.group] > most_owed {
-      chosen = at
-      most_owed = owed[contender.group]
-    }
-  }
+// Returns how many of the waiting items are within the margin of the first.
+fn count_in_reach(waiting: [Size], by_score: [Contender], margin: Margin) -> Size {
+  best = by_score[waiting[0]].score
+  waiting.partition_point(index => is_within(margin, best, by_score[index].score))
+}
 
-  chosen
+// Returns the place in `in_reach` of the item that gets the first of `slots`.
+fn choose(in_reach: [Size], by_score: [Contender], owed: [Balance], slots: [Attention]) -> Size {
+  // The earliest wins a tie, which is what keeps each group in score order.
+  neediest = in_reach.find_max_by(index => owed[by_score[index].group])
+    else panic("the best item is always in reach")
+
+  group = by_score[in_reach[neediest]].group
+  items = in_reach.count(index => by_score[index].group == group)
+  if is_worth_taking(slots, items) { neediest } else { 0 }
+}
+
+// Whether a group with this many items in reach gains by spending one on the first of `slots`.
+// Where attention rises further down, as it may at the end of a page, a boost could otherwise cost
+// the group a better position, and leave it further behind in every round.
+fn is_worth_taking(slots: [Attention], items: Size) -> Bool {
+  slots[0] > 0 and items > slots.count(earns => earns > slots[0])
 }
 
 // The gap between two Scores may be too large for a Score.

@@ -57,3 +57,23 @@ test "scores at the ends of their range are compared correctly" {
   _ = show(edit controller, "a1=2 b1=1")
   expect ids(controller.rank(items)) == "a1 b1"
 }
+
+test "nobody is boosted into a position that earns nothing" {
+  var controller = Controller(settings_of([("a", 1), ("b", 1)], [1, 0, 0]))
+  for _ in 0..4 { _ = show(edit controller, "a1=9 b1=1") }
+  expect ids(controller.rank(items_of("a1=0.99 a2=0.98 b1=0.97 b2=0.96"))) == "b1 a1 a2 b2"
+}
+
+test "a group's only item is kept for a later position that earns more" {
+  var controller = Controller(settings_of([("a", 1), ("b", 1)], [0.1, 1]))
+  _ = show(edit controller, "a1=9 a2=8 b1=1")
+  expect ids(controller.rank(items_of("a1=0.99 b1=0.97"))) == "a1 b1"
+  expect ids(controller.rank(items_of("a1=0.99 a2=0.98 b1=0.97"))) == "a1 b1 a2"
+}
+
+test "a group with an item to spare takes the lesser position too" {
+  var controller = Controller(settings_of([("a", 1), ("b", 1)], [0.9, 1]))
+  _ = show(edit controller, "a1=9 a2=8 b1=1")
+  expect ids(controller.rank(items_of("a1=0.99 b1=0.98 b2=0.97"))) == "b1 b2 a1"
+  expect ids(controller.rank(items_of("a1=0.99 b1=0.98 b2=0.1"))) == "a1 b1 b2"
+}

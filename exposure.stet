@@ -6,6 +6,7 @@
 
 pub module
 
+import ./core/adjustments
 import ./core/ledger { Ledger }
 import ./core/ordering { Contender }
 
@@ -38,11 +39,23 @@ pub data Settings {
   margin: Margin,
 }
 
-pub data Placement { item: Item }
+pub data Placement {
+  item: Item,
+
+  // Where the item would be if the list were ordered by score alone.
+  plain_position: Size,
+
+  // How far the item's score is below the best one that it overtook, or 0 if it overtook none.
+  boost: Margin,
+}
 
 pub data Ranking {
   // The items, in the order to show them.
   placements: List<Placement>,
+
+  // How much the boosts lowered the list's mean score, with each position weighted by its
+  // attention. It can only be negative if attention rises further down the list.
+  relevance_lost: Score,
 
   // Every group's account, as it stood when this ranking was made.
   accounts: Map<Text, Account>,
@@ -62,8 +75,9 @@ pub Problem is Shown {
 
 pub type Controller { attention: List<Attention>, margin: Margin, ledger: Ledger }
 
-pub fn Controller.new(take settings: Settings) -> Controller {
+pub fn Controller.new(take settings: Settings) -> Controller fails Problem {
   Settings { shares, attention, margin } = take settings
+  if ledger.add_up(attention) is none { fail :too_much_attention }
   Controller { attention, margin, ledger: Ledger.new(shares) }
 }
 
@@ -80,8 +94,15 @@ pub fn Controller.rank(self, items: [Item]) -> Ranking fails Problem {
   shortfalls = @ledger.accounts.map((_, account) => account.shortfall())
   order = ordering.balance(contenders, shortfalls, @attention, @margin)
 
-  placements = order.map(index => Placement { item: by_score[index] })
-  Ranking { placements, accounts: @accounts() }
+  plain = by_score.map(item => item.score)
+  shown = order.map(index => plain[index])
+  boosts = adjustments.boosts(shown)
+  placements = List.filled_by(order.size, at => {
+    Placement { item: by_score[order[at]], plain_position: order[at], boost: boosts[at] }
+  })
+
+  relevance_lost = adjustments.relevance_lost(plain, shown, @attention)
+  Ranking { placements, relevance_lost, accounts: @accounts() }
 }
 
 // Enters one showing of a ranking, of which the positions in `seen` were seen. A position that's
@@ -97,9 +118,7 @@ pub fn Controller.record(edit self, ranking: Ranking, seen: [Int]) fails Problem
   for position, placement in ranking.placements {
     _ = @find_group(placement.item.group)
     edit sum = earned.get_or_insert(placement.item.group, 0)
-    if was_seen[position] and position < @attention.size {
-      sum = sum.checked_add(@attention[position]) else fail :too_much_attention
-    }
+    if was_seen[position] and position < @attention.size { sum += @attention[position] }
   }
 
   @ledger.settle(earned) catch ledger.Full(_) { fail :too_much_attention }

@@ -1,0 +1,43 @@
+import exposure { Attention, Controller, Item, Score }
+import ./helpers { ids, items_of, settings_of, show }
+
+// Returns a controller in which b is owed half of the first position.
+fn with_b_behind(attention: [Attention]) -> Controller {
+  var controller = Controller(settings_of([("a", 1), ("b", 1)], attention))
+  controller.record(controller.rank(items_of("a1=9 b1=1")), seen: [0])
+  controller
+}
+
+test "a ranking says what was moved, and what that cost" {
+  ranking = with_b_behind([1, 0.6, 0.4]).rank(items_of("b2=0.1 a1=0.9 b1=0.82 a2=0.85"))
+  expect ids(ranking) == "b1 a1 a2 b2"
+  expect ranking.placements.map(placement => placement.plain_position) == [2, 0, 1, 3]
+  expect ranking.placements.map(placement => placement.boost) == [0.08, 0, 0, 0]
+
+  // That's (0.08 * 1 - 0.05 * 0.6 - 0.03 * 0.4) / 2.
+  expect ranking.relevance_lost == 0.019
+}
+
+test "positions that the list doesn't fill have no weight" {
+  expect with_b_behind([3, 1, 1]).rank(items_of("a1=0.9 b1=0.8")).relevance_lost == 0.05
+}
+
+test "a list in score order has no adjustments" {
+  ranking = with_b_behind([1, 0.5]).rank(items_of(each("", "b1=0.9 a1=0.85", "a1=5 b1=1")))
+  expect ranking.relevance_lost == 0
+  expect ranking.placements.all(placement => placement.boost == 0)
+}
+
+test "the largest attention and margin are measured exactly" {
+  most = Attention.units(Int.max_value())
+  highest = Score.units(Int.max_value())
+  var controller = Controller(settings_of([("a", 1), ("b", 1)], [most], margin: highest))
+  _ = show(edit controller, "a1=2 b1=1")
+  ranking = controller.rank(items_of("b1=0") + [Item { id: "a1", group: "a", score: highest }])
+  expect ranking.placements[0].boost == highest and ranking.relevance_lost == highest
+}
+
+test "positions whose attention an account couldn't hold are refused" {
+  most = Attention.units(Int.max_value())
+  expect Controller(settings_of([("a", 1)], [most, 0.000001])) fails :too_much_attention
+}

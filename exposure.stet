@@ -6,6 +6,7 @@
 
 pub module
 
+import json { Json }
 import ./core/adjustments
 import ./core/ledger { Ledger }
 import ./core/ordering { Contender }
@@ -27,9 +28,9 @@ pub type Score = ordering.Score
 pub type Margin = ordering.Margin
 
 // The id is only carried along, so that you can tell which item is which.
-pub data Item { id: Text, group: Text, score: Score }
+pub data Item is Json { id: Text, group: Text, score: Score }
 
-pub data Settings {
+pub data Settings is Json {
   shares: Map<Text, Share>,
 
   // What each position earns when it's seen, from the top. Later positions earn nothing.
@@ -39,7 +40,7 @@ pub data Settings {
   margin: Margin,
 }
 
-pub data Placement {
+pub data Placement is Json {
   item: Item,
 
   // Where the item would be if the list were ordered by score alone.
@@ -49,7 +50,7 @@ pub data Placement {
   boost: Margin,
 }
 
-pub data Ranking {
+pub data Ranking is Json {
   // The items, in the order to show them.
   placements: List<Placement>,
 
@@ -61,7 +62,11 @@ pub data Ranking {
   accounts: Map<Text, Account>,
 }
 
-pub type Problem = unknown_group(Text) | no_such_position(Int) | too_much_attention
+pub type Problem =
+  | unknown_group(Text)
+  | no_such_position(Int)
+  | too_much_attention
+  | unbalanced_accounts
 
 pub Problem is Shown {
   fn text(self) -> Text {
@@ -69,16 +74,37 @@ pub Problem is Shown {
       :unknown_group(group) => "the group \"{group}\" has no share in the settings"
       :no_such_position(position) => "the ranking has no position {position}"
       :too_much_attention => "the attention adds up to more than an account can hold"
+      :unbalanced_accounts => "the saved accounts' shortfalls don't add up to zero"
     }
   }
 }
 
 pub type Controller { attention: List<Attention>, margin: Margin, ledger: Ledger }
 
+// Starts with every account at zero.
 pub fn Controller.new(take settings: Settings) -> Controller fails Problem {
+  Controller.resume(settings, Map())
+}
+
+// Carries on from another controller's `accounts()`, after a restart or to change the settings.
+// New shares apply from now on, and a new group starts at zero. A group can't be left out, since
+// what it's owed, or owes, would vanish.
+pub fn Controller.resume(take settings: Settings, accounts: Map<Text, Account>) -> Controller
+    fails Problem {
   Settings { shares, attention, margin } = take settings
   if ledger.add_up(attention) is none { fail :too_much_attention }
-  Controller { attention, margin, ledger: Ledger.new(shares) }
+  for group, _ in accounts {
+    if not shares.has(group) { fail :unknown_group(group) }
+  }
+
+  opened = Ledger.new(shares, accounts) catch e {
+    match e {
+      ledger.Full(_) => fail :too_much_attention
+      ledger.Unbalanced(_) => fail :unbalanced_accounts
+    }
+  }
+
+  Controller { attention, margin, ledger: opened }
 }
 
 // Returns every group's account, in the order of the settings' shares.

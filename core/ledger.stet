@@ -1,4 +1,5 @@
 // Keeps the running account of the attention that each group was due, and that it received.
+import json { Json }
 
 // An amount of attention that may be negative, in whatever unit the user measures it in.
 pub type Balance = Decimal(6)
@@ -7,7 +8,7 @@ pub type Attention = Balance where it >= 0
 // A group's promise, relative to those of the other groups.
 pub type Share = Decimal(6) where it >= 0
 
-pub data Account { due: Attention = 0, received: Attention = 0 }
+pub data Account is Json { due: Attention, received: Attention }
 
 // Returns how far the group is behind its promise, which is negative if it's ahead.
 pub fn Account.shortfall(self) -> Balance { @due - @received }
@@ -23,10 +24,22 @@ pub type Ledger {
 // The total would be more than an Attention can hold.
 pub data Full {}
 
-pub fn Ledger.new(take shares: Map<Text, Share>) -> Ledger {
+// Accounts in which the attention that was due isn't the attention that was received.
+pub data Unbalanced {}
+
+// Opens an account for each share. A group that's in `saved` carries on from there.
+pub fn Ledger.new(take shares: Map<Text, Share>, saved: Map<Text, Account>) -> Ledger
+    fails Full | Unbalanced {
+  require every group, _ in saved { shares.has(group) }
+
   var accounts = Map<Text, Account>()
-  for group, _ in shares { accounts[group] = Account {} }
-  Ledger { shares, accounts, total: 0 }
+  for group, _ in shares {
+    accounts[group] = saved.get(group) else Account { due: 0, received: 0 }
+  }
+
+  total = add_up(accounts.values().map(account => account.received)) else fail Full {}
+  if add_up(accounts.values().map(account => account.due)) != total { fail Unbalanced {} }
+  Ledger { shares, accounts, total }
 }
 
 // Enters one round. `earned` has the attention that each eligible group received, even if that's 0.

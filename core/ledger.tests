@@ -1,4 +1,4 @@
-fn ledger_of(shares: List<(Text, Share)>) -> Ledger { Ledger.new(Map.of_pairs(shares)) }
+fn ledger_of(shares: List<(Text, Share)>) -> Ledger { Ledger.new(Map.of_pairs(shares), Map()) }
 
 fn Ledger.enter(edit self, earned: List<(Text, Attention)>) { @settle(Map.of_pairs(earned)) }
 

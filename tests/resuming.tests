@@ -1,0 +1,57 @@
+import exposure { Account, Attention, Controller, Ranking, Settings }
+import json
+import ./helpers { items_of, settings_of, shortfalls, show }
+
+fn even_shares() -> Settings { settings_of([("a", 1), ("b", 1)], [1, 0.5]) }
+
+fn after_one_round() -> Controller {
+  var controller = Controller(even_shares())
+  _ = show(edit controller, "a1=0.9 b1=0.85")
+  controller
+}
+
+test "a restart loses nothing, even between a ranking and its feedback" {
+  var running = after_one_round()
+  items = items_of("a1=0.9 b1=0.85")
+  ranking = running.rank(items)
+
+  settings = json.decode<Settings>(json.encode(even_shares()))
+  accounts = json.decode<Map<Text, Account>>(json.encode(running.accounts()))
+  var restarted = Controller.resume(settings, accounts)
+  expect restarted.rank(items) == ranking
+
+  running.record(ranking, seen: [0])
+  restarted.record(json.decode<Ranking>(json.encode(ranking)), seen: [0])
+  expect restarted.accounts() == running.accounts()
+}
+
+test "new shares apply from now on, and a new group starts at zero" {
+  settings = settings_of([("c", 2), ("a", 1), ("b", 1)], [1])
+  var controller = Controller.resume(settings, after_one_round().accounts())
+  expect shortfalls(controller) == [0, -0.25, 0.25]
+  _ = show(edit controller, "a1=9 b1=5 c1=1")
+  expect shortfalls(controller) == [0.5, -1, 0.5]
+}
+
+test "a group's account can't be dropped" {
+  accounts = after_one_round().accounts()
+  expect Controller.resume(settings_of([("a", 1)], [1]), accounts) fails :unknown_group("b")
+}
+
+test "accounts that no controller could have kept are refused" {
+  var accounts = copy after_one_round().accounts()
+  accounts["b"].due += 1
+  expect Controller.resume(even_shares(), accounts) fails :unbalanced_accounts
+
+  accounts["b"].received = Attention.units(Int.max_value())
+  expect Controller.resume(even_shares(), accounts) fails :too_much_attention
+}
+
+test "JSON with a negative or missing number is refused" {
+  expect json.try_decode<Account>(`{"due":1,"received":-1}`) is none
+  expect json.try_decode<Account>(`{"due":1}`) is none
+  expect json.try_decode<Settings>(`{"shares":{"a":1},"attention":[1],"margin":0.1}`) is not none
+  expect json.try_decode<Settings>(`{"shares":{"a":-1},"attention":[1],"margin":0.1}`) is none
+  expect json.try_decode<Settings>(`{"shares":{"a":1},"attention":[-1],"margin":0.1}`) is none
+  expect json.try_decode<Settings>(`{"shares":{"a":1},"attention":[1],"margin":-0.1}`) is none
+}

@@ -1,0 +1,150 @@
+// Runs generated histories through the controller, and checks each round against a slow model that
+// follows README.md, and against the rules in NOTES.md.
+import exposure { Account, Attention, Controller, Item, Margin, Ranking, Score, Settings, Share }
+
+// There are few values of each thing, so that ties and gaps of exactly the margin are common.
+type Small = Int where 0 <= it <= 5
+type Group = a | b | c
+
+data Setup { shares: [Small; 3], attention: List<Small>, margin: Small }
+data Offer { group: Group, score: Small, is_seen: Bool }
+
+fn Setup.settings(self) -> Settings {
+  Settings {
+    shares: Map.of(Group.all, group => (Text(group.name), Share(@shares[Int(group)]))),
+    attention: @attention.map(earns => Attention(earns)),
+    margin: Margin(@margin),
+  }
+}
+
+fn items_for(offers: [Offer]) -> List<Item> {
+  List.filled_by(offers.size, at => {
+    Item { id: "{at}", group: offers[at].group.name, score: Score(offers[at].score - 2) }
+  })
+}
+
+fn seen_in(offers: [Offer]) -> List<Int> {
+  List.filled_by(offers.size, at => at).filter(at => offers[at].is_seen)
+}
+
+fn model_order(settings: Settings, accounts: Map<Text, Account>, items: [Item]) -> List<Item> {
+  var waiting = items.sorted_by(item => -item.score), shown = List<Item>()
+  var owed =
+    Map.of(accounts.entry_list(), entry => (entry.key, entry.value.due - entry.value.received))
+  slots = settings.attention.first_items(items.size)
+  for position, earns in slots {
+    in_reach = waiting.filter(item => waiting[0].score - item.score <= settings.margin)
+    var pick = 0
+    for at, item in in_reach {
+      if owed[item.group] > 0 and owed[item.group] > owed[in_reach[pick].group] { pick = at }
+    }
+
+    better_slots = slots[position..].count(later => later > earns)
+    if earns == 0 or in_reach.count(item => item.group == in_reach[pick].group) <= better_slots {
+      pick = 0
+    }
+
+    owed[waiting[pick].group] -= earns
+    shown.push(waiting.remove(pick))
+  }
+
+  shown + waiting
+}
+
+fn check_rules(settings: Settings, items: [Item], ranking: Ranking) {
+  shown = ranking.placements.map(placement => placement.item)
+  expect shown.sorted_by(item => item.id) == items.sorted_by(item => item.id)
+
+  for position, upper in shown {
+    for lower in shown[position + 1..] {
+      if lower.score <= upper.score { continue }
+      expect lower.group != upper.group
+      expect lower.score - upper.score <= settings.margin
+      expect ranking.accounts[upper.group].due > ranking.accounts[upper.group].received
+    }
+  }
+}
+
+fn check_adjustments(settings: Settings, items: [Item], ranking: Ranking) {
+  plain = items.sorted_by(item => -item.score)
+  var lost = 0.0, weight = 0.0
+  for position, placement in ranking.placements {
+    expect plain[placement.plain_position] == placement.item
+    boosted = placement.item.score + placement.boost
+    expect ranking.placements[position..].map(lower => lower.item.score).max() == boosted
+
+    if settings.attention.get(position) is some(earns) {
+      lost += F64(earns) * F64(plain[position].score - placement.item.score)
+      weight += F64(earns)
+    }
+  }
+
+  expected = if weight == 0.0 { 0.0 } else { lost / weight }
+  expect (F64(ranking.relevance_lost) - expected).abs() <= 1e-9
+  expect ranking.relevance_lost <= settings.margin
+}
+
+fn check_accounts(settings: Settings, ranking: Ranking, seen: [Int], after: Map<Text, Account>) {
+  groups = ranking.placements.map(placement => placement.item.group)
+  earning = seen.filter(position => position < settings.attention.size)
+  total = earning.sum(position => settings.attention[position].units)
+  whole = settings.shares.filter((group, _) => groups.has(group)).values().sum(share => share.units)
+
+  for group, before in ranking.accounts {
+    received = (after[group].received - before.received).units
+    due = (after[group].due - before.due).units
+    own = earning.filter(position => groups[position] == group)
+    expect received == own.sum(position => settings.attention[position].units)
+
+    if not groups.has(group) {
+      expect due == 0
+    } else if whole == 0 {
+      expect due == received
+    } else {
+      expect (i128(due) * whole - i128(total) * settings.shares[group].units).abs() < whole
+    }
+  }
+
+  expect after.values().sum(account => account.shortfall()) == 0
+}
+
+test "every round follows the model and keeps the rules" (setup: Setup, rounds: List<List<Offer>>) {
+  settings = setup.settings()
+  var controller = Controller(settings)
+  for offers in rounds {
+    items = items_for(offers)
+    ranking = controller.rank(items)
+    expect ranking.accounts == controller.accounts()
+    expect ranking.placements.map(placement => placement.item)
+      == model_order(settings, ranking.accounts, items)
+
+    check_rules(settings, items, ranking)
+    check_adjustments(settings, items, ranking)
+    controller.record(ranking, seen_in(offers))
+    check_accounts(settings, ranking, seen_in(offers), controller.accounts())
+  }
+}
+
+test "numbers of any size are ranked, or refused with nothing changed" (
+  shares: [Share; 3],
+  attention: List<Attention>,
+  margin: Margin,
+  offers: List<(Group, Score)>,
+) {
+  named = Map.of(Group.all, group => (Text(group.name), shares[Int(group)]))
+  settings = Settings { shares: named, attention, margin }
+  var controller = Controller(settings) catch :too_much_attention {
+    expect attention.sum(earns => i128(earns.units)) > Int.max_value()
+    return
+  }
+
+  items = offers.map(((group, score)) => Item { id: "", group: group.name, score })
+  round = attention.first_items(items.size).sum(earns => i128(earns.units))
+  for rounds in 1..=4 {
+    ranking = controller.rank(items)
+    expect ranking.placements.size == items.size and ranking.relevance_lost <= margin
+    controller.record(ranking, List.filled_by(items.size, at => at)) catch :too_much_attention {
+      expect round * rounds > Int.max_value() and controller.accounts() == ranking.accounts
+    }
+  }
+}

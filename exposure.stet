@@ -113,6 +113,36 @@ pub fn Controller.accounts(self) -> read Map<Text, Account> { @ledger.accounts }
 // Orders the items by score, and boosts the groups that are behind. This changes no account, so a
 // ranking that's never shown costs nothing.
 pub fn Controller.rank(self, items: [Item]) -> Ranking fails Problem {
+  claim fails == items.any(item => not @accounts().has(item.group))
+  claim if succeeds { identical(result.accounts, @accounts()) }
+  claim if succeeds {
+    is_permutation(result.placements.map(placement => placement.item), items)
+  }
+
+  // An item is only above a better one if that's in another group and within the margin, and its
+  // own group is behind.
+  claim if succeeds {
+    every j, lower in result.placements {
+      every upper in result.placements[..j] {
+        if upper.item.score < lower.item.score {
+          upper.item.group != lower.item.group
+            and lower.item.score - upper.item.score <= @margin
+            and @shortfall_of(upper.item) > 0
+        }
+      }
+    }
+  }
+
+  // Boosts do happen: of the groups that are behind and can reach the top, the furthest behind gets
+  // it.
+  claim if succeeds and ordering.top_earns_most(@attention) {
+    every item in items {
+      if items.all(other => other.score - item.score <= @margin) {
+        @shortfall_of(item) <= max(@shortfall_of(result.placements[0].item), 0)
+      }
+    }
+  }
+
   var by_score = copy items
   by_score.sort_with((a, b) => a.score > b.score)
 
@@ -120,12 +150,39 @@ pub fn Controller.rank(self, items: [Item]) -> Ranking fails Problem {
   shortfalls = @ledger.accounts.map((_, account) => account.shortfall())
   order = ordering.balance(contenders, shortfalls, @attention, @margin)
 
+  prove every at, item in by_score {
+    contenders[at].score == item.score
+      and shortfalls[contenders[at].group].units == @shortfall_of(item)
+  }
+
+  prove if by_score.size > 0 { items.has(by_score[0]) }
+  prove every item in items {
+    any at in 0..by_score.size { identical(by_score[at], item) }
+  }
+
+  prove if ordering.top_earns_most(@attention) {
+    every at, item in by_score {
+      if by_score[0].score - item.score <= @margin {
+        shortfalls[contenders[at].group].units <= max(@shortfall_of(by_score[order[0]]), 0)
+      }
+    }
+  }
+
   plain = by_score.map(item => item.score)
   shown = order.map(index => plain[index])
   boosts = adjustments.boosts(shown)
   placements = List.filled_by(order.size, at => {
     Placement { item: by_score[order[at]], plain_position: order[at], boost: boosts[at] }
   })
+
+  prove is_permutation(placements.map(placement => placement.item), by_score) by {
+    permutation_map(order, range_list(0, by_score.size), index => by_score[index])
+    prove identical(range_list(0, by_score.size).map(index => by_score[index]), by_score)
+    prove identical(
+      order.map(index => by_score[index]),
+      placements.map(placement => placement.item),
+    )
+  }
 
   relevance_lost = adjustments.relevance_lost(plain, shown, @attention)
   Ranking { placements, relevance_lost, accounts: @accounts() }
@@ -154,4 +211,11 @@ pub fn Controller.record(edit self, ranking: Ranking, seen: [Int]) fails Problem
 // otherwise take attention that appears in no account.
 fn Controller.find_group(self, group: Str) -> Size fails Problem {
   @ledger.accounts.position(group) else fail :unknown_group(group)
+}
+
+// The claims above are written in terms of these definitions.
+
+spec fn Controller.shortfall_of(self, item: Item) -> Int {
+  account = @accounts().get(item.group) else return 0
+  account.due.units - account.received.units
 }

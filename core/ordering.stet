@@ -18,12 +18,48 @@ pub fn balance(
   attention: [Attention],
   margin: Margin,
 ) -> List<Size> {
+  proved require is_best_first(by_score)
+  proved require every contender in by_score { contender.group < shortfalls.size }
+
+  claim is_permutation(result, range_list(0, by_score.size))
+  claim result.size == by_score.size and every index in result { index < by_score.size }
+  claim every j in 0..result.size {
+    every i in 0..j {
+      may_precede(result[i], result[j], by_score, shortfalls, margin)
+    }
+  }
+
+  claim if result.size > 0 and top_earns_most(attention) {
+    is_neediest(result[0], by_score, shortfalls, margin)
+  }
+
   var order = List.filled_by(by_score.size, index => Size(index))
   var owed = shortfalls.map(shortfall => max(shortfall, 0))
 
   // The items from `position` on are still waiting for a place, and stay in score order.
   slots = attention.first_items(order.size)
   for position, earns in slots {
+    invariant is_permutation(order, range_list(0, by_score.size))
+    invariant order.size == by_score.size and every index in order { index < by_score.size }
+    invariant owed.size == shortfalls.size
+    invariant every group, amount in owed { 0 <= amount <= max(shortfalls[group], 0) }
+    invariant every j in position..order.size {
+      every i in position..j { order[i] < order[j] }
+    }
+
+    invariant if position == 0 {
+      (every at, index in order { index == at })
+        and every group, amount in owed { amount == max(shortfalls[group], 0) }
+    } else if top_earns_most(attention) {
+      is_neediest(order[0], by_score, shortfalls, margin)
+    }
+
+    invariant every j in 0..order.size {
+      every i in 0..j {
+        may_precede(order[i], order[j], by_score, shortfalls, margin)
+      }
+    }
+
     waiting = order[position..]
     in_reach = waiting[..count_in_reach(waiting, by_score, margin)]
     chosen = choose(in_reach, by_score, owed, slots[position..])
@@ -38,12 +74,33 @@ pub fn balance(
 
 // Returns how many of the waiting items are within the margin of the first.
 fn count_in_reach(waiting: [Size], by_score: [Contender], margin: Margin) -> Size {
+  proved require waiting.size > 0 and every index in waiting { index < by_score.size }
+  proved require every j in 0..waiting.size {
+    every i in 0..j { by_score[waiting[i]].score >= by_score[waiting[j]].score }
+  }
+
+  claim 1 <= result <= waiting.size
+  claim every at, index in waiting {
+    (at < result) == (by_score[waiting[0]].score - by_score[index].score <= margin)
+  }
+
   best = by_score[waiting[0]].score
   waiting.partition_point(index => is_within(margin, best, by_score[index].score))
 }
 
 // Returns the place in `in_reach` of the item that gets the first of `slots`.
 fn choose(in_reach: [Size], by_score: [Contender], owed: [Balance], slots: [Attention]) -> Size {
+  claim result < in_reach.size
+  claim every at in 0..result {
+    owed[by_score[in_reach[at]].group] < owed[by_score[in_reach[result]].group]
+  }
+
+  claim if top_earns_most(slots) {
+    every index in in_reach {
+      owed[by_score[index].group] <= owed[by_score[in_reach[result]].group]
+    }
+  }
+
   // The earliest wins a tie, which is what keeps each group in score order.
   neediest = in_reach.find_max_by(index => owed[by_score[index].group])
     else panic("the best item is always in reach")
@@ -63,4 +120,43 @@ fn is_worth_taking(slots: [Attention], items: Size) -> Bool {
 // The gap between two Scores may be too large for a Score.
 fn is_within(margin: Margin, higher: Score, lower: Score) -> Bool {
   i128(higher.units) - lower.units <= margin.units
+}
+
+pub spec fn is_best_first(by_score: [Contender]) -> Bool {
+  every j in 0..by_score.size {
+    every i in 0..j { by_score[i].score >= by_score[j].score }
+  }
+}
+
+// Whether the item at index `upper` may be shown above the one at `lower`.
+pub spec fn may_precede(
+  upper: Int,
+  lower: Int,
+  by_score: [Contender],
+  shortfalls: [Balance],
+  margin: Margin,
+) -> Bool {
+  upper < lower
+    or (by_score[upper].group != by_score[lower].group
+      and by_score[lower].score - by_score[upper].score <= margin
+      and shortfalls[by_score[upper].group] > 0)
+}
+
+pub spec fn top_earns_most(attention: [Attention]) -> Bool {
+  attention.size > 0 and attention[0] > 0 and every earns in attention { earns <= attention[0] }
+}
+
+// Whether no group with an item in reach of the top is owed more than the group of the item at
+// `top`.
+pub spec fn is_neediest(
+  top: Int,
+  by_score: [Contender],
+  shortfalls: [Balance],
+  margin: Margin,
+) -> Bool {
+  every rival in by_score {
+    if by_score[0].score - rival.score <= margin {
+      shortfalls[rival.group] <= max(shortfalls[by_score[top].group], 0)
+    }
+  }
 }

@@ -191,14 +191,71 @@ pub fn Controller.rank(self, items: [Item]) -> Ranking fails Problem {
 // Enters one showing of a ranking, of which the positions in `seen` were seen. A position that's
 // listed twice counts once. Rankings may be recorded late, in any order, and once for each viewer.
 pub fn Controller.record(edit self, ranking: Ranking, seen: [Int]) fails Problem {
+  spec is_valid = seen.all(position => 0 <= position < ranking.placements.size)
+    and ranking.placements.all(placement => (old self).accounts().has(placement.item.group))
+
+  claim if not is_valid { fails }
+  claim if is_valid and old @ledger.total.units + @attention.sum().units <= Int.max_value() {
+    succeeds
+  }
+
+  claim if fails { identical(self, old self) }
+
+  // A group with nothing in the list is neither owed nor credited anything.
+  claim every group: Text {
+    ranking.has_group(group) or @accounts().get(group) == (old self).accounts().get(group)
+  }
+
+  claim if succeeds {
+    every group, account in @accounts() {
+      account.received.units
+        == (old self).accounts()[group].received.units
+          + earned_by(group, ranking.placements, @attention, seen)
+    }
+  }
+
+  // A group in the list is due its share of what was seen.
+  claim if succeeds {
+    every group, account in @accounts() {
+      before = (old self).accounts()[group]
+      not ranking.has_group(group)
+        or ledger.is_fair_due(
+          account.due.units - before.due.units,
+          account.received.units - before.received.units,
+          @ledger.total.units - old @ledger.total.units,
+          @ledger.shares[group].units,
+          promised_to(ranking.placements, @ledger.shares),
+        )
+    }
+  }
+
+  claim @accounts().values().sum(account => account.due)
+    == @accounts().values().sum(account => account.received)
+
   var was_seen = List.filled(ranking.placements.size, false)
-  for position in seen {
+  for at, position in seen {
+    invariant was_seen.size == ranking.placements.size
+    invariant every other, is_seen in was_seen { is_seen == seen[..at].has(other) }
+
     if not (0 <= position < was_seen.size) { fail :no_such_position(position) }
     was_seen[position] = true
   }
 
   var earned = Map<Text, Attention>()
   for position, placement in ranking.placements {
+    invariant earned.values().sum() <= @attention.first_items(position).sum()
+    invariant every group, _ in earned { @ledger.shares.has(group) }
+    invariant earned.keys().sum(group => @ledger.shares[group].units)
+      == promised_to(ranking.placements[..position], @ledger.shares)
+    invariant every group: Text {
+      earned.has(group) == ranking.placements[..position].any(done => done.item.group == group)
+    }
+
+    invariant every group: Text {
+      (earned.get(group) else 0).units
+        == earned_by(group, ranking.placements[..position], @attention, seen)
+    }
+
     _ = @find_group(placement.item.group)
     edit sum = earned.get_or_insert(placement.item.group, 0)
     if was_seen[position] and position < @attention.size { sum += @attention[position] }
@@ -218,4 +275,30 @@ fn Controller.find_group(self, group: Str) -> Size fails Problem {
 spec fn Controller.shortfall_of(self, item: Item) -> Int {
   account = @accounts().get(item.group) else return 0
   account.due.units - account.received.units
+}
+
+spec fn Ranking.has_group(self, group: Text) -> Bool {
+  @placements.any(placement => placement.item.group == group)
+}
+
+// The attention of the positions that were seen and that held one of the group's items.
+spec fn earned_by(
+  group: Text,
+  placements: [Placement],
+  attention: [Attention],
+  seen: [Int],
+) -> Int {
+  last = placements.last() else return 0
+  at = placements.size - 1
+  counts = last.item.group == group and seen.has(at) and at < attention.size
+  earned_by(group, placements[..at], attention, seen) + if counts { attention[at].units } else { 0 }
+}
+
+// The sum of the shares of the groups that have an item in the list.
+spec fn promised_to(placements: [Placement], shares: Map<Text, Share>) -> Int {
+  last = placements.last() else return 0
+  above = placements[..placements.size - 1]
+  is_new = not above.any(placement => placement.item.group == last.item.group)
+  promised_to(above, shares)
+    + if is_new and shares.get(last.item.group) is some(share) { share.units } else { 0 }
 }

@@ -20,6 +20,9 @@ pub type Ledger {
   // All the attention so far. While this fits in its type, so does every account.
   pub readonly total: Attention,
 }
+  claim every group: Text { @shares.has(group) == @accounts.has(group) }
+  claim @accounts.values().sum(account => account.received) == @total
+  claim @accounts.values().sum(account => account.due) == @total
 
 // The total would be more than an Attention can hold.
 pub data Full {}
@@ -31,6 +34,17 @@ pub data Unbalanced {}
 pub fn Ledger.new(take shares: Map<Text, Share>, saved: Map<Text, Account>) -> Ledger
     fails Full | Unbalanced {
   require every group, _ in saved { shares.has(group) }
+
+  claim if succeeds { identical(result.shares, old shares) }
+  claim if succeeds {
+    every group, account in result.accounts {
+      if saved.has(group) {
+        account == saved[group]
+      } else {
+        account.due == 0 and account.received == 0
+      }
+    }
+  }
 
   var accounts = Map<Text, Account>()
   for group, _ in shares {
@@ -47,6 +61,33 @@ pub fn Ledger.new(take shares: Map<Text, Share>, saved: Map<Text, Account>) -> L
 pub fn Ledger.settle(edit self, earned: Map<Text, Attention>) fails Full {
   require every group, _ in earned { @shares.has(group) }
 
+  claim fails == (old @total.units + earned.values().sum(got => got.units) > Int.max_value())
+  claim if fails { identical(self, old self) }
+  claim identical(@shares, old @shares)
+  claim every group: Text {
+    earned.has(group) or @accounts.get(group) == (old @accounts).get(group)
+  }
+
+  claim if succeeds {
+    every group, got in earned {
+      @accounts[group].received == (old @accounts)[group].received + got
+    }
+  }
+
+  spec promised = earned.keys().sum(group => (old @shares)[group].units)
+  claim if succeeds { @total == old @total + earned.values().sum() }
+  claim if succeeds {
+    every group, got in earned {
+      is_fair_due(
+        @accounts[group].due.units - (old @accounts)[group].due.units,
+        got.units,
+        @total.units - old @total.units,
+        @shares[group].units,
+        promised,
+      )
+    }
+  }
+
   round = add_up(earned.values()) else fail Full {}
   total = @total.checked_add(round) else fail Full {}
 
@@ -54,7 +95,26 @@ pub fn Ledger.settle(edit self, earned: Map<Text, Attention>) fails Full {
   weights = earned.map((group, _) => @shares[group].units)
   dues = Balance(round).split_by_weights(weights) else earned.map((_, got) => Balance(got))
 
+  prove weights.sum() == promised
+  prove every at, due in dues {
+    is_fair_due(due.units, earned.value_at(at).units, round.units, weights[at], promised)
+  }
+
   for at, due in dues {
+    invariant identical(@shares, old @shares) and @total == old @total
+    invariant every group: Text { @accounts.has(group) == (old @accounts).has(group) }
+    invariant @accounts.values().sum(account => account.due) == @total + dues[..at].sum()
+    invariant @accounts.values().sum(account => account.received)
+      == @total + earned.values()[..at].sum()
+    invariant every group: Text {
+      if earned.position(group) is some(i) and i < at {
+        @accounts[group].due == (old @accounts)[group].due + dues[i]
+          and @accounts[group].received == (old @accounts)[group].received + earned[group]
+      } else {
+        @accounts.get(group) == (old @accounts).get(group)
+      }
+    }
+
     edit account = @accounts[earned.key_at(at)]
     account.due += due
     account.received += earned.value_at(at)
@@ -65,7 +125,20 @@ pub fn Ledger.settle(edit self, earned: Map<Text, Attention>) fails Full {
 
 // Returns none if the sum is more than an Attention can hold.
 pub fn add_up(amounts: [Attention]) -> Attention? {
+  claim (result is none) == (amounts.sum(amount => amount.units) > Int.max_value())
+  claim if result is some(sum) { sum == amounts.sum() }
+
   var sum: Attention = 0
   for amount in amounts { sum = try sum.checked_add(amount) }
   sum
+}
+
+// Whether `due` is a group's part of the round's attention, rounded up or down to a whole unit.
+// `promised` is the sum of the eligible groups' shares.
+pub spec fn is_fair_due(due: Int, got: Int, round: Int, share: Int, promised: Int) -> Bool {
+  if promised == 0 {
+    due == got
+  } else {
+    (due - 1) * promised < round * share < (due + 1) * promised
+  }
 }

@@ -91,6 +91,16 @@ pub fn Controller.new(take settings: Settings) -> Controller fails Problem {
 // what it's owed, or owes, would vanish.
 pub fn Controller.resume(take settings: Settings, accounts: Map<Text, Account>) -> Controller
     fails Problem {
+  claim if succeeds {
+    result.margin == (old settings).margin
+      and result.attention == (old settings).attention
+      and identical(result.ledger.shares, (old settings).shares)
+  }
+
+  claim if succeeds {
+    every group, account in accounts { result.accounts().get(group) == account }
+  }
+
   Settings { shares, attention, margin } = take settings
   if ledger.add_up(attention) is none { fail :too_much_attention }
   for group, _ in accounts {
@@ -133,8 +143,7 @@ pub fn Controller.rank(self, items: [Item]) -> Ranking fails Problem {
     }
   }
 
-  // Boosts do happen: of the groups that are behind and can reach the top, the furthest behind gets
-  // it.
+  // Boosts do happen: the top goes to the group that's furthest behind, of those that can reach it.
   claim if succeeds and ordering.top_earns_most(@attention) {
     every item in items {
       if items.all(other => other.score - item.score <= @margin) {
@@ -150,6 +159,7 @@ pub fn Controller.rank(self, items: [Item]) -> Ranking fails Problem {
   shortfalls = @ledger.accounts.map((_, account) => account.shortfall())
   order = ordering.balance(contenders, shortfalls, @attention, @margin)
 
+  // These steps carry what `balance` claims of the contenders back to the items.
   prove every at, item in by_score {
     contenders[at].score == item.score
       and shortfalls[contenders[at].group].units == @shortfall_of(item)
@@ -168,24 +178,34 @@ pub fn Controller.rank(self, items: [Item]) -> Ranking fails Problem {
     }
   }
 
-  plain = by_score.map(item => item.score)
-  shown = order.map(index => plain[index])
-  boosts = adjustments.boosts(shown)
-  placements = List.filled_by(order.size, at => {
-    Placement { item: by_score[order[at]], plain_position: order[at], boost: boosts[at] }
-  })
+  Ranking {
+    placements: place(by_score, order),
+    relevance_lost: adjustments.relevance_lost(
+      by_score.map(item => item.score),
+      order.map(index => by_score[index].score),
+      @attention,
+    ),
+    accounts: @accounts(),
+  }
+}
 
-  prove is_permutation(placements.map(placement => placement.item), by_score) by {
+// Lays the items out in the given order, each with its adjustment.
+fn place(by_score: [Item], order: [Size]) -> List<Placement> {
+  proved require is_permutation(order, range_list(0, by_score.size))
+  proved require every index in order { index < by_score.size }
+
+  claim result.size == order.size
+  claim every at, placement in result { identical(placement.item, by_score[order[at]]) }
+  claim is_permutation(result.map(placement => placement.item), by_score) by {
     permutation_map(order, range_list(0, by_score.size), index => by_score[index])
     prove identical(range_list(0, by_score.size).map(index => by_score[index]), by_score)
-    prove identical(
-      order.map(index => by_score[index]),
-      placements.map(placement => placement.item),
-    )
+    prove identical(order.map(index => by_score[index]), result.map(placement => placement.item))
   }
 
-  relevance_lost = adjustments.relevance_lost(plain, shown, @attention)
-  Ranking { placements, relevance_lost, accounts: @accounts() }
+  boosts = adjustments.boosts(order.map(index => by_score[index].score))
+  List.filled_by(order.size, at => {
+    Placement { item: by_score[order[at]], plain_position: order[at], boost: boosts[at] }
+  })
 }
 
 // Enters one showing of a ranking, of which the positions in `seen` were seen. A position that's

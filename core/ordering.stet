@@ -36,28 +36,19 @@ pub fn balance(
   var order = List.filled_by(by_score.size, index => Size(index))
   var owed = shortfalls.map(shortfall => max(shortfall, 0))
 
-  // The items from `position` on are still waiting for a place, and stay in score order.
   slots = attention.first_items(order.size)
   for position, earns in slots {
-    invariant is_permutation(order, range_list(0, by_score.size))
-    invariant order.size == by_score.size and every index in order { index < by_score.size }
-    invariant owed.size == shortfalls.size
-    invariant every group, amount in owed { 0 <= amount <= max(shortfalls[group], 0) }
+    // The items from `position` on are still waiting for a place, and stay in score order.
     invariant every j in position..order.size {
       every i in position..j { order[i] < order[j] }
     }
 
+    invariant every group, amount in owed { 0 <= amount <= max(shortfalls[group], 0) }
     invariant if position == 0 {
       (every at, index in order { index == at })
         and every group, amount in owed { amount == max(shortfalls[group], 0) }
     } else if top_earns_most(attention) {
       is_neediest(order[0], by_score, shortfalls, margin)
-    }
-
-    invariant every j in 0..order.size {
-      every i in 0..j {
-        may_precede(order[i], order[j], by_score, shortfalls, margin)
-      }
     }
 
     waiting = order[position..]

@@ -15,8 +15,10 @@ import ./core/ordering { Contender }
 pub type Attention = ledger.Attention
 pub type Balance = ledger.Balance
 
-// A group's promise. Shares are relative, so 3 and 1 mean the same as 0.75 and 0.25.
+// A group's promise. Shares are relative, so 3 and 1 mean the same as 0.75 and 0.25. A Weight is
+// the same kind of number, before it's known not to be negative.
 pub type Share = ledger.Share
+pub type Weight = ledger.Weight
 
 // The attention that a group has been `due` and has `received`. `shortfall()` is the difference.
 pub type Account = ledger.Account

@@ -6,7 +6,8 @@ pub type Balance = Decimal(6)
 pub type Attention = Balance where it >= 0
 
 // A group's promise, relative to those of the other groups.
-pub type Share = Decimal(6) where it >= 0
+pub type Weight = Decimal(6)
+pub type Share = Weight where it >= 0
 
 pub data Account is Json { due: Attention, received: Attention }
 

@@ -13,3 +13,12 @@
 5. Only a group that has fallen behind is moved above a better item.
 6. The account is honest: a group is credited with just the attention that it was seen to get, is owed its share of what was seen, and the shortfalls add up to zero.
 7. A call that's refused changes nothing.
+
+## Other rules
+- If every eligible group has a share of 0, each is due just what it received, so none falls behind.
+- Items with equal scores stay in the order supplied, unless a group that's behind is boosted past them. So a margin of 0 still breaks ties.
+- Ids are never read, so repeated ones are passed through.
+- A position that's reported twice in one call counts once. One past the end of the attention list earns nothing.
+- A round's attention is divided in whole millionths. What's left over goes to the largest remainders, and on a tie to the group that was ranked higher.
+- A ranking that's recorded after the settings have changed is valued by the new shares and attention.
+- New settings can't leave out a group that has an account. To retire one, keep it listed and stop supplying its items.

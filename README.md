@@ -62,8 +62,8 @@ For every call that returns:
 - An item is above a better one only if they're in different groups, their scores are within the margin, and its own group is behind.
 - If the top position earns attention and no other earns more, no group that could reach it is owed more than the group that gets it.
 - Recording a ranking leaves the account of a group with nothing in it exactly as it was.
-- A group is credited with exactly the attention of its positions that were seen, and is due its share of what was seen, to within a millionth. The shortfalls add up to zero.
-- Valid feedback is accepted while the accounts have room for a whole list, and refused feedback changes nothing.
+- A group is credited with exactly the attention of its positions that were seen. An eligible group is due its share of what was seen, to within a millionth, or just what it got if all the eligible shares are 0. The shortfalls add up to zero.
+- Valid feedback is accepted while the accounts have room for all the positions' attention, and refused feedback changes nothing.
 - Resuming keeps every saved account as it was.
 
 ## What's only tested

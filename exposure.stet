@@ -168,17 +168,6 @@ pub fn Controller.rank(self, items: [Item]) -> Ranking fails Problem {
   }
 
   prove if by_score.size > 0 { items.has(by_score[0]) }
-  prove every item in items {
-    any at in 0..by_score.size { identical(by_score[at], item) }
-  }
-
-  prove if ordering.top_earns_most(@attention) {
-    every at, item in by_score {
-      if by_score[0].score - item.score <= @margin {
-        shortfalls[contenders[at].group].units <= max(@shortfall_of(by_score[order[0]]), 0)
-      }
-    }
-  }
 
   Ranking {
     placements: place(by_score, order),

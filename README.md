@@ -64,6 +64,7 @@ For every call that returns:
 - Recording a ranking leaves the account of a group with nothing in it exactly as it was.
 - A group is credited with exactly the attention of its positions that were seen. An eligible group is due its share of what was seen, to within a millionth, or just what it got if all the eligible shares are 0. The shortfalls add up to zero.
 - Valid feedback is accepted while the accounts have room for all the positions' attention, and refused feedback changes nothing.
+- No call changes a controller's shares, attention or margin.
 - Resuming keeps every saved account as it was.
 
 ## What's only tested

@@ -82,6 +82,12 @@ pub Problem is Shown {
 }
 
 pub type Controller { attention: List<Attention>, margin: Margin, ledger: Ledger }
+  // The settings stay as they were given, whatever is called.
+  claim every method {
+    @margin == old @margin
+      and @attention == old @attention
+      and identical(@ledger.shares, old @ledger.shares)
+  }
 
 // Starts with every account at zero.
 pub fn Controller.new(take settings: Settings) -> Controller fails Problem {

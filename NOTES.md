@@ -14,6 +14,7 @@
 6. The account is honest: a group is credited with just the attention that it was seen to get, is owed its share of what was seen, and the shortfalls add up to zero.
 7. A call that's refused changes nothing.
 8. My shares, attention and margin stay as I gave them, however much is recorded.
+9. Valid settings, saved accounts, items and feedback are accepted, and a refusal names something that's really wrong.
 
 ## Other rules
 - If every eligible group has a share of 0, each is due just what it received, so none falls behind.

@@ -63,9 +63,9 @@ For every call that returns:
 - If the top position earns attention and no other earns more, no group that could reach it is owed more than the group that gets it.
 - Recording a ranking leaves the account of a group with nothing in it exactly as it was.
 - A group is credited with exactly the attention of its positions that were seen. An eligible group is due its share of what was seen, to within a millionth, or just what it got if all the eligible shares are 0. The shortfalls add up to zero.
-- Valid feedback is accepted while the accounts have room for all the positions' attention, and refused feedback changes nothing.
+- Valid feedback is accepted while the accounts have room for what was seen, and refused feedback changes nothing. Every refusal names something that's really wrong.
 - No call changes a controller's shares, attention or margin.
-- Resuming keeps every saved account as it was.
+- `Controller(settings)` and `resume` accept all valid settings and accounts, and use those settings. Every saved account is kept as it was, and any other starts at zero.
 
 ## What's only tested
 - That attention tracks the shares over many rounds.

@@ -91,6 +91,13 @@ pub type Controller { attention: List<Attention>, margin: Margin, ledger: Ledger
 
 // Starts with every account at zero.
 pub fn Controller.new(take settings: Settings) -> Controller fails Problem {
+  claim fails == not fits((old settings).attention)
+  claim if fails { fails :too_much_attention }
+  claim if succeeds { result.has_settings(old settings) }
+  claim if succeeds {
+    every _, account in result.accounts() { account.due == 0 and account.received == 0 }
+  }
+
   Controller.resume(settings, Map())
 }
 
@@ -99,14 +106,30 @@ pub fn Controller.new(take settings: Settings) -> Controller fails Problem {
 // what it's owed, or owes, would vanish.
 pub fn Controller.resume(take settings: Settings, accounts: Map<Text, Account>) -> Controller
     fails Problem {
+  spec knows_groups = every group, _ in accounts { (old settings).shares.has(group) }
+  spec received = accounts.values().sum(account => account.received.units)
+  spec has_room = fits((old settings).attention) and received <= Int.max_value()
+  spec is_balanced = accounts.values().sum(account => account.due.units) == received
+
+  // Whatever is valid is accepted, and a refusal names something that's really wrong.
+  claim succeeds == (knows_groups and has_room and is_balanced)
+  claim if fails :unknown_group(group) {
+    accounts.has(group) and not (old settings).shares.has(group)
+  }
+
+  claim if fails :too_much_attention { not has_room }
+  claim if fails :unbalanced_accounts { not is_balanced }
+  claim never fails :no_such_position(_)
+
+  claim if succeeds { result.has_settings(old settings) }
   claim if succeeds {
-    result.margin == (old settings).margin
-      and result.attention == (old settings).attention
-      and identical(result.ledger.shares, (old settings).shares)
+    every group, account in accounts { result.accounts().get(group) == account }
   }
 
   claim if succeeds {
-    every group, account in accounts { result.accounts().get(group) == account }
+    every group, account in result.accounts() {
+      accounts.has(group) or (account.due == 0 and account.received == 0)
+    }
   }
 
   Settings { shares, attention, margin } = take settings
@@ -132,6 +155,12 @@ pub fn Controller.accounts(self) -> read Map<Text, Account> { @ledger.accounts }
 // ranking that's never shown costs nothing.
 pub fn Controller.rank(self, items: [Item]) -> Ranking fails Problem {
   claim fails == items.any(item => not @accounts().has(item.group))
+  claim if fails {
+    fails :unknown_group(group)
+      and items.any(item => item.group == group)
+      and not @accounts().has(group)
+  }
+
   claim if succeeds { identical(result.accounts, @accounts()) }
   claim if succeeds {
     is_permutation(result.placements.map(placement => placement.item), items)
@@ -211,10 +240,18 @@ pub fn Controller.record(edit self, ranking: Ranking, seen: [Int]) fails Problem
   spec is_valid = seen.all(position => 0 <= position < ranking.placements.size)
     and ranking.placements.all(placement => (old self).accounts().has(placement.item.group))
 
-  claim if not is_valid { fails }
-  claim if is_valid and old @ledger.total.units + @attention.sum().units <= Int.max_value() {
-    succeeds
+  spec round = seen_attention(ranking.placements.size, old @attention, seen)
+  spec has_room = old @ledger.total.units + round <= Int.max_value()
+
+  // Whatever is valid is accepted, and a refusal names something that's really wrong.
+  claim succeeds == (is_valid and has_room)
+  claim if fails :no_such_position(position) {
+    seen.has(position) and not (0 <= position < ranking.placements.size)
   }
+
+  claim if fails :unknown_group(group) { ranking.has_group(group) and not @accounts().has(group) }
+  claim if fails :too_much_attention { not has_room }
+  claim never fails :unbalanced_accounts
 
   claim if fails { identical(self, old self) }
 
@@ -239,7 +276,7 @@ pub fn Controller.record(edit self, ranking: Ranking, seen: [Int]) fails Problem
         or ledger.is_fair_due(
           account.due.units - before.due.units,
           account.received.units - before.received.units,
-          @ledger.total.units - old @ledger.total.units,
+          round,
           @ledger.shares[group].units,
           promised_to(ranking.placements, @ledger.shares),
         )
@@ -261,6 +298,7 @@ pub fn Controller.record(edit self, ranking: Ranking, seen: [Int]) fails Problem
   var earned = Map<Text, Attention>()
   for position, placement in ranking.placements {
     invariant earned.values().sum() <= @attention.first_items(position).sum()
+    invariant earned.values().sum(got => got.units) == seen_attention(position, @attention, seen)
     invariant every group, _ in earned { @ledger.shares.has(group) }
     invariant earned.keys().sum(group => @ledger.shares[group].units)
       == promised_to(ranking.placements[..position], @ledger.shares)
@@ -289,6 +327,19 @@ fn Controller.find_group(self, group: Str) -> Size fails Problem {
 
 // The claims above are written in terms of these definitions.
 
+// Whether the controller uses these settings, and has an account for each share and no other.
+spec fn Controller.has_settings(self, settings: Settings) -> Bool {
+  @margin == settings.margin
+    and @attention == settings.attention
+    and identical(@ledger.shares, settings.shares)
+    and identical(@accounts().keys(), settings.shares.keys())
+}
+
+// Whether an account could hold all of this attention.
+spec fn fits(attention: [Attention]) -> Bool {
+  attention.sum(earns => earns.units) <= Int.max_value()
+}
+
 spec fn Controller.shortfall_of(self, item: Item) -> Int {
   account = @accounts().get(item.group) else return 0
   account.due.units - account.received.units
@@ -296,6 +347,14 @@ spec fn Controller.shortfall_of(self, item: Item) -> Int {
 
 spec fn Ranking.has_group(self, group: Text) -> Bool {
   @placements.any(placement => placement.item.group == group)
+}
+
+// The attention of the positions that were seen, in a list of `size` items.
+spec fn seen_attention(size: Int, attention: [Attention], seen: [Int]) -> Int {
+  if size <= 0 { return 0 }
+  at = size - 1
+  counts = seen.has(at) and at < attention.size
+  seen_attention(at, attention, seen) + if counts { attention[at].units } else { 0 }
 }
 
 // The attention of the positions that were seen and that held one of the group's items.

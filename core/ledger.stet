@@ -1,4 +1,6 @@
 // Keeps the running account of the attention that each group was due, and that it received.
+part proofs/ledger
+
 import json { Json }
 
 // An amount of attention that may be negative, in whatever unit the user measures it in.
@@ -12,7 +14,11 @@ pub type Share = Weight where it >= 0
 pub data Account is Json { due: Attention, received: Attention }
 
 // Returns how far the group is behind its promise, which is negative if it's ahead.
-pub fn Account.shortfall(self) -> Balance { @due - @received }
+pub fn Account.shortfall(self) -> Balance {
+  claim result.units == @due.units - @received.units
+
+  @due - @received
+}
 
 pub type Ledger {
   pub readonly shares: Map<Text, Share>,
@@ -36,7 +42,13 @@ pub fn Ledger.new(take shares: Map<Text, Share>, saved: Map<Text, Account>) -> L
     fails Full | Unbalanced {
   require every group, _ in saved { shares.has(group) }
 
+  spec received = saved.values().sum(account => account.received.units)
+  spec due = saved.values().sum(account => account.due.units)
+  claim (fails Full) == (received > Int.max_value())
+  claim succeeds == (received <= Int.max_value() and due == received)
+
   claim if succeeds { identical(result.shares, old shares) }
+  claim if succeeds { identical(result.accounts.keys(), (old shares).keys()) }
   claim if succeeds {
     every group, account in result.accounts {
       if saved.has(group) {
@@ -51,6 +63,9 @@ pub fn Ledger.new(take shares: Map<Text, Share>, saved: Map<Text, Account>) -> L
   for group, _ in shares {
     accounts[group] = saved.get(group) else Account { due: 0, received: 0 }
   }
+
+  proof carried_sum(accounts, saved, account => account.received.units)
+  proof carried_sum(accounts, saved, account => account.due.units)
 
   total = add_up(accounts.values().map(account => account.received)) else fail Full {}
   if add_up(accounts.values().map(account => account.due)) != total { fail Unbalanced {} }

@@ -55,3 +55,18 @@ test "JSON with a negative or missing number is refused" {
   expect json.try_decode<Settings>(`{"shares":{"a":1},"attention":[-1],"margin":0.1}`) is none
   expect json.try_decode<Settings>(`{"shares":{"a":1},"attention":[1],"margin":-0.1}`) is none
 }
+
+test "accounts and attention that only just fit are accepted" {
+  most = Attention.units(Int.max_value())
+  accounts: Map<Text, Account> = Map.of_pairs([
+    ("b", Account { due: most, received: 0 }),
+    ("a", Account { due: 0, received: most }),
+  ])
+
+  controller = Controller.resume(settings_of([("a", 1), ("b", 1)], [most - 1, 1]), accounts)
+  expect controller.accounts() == accounts
+}
+
+test "a controller with no groups and no positions is accepted" {
+  expect Controller(settings_of([], [], margin: 0)).rank([]).placements == []
+}

@@ -61,6 +61,7 @@ For every call that returns:
 - A ranking has exactly the items supplied, and `rank` fails only for an unknown group.
 - An item is above a better one only if they're in different groups, their scores are within the margin, and its own group is behind.
 - If the top position earns attention and no other earns more, no group that could reach it is owed more than the group that gets it.
+- An item's `plain_position` is its place in score order, with equal scores as they were supplied. Its `boost` is the gap to the best score below it, or 0, and is never more than the margin.
 - Recording a ranking leaves the account of a group with nothing in it exactly as it was.
 - A group is credited with exactly the attention of its positions that were seen. An eligible group is due its share of what was seen, to within a millionth, or just what it got if all the eligible shares are 0. The shortfalls add up to zero.
 - Valid feedback is accepted while the accounts have room for what was seen, and refused feedback changes nothing. Every refusal names something that's really wrong.
@@ -70,5 +71,5 @@ For every call that returns:
 ## What's only tested
 - That attention tracks the shares over many rounds.
 - Who gets the positions below the top, and that a group's equal scores stay in the order supplied. These are compared with a slow model.
-- The reported `boost`, `plain_position` and `relevance_lost`, and JSON.
+- The reported `relevance_lost`, and JSON.
 - That no call panics. Some indexes and sums are checked at run time.

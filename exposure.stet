@@ -189,9 +189,33 @@ pub fn Controller.rank(self, items: [Item]) -> Ranking fails Problem {
     }
   }
 
-  var by_score = copy items
-  by_score.sort_with((a, b) => a.score > b.score)
+  // Each item's plain position is its own place in score order.
+  claim if succeeds {
+    is_permutation(
+      result.placements.map(placement => placement.plain_position),
+      range_list(0, items.size),
+    )
+  }
 
+  claim if succeeds {
+    every placement in result.placements {
+      identical(in_plain_order(items)[placement.plain_position], placement.item)
+    }
+  }
+
+  // A boost lifts a score to the best that's at or below its position, and is within the margin.
+  claim if succeeds {
+    every at, placement in result.placements {
+      boosted = placement.item.score.units + placement.boost.units
+      adjustments.is_best_from(at, boosted, scores_of(result.placements))
+    }
+  }
+
+  claim if succeeds {
+    every placement in result.placements { placement.boost <= @margin }
+  }
+
+  by_score = in_plain_order(items)
   contenders = by_score.map(item => Contender { group: @find_group(item.group), score: item.score })
   shortfalls = @ledger.accounts.map((_, account) => account.shortfall())
   order = ordering.balance(contenders, shortfalls, @attention, @margin)
@@ -215,6 +239,20 @@ pub fn Controller.rank(self, items: [Item]) -> Ranking fails Problem {
   }
 }
 
+// Returns the items with the best first. Equal scores stay in the order supplied.
+fn in_plain_order(items: [Item]) -> List<Item> {
+  claim is_permutation(result, items)
+  claim every j, lower in result {
+    every upper in result[..j] { upper.score >= lower.score }
+  }
+
+  claim keeps_ties(result, items, (a, b) => a.score > b.score)
+
+  var by_score = copy items
+  by_score.sort_with((a, b) => a.score > b.score)
+  by_score
+}
+
 // Lays the items out in the given order, each with its adjustment.
 fn place(by_score: [Item], order: [Size]) -> List<Placement> {
   proved require is_permutation(order, range_list(0, by_score.size))
@@ -222,6 +260,12 @@ fn place(by_score: [Item], order: [Size]) -> List<Placement> {
 
   claim result.size == order.size
   claim every at, placement in result { identical(placement.item, by_score[order[at]]) }
+  claim identical(result.map(placement => placement.plain_position), order)
+  claim every at, placement in result {
+    boosted = placement.item.score.units + placement.boost.units
+    adjustments.is_best_from(at, boosted, scores_of(result))
+  }
+
   claim is_permutation(result.map(placement => placement.item), by_score) by {
     permutation_map(order, range_list(0, by_score.size), index => by_score[index])
     prove identical(range_list(0, by_score.size).map(index => by_score[index]), by_score)
@@ -343,6 +387,10 @@ spec fn fits(attention: [Attention]) -> Bool {
 spec fn Controller.shortfall_of(self, item: Item) -> Int {
   account = @accounts().get(item.group) else return 0
   account.due.units - account.received.units
+}
+
+spec fn scores_of(placements: [Placement]) -> [Score] {
+  placements.map(placement => placement.item.score)
 }
 
 spec fn Ranking.has_group(self, group: Text) -> Bool {

@@ -15,6 +15,8 @@
 7. A call that's refused changes nothing.
 8. My shares, attention and margin stay as I gave them, however much is recorded.
 9. Valid settings, saved accounts, items and feedback are accepted, and a refusal names something that's really wrong.
+10. No list gives up more relevance than my margin, at any one position or as a mean weighted by attention.
+11. A ranking's `boost`, `plain_position` and `relevance_lost` are true of that ranking.
 
 ## Other rules
 - If every eligible group has a share of 0, each is due just what it received, so none falls behind.

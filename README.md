@@ -62,6 +62,7 @@ For every call that returns:
 - An item is above a better one only if they're in different groups, their scores are within the margin, and its own group is behind.
 - If the top position earns attention and no other earns more, no group that could reach it is owed more than the group that gets it.
 - An item's `plain_position` is its place in score order, with equal scores as they were supplied. Its `boost` is the gap to the best score below it, or 0, and is never more than the margin.
+- A list never loses more relevance than the margin, and each position's score is within the margin of what score order would put there. `relevance_lost` is that loss, weighted by attention, to the nearest billionth. It's only negative if attention rises further down.
 - Recording a ranking leaves the account of a group with nothing in it exactly as it was.
 - A group is credited with exactly the attention of its positions that were seen. An eligible group is due its share of what was seen, to within a millionth, or just what it got if all the eligible shares are 0. The shortfalls add up to zero.
 - Valid feedback is accepted while the accounts have room for what was seen, and refused feedback changes nothing. Every refusal names something that's really wrong.
@@ -71,5 +72,5 @@ For every call that returns:
 ## What's only tested
 - That attention tracks the shares over many rounds.
 - Who gets the positions below the top, and that a group's equal scores stay in the order supplied. These are compared with a slow model.
-- The reported `relevance_lost`, and JSON.
+- JSON.
 - That no call panics. Some indexes and sums are checked at run time.

@@ -57,7 +57,8 @@ pub data Ranking is Json {
   placements: List<Placement>,
 
   // How much the boosts lowered the list's mean score, with each position weighted by its
-  // attention. It can only be negative if attention rises further down the list.
+  // attention. It's never more than the margin, and can only be negative if attention rises further
+  // down the list.
   relevance_lost: Score,
 
   // Every group's account, as it stood when this ranking was made.
@@ -215,6 +216,25 @@ pub fn Controller.rank(self, items: [Item]) -> Ranking fails Problem {
     every placement in result.placements { placement.boost <= @margin }
   }
 
+  // The loss is reported to the nearest billionth. Neither the list nor any one position loses more
+  // than the margin.
+  spec plain = in_plain_order(items).map(item => item.score)
+  claim if succeeds {
+    adjustments.is_mean_loss(
+      result.relevance_lost.units,
+      plain,
+      scores_of(result.placements),
+      @attention.first_items(items.size),
+    )
+  }
+
+  claim if succeeds { result.relevance_lost <= @margin }
+  claim if succeeds {
+    adjustments.is_near(plain, scores_of(result.placements), @margin.units)
+  }
+
+  claim if succeeds and adjustments.never_rises(@attention) { result.relevance_lost >= 0 }
+
   by_score = in_plain_order(items)
   contenders = by_score.map(item => Contender { group: @find_group(item.group), score: item.score })
   shortfalls = @ledger.accounts.map((_, account) => account.shortfall())
@@ -228,15 +248,31 @@ pub fn Controller.rank(self, items: [Item]) -> Ranking fails Problem {
 
   prove if by_score.size > 0 { items.has(by_score[0]) }
 
-  Ranking {
-    placements: place(by_score, order),
-    relevance_lost: adjustments.relevance_lost(
-      by_score.map(item => item.score),
-      order.map(index => by_score[index].score),
-      @attention,
-    ),
-    accounts: @accounts(),
+  placements = place(by_score, order)
+  plain_scores = by_score.map(item => item.score)
+  shown_scores = order.map(index => by_score[index].score)
+  prove identical(shown_scores, scores_of(placements))
+  prove is_permutation(shown_scores, plain_scores) by {
+    permutation_map(placements.map(placement => placement.item), by_score, item => item.score)
+    prove identical(
+      placements.map(placement => placement.item).map(item => item.score),
+      shown_scores,
+    )
   }
+
+  proof adjustments.stays_near(plain_scores, shown_scores, @margin.units)
+  relevance_lost = adjustments.relevance_lost(plain_scores, shown_scores, @attention)
+  proof adjustments.mean_is_near(
+    relevance_lost.units,
+    plain_scores,
+    shown_scores,
+    @attention.first_items(items.size),
+    @margin.units,
+  )
+
+  proof adjustments.plain_is_best(plain_scores, shown_scores, @attention.first_items(items.size))
+
+  Ranking { placements, relevance_lost, accounts: @accounts() }
 }
 
 // Returns the items with the best first. Equal scores stay in the order supplied.

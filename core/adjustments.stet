@@ -1,4 +1,6 @@
 // Measures how a finished ranking differs from plain score order.
+part proofs/adjustments
+
 import ./ledger { Attention }
 import ./ordering { Margin, Score }
 
@@ -33,8 +35,13 @@ pub fn boosts(shown: [Score]) -> List<Margin> {
 pub fn relevance_lost(plain: [Score], shown: [Score], attention: [Attention]) -> Score {
   require plain.size == shown.size
 
+  claim is_mean_loss(result.units, plain, shown, attention.first_items(shown.size))
+
   var lost: i128 = 0, weight: i128 = 0
   for position, earns in attention.first_items(shown.size) {
+    invariant lost == weighted_loss(plain, shown, attention[..position])
+    invariant weight == attention[..position].sum(amount => amount.units)
+
     lost += (i128(plain[position].units) - shown[position].units) * earns.units
     weight += earns.units
   }
@@ -48,4 +55,29 @@ pub fn relevance_lost(plain: [Score], shown: [Score], attention: [Attention]) ->
 pub spec fn is_best_from(at: Int, best: Int, shown: [Score]) -> Bool {
   (every below in at..shown.size { shown[below].units <= best })
     and any below in at..shown.size { shown[below].units == best }
+}
+
+// Whether each position's score is within the margin of the one that plain order would put there.
+pub spec fn is_near(plain: [Score], shown: [Score], margin: Int) -> Bool {
+  plain.size == shown.size
+    and every at in 0..shown.size { -margin <= plain[at].units - shown[at].units <= margin }
+}
+
+// Whether `mean` is the loss for each unit of the slots' attention, to the nearest unit of score.
+pub spec fn is_mean_loss(mean: Int, plain: [Score], shown: [Score], slots: [Attention]) -> Bool {
+  weight = slots.sum(earns => earns.units)
+  if weight == 0 { return mean == 0 }
+  -weight <= 2 * (mean * weight - weighted_loss(plain, shown, slots)) <= weight
+}
+
+// The sum, over the slots, of the score that each one lost times its attention.
+pub spec fn weighted_loss(plain: [Score], shown: [Score], slots: [Attention]) -> Int {
+  earns = slots.last() else return 0
+  at = slots.size - 1
+  gap = (plain.get(at) else 0).units - (shown.get(at) else 0).units
+  weighted_loss(plain, shown, slots[..at]) + gap * earns.units
+}
+
+pub spec fn never_rises(attention: [Attention]) -> Bool {
+  every at in 1..attention.size { attention[at] <= attention[at - 1] }
 }

@@ -60,6 +60,7 @@ A round costs a sort, a copy of the accounts, and up to a pass over the list for
 For every call that returns:
 - A ranking has exactly the items supplied, and `rank` fails only for an unknown group.
 - An item is above a better one only if they're in different groups, their scores are within the margin, and its own group is behind.
+- Every position is filled as "The order" says above. Equal scores stay in the order supplied, unless another group that's behind is boosted past them.
 - If the top position earns attention and no other earns more, no group that could reach it is owed more than the group that gets it.
 - An item's `plain_position` is its place in score order, with equal scores as they were supplied. Its `boost` is the gap to the best score below it, or 0, and is never more than the margin.
 - A list never loses more relevance than the margin, and each position's score is within the margin of what score order would put there. `relevance_lost` is that loss, weighted by attention, to the nearest billionth. It's only negative if attention rises further down.
@@ -71,6 +72,5 @@ For every call that returns:
 
 ## What's only tested
 - That attention tracks the shares over many rounds.
-- Who gets the positions below the top, and that a group's equal scores stay in the order supplied. These are compared with a slow model.
 - JSON.
 - That no call panics. Some indexes and sums are checked at run time.

@@ -6,6 +6,8 @@
 
 pub module
 
+part proofs/exposure
+
 import json { Json }
 import ./core/adjustments
 import ./core/ledger { Ledger }
@@ -181,6 +183,17 @@ pub fn Controller.rank(self, items: [Item]) -> Ranking fails Problem {
     }
   }
 
+  // The same goes for equal scores, which otherwise stay in the order supplied.
+  claim if succeeds {
+    every j, lower in result.placements {
+      every upper in result.placements[..j] {
+        if upper.plain_position > lower.plain_position {
+          upper.item.group != lower.item.group and @shortfall_of(upper.item) > 0
+        }
+      }
+    }
+  }
+
   // Boosts do happen: the top goes to the group that's furthest behind, of those that can reach it.
   claim if succeeds and ordering.top_earns_most(@attention) {
     every item in items {
@@ -188,6 +201,11 @@ pub fn Controller.rank(self, items: [Item]) -> Ranking fails Problem {
         @shortfall_of(item) <= max(@shortfall_of(result.placements[0].item), 0)
       }
     }
+  }
+
+  // Every position goes to the item that README.md says it should.
+  claim if succeeds {
+    every at in 0..items.size { @is_rightly_filled(at, result.placements) }
   }
 
   // Each item's plain position is its own place in score order.
@@ -249,6 +267,8 @@ pub fn Controller.rank(self, items: [Item]) -> Ranking fails Problem {
   prove if by_score.size > 0 { items.has(by_score[0]) }
 
   placements = place(by_score, order)
+  proof rule_carries_over(self, placements, order, contenders, shortfalls)
+
   plain_scores = by_score.map(item => item.score)
   shown_scores = order.map(index => by_score[index].score)
   prove identical(shown_scores, scores_of(placements))
@@ -423,6 +443,65 @@ spec fn fits(attention: [Attention]) -> Bool {
 spec fn Controller.shortfall_of(self, item: Item) -> Int {
   account = @accounts().get(item.group) else return 0
   account.due.units - account.received.units
+}
+
+// Whether position `at` went to the waiting item with the best claim, if the position is worth its
+// taking, and otherwise to the first in plain order.
+spec fn Controller.is_rightly_filled(self, at: Int, placements: [Placement]) -> Bool {
+  waiting = placements[at..]
+  every first in waiting {
+    every needy in waiting {
+      is_first = every other in waiting { first.plain_position <= other.plain_position }
+      if is_first and @has_best_claim(needy, first, placements[..at], waiting) {
+        winner = if @is_worth_taking(at, needy, first, placements) { needy } else { first }
+        placements[at].plain_position == winner.plain_position
+      }
+    }
+  }
+}
+
+// Whether `needy` is in reach of `first`, and every other item in reach is owed less, or is owed
+// the same and is later in plain order.
+spec fn Controller.has_best_claim(
+  self,
+  needy: Placement,
+  first: Placement,
+  above: [Placement],
+  waiting: [Placement],
+) -> Bool {
+  most = @still_owed(needy.item, above)
+  @is_in_reach(needy, first) and every other in waiting {
+    owed = @still_owed(other.item, above)
+    if @is_in_reach(other, first) {
+      owed < most or (owed == most and needy.plain_position <= other.plain_position)
+    }
+  }
+}
+
+// Whether position `at` earns something, and the group would still have an item in reach for each
+// later position that earns more.
+spec fn Controller.is_worth_taking(
+  self,
+  at: Int,
+  needy: Placement,
+  first: Placement,
+  placements: [Placement],
+) -> Bool {
+  slots = @attention.first_items(placements.size)
+  items = placements[at..].count(
+    other => other.item.group == needy.item.group and @is_in_reach(other, first)
+  )
+  at < slots.size and slots[at] > 0 and items > slots[at..].count(earns => earns > slots[at])
+}
+
+spec fn Controller.is_in_reach(self, placement: Placement, first: Placement) -> Bool {
+  first.item.score - placement.item.score <= @margin
+}
+
+// What the item's group would still be owed, if all the positions above were seen.
+spec fn Controller.still_owed(self, item: Item, above: [Placement]) -> Int {
+  all_seen = range_list(0, above.size)
+  max(@shortfall_of(item) - earned_by(item.group, above, @attention, all_seen), 0)
 }
 
 spec fn scores_of(placements: [Placement]) -> [Score] {

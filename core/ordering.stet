@@ -3,6 +3,8 @@
 // The positions are filled from the top. Each goes to the group that's owed the most, among those
 // with an item within the margin of the best item that's left. What a group is given comes off what
 // it's owed, so its boost ends as soon as this list would pay it back.
+part proofs/ordering
+
 import ./ledger { Attention, Balance }
 
 pub type Score = Decimal(9)
@@ -33,6 +35,16 @@ pub fn balance(
     is_neediest(result[0], by_score, shortfalls, margin)
   }
 
+  // The positions that have attention are filled by the rule, and the rest by score.
+  spec filled = attention.first_items(by_score.size)
+  claim every at in 0..filled.size {
+    is_rightly_filled(at, result, by_score, shortfalls, filled, margin)
+  }
+
+  claim every j in filled.size..result.size {
+    every i in filled.size..j { result[i] < result[j] }
+  }
+
   var order = List.filled_by(by_score.size, index => Size(index))
   var owed = shortfalls.map(shortfall => max(shortfall, 0))
 
@@ -51,13 +63,54 @@ pub fn balance(
       is_neediest(order[0], by_score, shortfalls, margin)
     }
 
+    invariant owed.size == shortfalls.size and order.size == by_score.size
+    invariant every index in order { index < by_score.size }
+    invariant every group, amount in owed {
+      amount.units
+        == max(shortfalls[group].units - given_to(group, order[..position], by_score, slots), 0)
+    }
+
+    invariant every at in 0..position {
+      is_rightly_filled(at, order, by_score, shortfalls, slots, margin)
+    }
+
+    spec before = order
+    spec amounts = owed_after(order[..position], by_score, shortfalls, slots)
+    prove every group, amount in owed { amounts[group] == amount.units }
+
     waiting = order[position..]
     in_reach = waiting[..count_in_reach(waiting, by_score, margin)]
     chosen = choose(in_reach, by_score, owed, slots[position..])
 
+    proof choice_in_reach(
+      chosen,
+      waiting,
+      in_reach.size,
+      by_score,
+      owed,
+      amounts,
+      slots[position..],
+      margin,
+    )
+
     group = by_score[waiting[chosen]].group
     owed[group] = max(owed[group] - earns, 0)
     order[position..position + chosen + 1].rotate_right(1)
+
+    prove identical(order[..position], before[..position])
+    prove is_permutation(order[position..], before[position..])
+    prove order[position] == before[position + chosen]
+    proof earlier_choices_stand(position, before, order, by_score, shortfalls, slots, margin)
+    proof choice_ignores_order(
+      order[position],
+      before[position..],
+      order[position..],
+      by_score,
+      amounts,
+      slots[position..],
+      margin,
+    )
+    prove is_rightly_filled(position, order, by_score, shortfalls, slots, margin)
   }
 
   order
@@ -81,6 +134,11 @@ fn count_in_reach(waiting: [Size], by_score: [Contender], margin: Margin) -> Siz
 
 // Returns the place in `in_reach` of the item that gets the first of `slots`.
 fn choose(in_reach: [Size], by_score: [Contender], owed: [Balance], slots: [Attention]) -> Size {
+  proved require in_reach.size > 0 and slots.size > 0
+  proved require every index in in_reach { index < by_score.size }
+  proved require every contender in by_score { contender.group < owed.size }
+
+  claim is_pick(result, in_reach, by_score, owed, slots)
   claim result < in_reach.size
   claim every at in 0..result {
     owed[by_score[in_reach[at]].group] < owed[by_score[in_reach[result]].group]
@@ -148,6 +206,116 @@ pub spec fn is_neediest(
   every rival in by_score {
     if by_score[0].score - rival.score <= margin {
       shortfalls[rival.group] <= max(shortfalls[by_score[top].group], 0)
+    }
+  }
+}
+
+// Whether position `at` went to the right item, given the items above it and those that were left.
+pub spec fn is_rightly_filled(
+  at: Int,
+  order: [Size],
+  by_score: [Contender],
+  shortfalls: [Balance],
+  slots: [Attention],
+  margin: Margin,
+) -> Bool {
+  opaque
+  owed = owed_after(order[..at], by_score, shortfalls, slots)
+  is_choice(order[at], order[at..], by_score, owed, slots[at..], margin)
+}
+
+// Whether `chosen` is the waiting item that should get the first of `slots`.
+pub spec fn is_choice(
+  chosen: Int,
+  waiting: [Size],
+  by_score: [Contender],
+  owed: [Int],
+  slots: [Attention],
+  margin: Margin,
+) -> Bool {
+  opaque
+  every first in waiting {
+    every needy in waiting {
+      if (every other in waiting { first <= other })
+          and has_best_claim(needy, first, waiting, by_score, owed, margin) {
+        items = items_in_reach(needy, first, waiting, by_score, margin)
+        chosen
+          == if slots[0] > 0 and items > slots.count(earns => earns > slots[0]) {
+            needy
+          } else {
+            first
+          }
+      }
+    }
+  }
+}
+
+// Whether `needy` is in reach of `first`, and every other item in reach is owed less, or is owed
+// the same and comes later by score.
+pub spec fn has_best_claim(
+  needy: Int,
+  first: Int,
+  waiting: [Size],
+  by_score: [Contender],
+  owed: [Int],
+  margin: Margin,
+) -> Bool {
+  most = owed[by_score[needy].group]
+  by_score[first].score - by_score[needy].score <= margin and every other in waiting {
+    if by_score[first].score - by_score[other].score <= margin {
+      owed[by_score[other].group] < most or (owed[by_score[other].group] == most and needy <= other)
+    }
+  }
+}
+
+// How many items of `needy`'s group are waiting within the margin of `first`.
+pub spec fn items_in_reach(
+  needy: Int,
+  first: Int,
+  waiting: [Size],
+  by_score: [Contender],
+  margin: Margin,
+) -> Int {
+  waiting.count(
+    other => by_score[other].group == by_score[needy].group
+      and by_score[first].score - by_score[other].score <= margin
+  )
+}
+
+// What each group would still be owed, if the positions above were all seen.
+pub spec fn owed_after(
+  above: [Size],
+  by_score: [Contender],
+  shortfalls: [Balance],
+  slots: [Attention],
+) -> [Int] {
+  range_list(0, shortfalls.size)
+    .map(group => max(shortfalls[group].units - given_to(group, above, by_score, slots), 0))
+}
+
+pub spec fn given_to(group: Int, above: [Size], by_score: [Contender], slots: [Attention]) -> Int {
+  last = above.last() else return 0
+  at = above.size - 1
+  is_own = by_score.get(last) is some(contender) and contender.group == group
+  given_to(group, above[..at], by_score, slots)
+    + if is_own and at < slots.size { slots[at].units } else { 0 }
+}
+
+// Whether `chosen` is the place in `in_reach` of the first item whose group is owed the most, if
+// the position is worth its taking, and is otherwise 0.
+spec fn is_pick(
+  chosen: Int,
+  in_reach: [Size],
+  by_score: [Contender],
+  owed: [Balance],
+  slots: [Attention],
+) -> Bool {
+  every at, needy in in_reach {
+    most = owed[by_score[needy].group]
+    if (every other in in_reach { owed[by_score[other].group] <= most })
+        and (every other in in_reach[..at] { owed[by_score[other].group] < most }) {
+      items = in_reach.count(other => by_score[other].group == by_score[needy].group)
+      chosen == if slots[0] > 0 and items > slots.count(earns => earns > slots[0]) { at } else { 0 }
     }
   }
 }

@@ -1,0 +1,104 @@
+// Lemmas for the claims about who gets each position.
+part of ordering
+
+// Who gets a position doesn't depend on the order of the items that are waiting for it.
+proof fn choice_ignores_order(
+  chosen: Int,
+  before: [Size],
+  after: [Size],
+  by_score: [Contender],
+  owed: [Int],
+  slots: [Attention],
+  margin: Margin,
+) {
+  require is_permutation(after, before), slots.size > 0
+  require every index in before { index < by_score.size }
+  require every contender in by_score { contender.group < owed.size }
+  require is_choice(chosen, before, by_score, owed, slots, margin)
+
+  claim is_choice(chosen, after, by_score, owed, slots, margin)
+
+  permutation_has_same_items(after, before)
+  prove every first in before {
+    every needy in before {
+      items_in_reach(needy, first, after, by_score, margin)
+        == items_in_reach(needy, first, before, by_score, margin)
+    }
+  }
+}
+
+// Moving a waiting item up leaves the positions above it rightly filled.
+proof fn earlier_choices_stand(
+  position: Int,
+  before: [Size],
+  after: [Size],
+  by_score: [Contender],
+  shortfalls: [Balance],
+  slots: [Attention],
+  margin: Margin,
+) {
+  require 0 <= position < slots.size <= before.size, after.size == before.size
+  require identical(after[..position], before[..position])
+  require is_permutation(after[position..], before[position..])
+  require every index in before { index < by_score.size }
+  require every index in after { index < by_score.size }
+  require every contender in by_score { contender.group < shortfalls.size }
+  require every at in 0..position {
+    is_rightly_filled(at, before, by_score, shortfalls, slots, margin)
+  }
+
+  claim every at in 0..position {
+    is_rightly_filled(at, after, by_score, shortfalls, slots, margin)
+  } by {
+    prove identical(after[..at], before[..at]) and after[at] == before[at]
+    prove identical(after[at..], before[at..position] + after[position..])
+    prove identical(before[at..], before[at..position] + before[position..])
+    prove is_permutation(after[at..], before[at..])
+    choice_ignores_order(
+      before[at],
+      before[at..],
+      after[at..],
+      by_score,
+      owed_after(before[..at], by_score, shortfalls, slots),
+      slots[at..],
+      margin,
+    )
+  }
+}
+
+// The waiting items are in score order, so those in reach are the first `reach` of them.
+proof fn choice_in_reach(
+  chosen: Int,
+  waiting: [Size],
+  reach: Int,
+  by_score: [Contender],
+  owed: [Balance],
+  amounts: [Int],
+  slots: [Attention],
+  margin: Margin,
+) {
+  require 0 <= chosen < reach <= waiting.size, slots.size > 0, amounts.size == owed.size
+  require every index in waiting { index < by_score.size }
+  require every contender in by_score { contender.group < owed.size }
+  require every group, amount in owed { amounts[group] == amount.units }
+  require every j in 0..waiting.size {
+    every i in 0..j { waiting[i] < waiting[j] }
+  }
+
+  require every at, index in waiting {
+    (at < reach) == (by_score[waiting[0]].score - by_score[index].score <= margin)
+  }
+
+  require is_pick(chosen, waiting[..reach], by_score, owed, slots)
+
+  claim is_choice(waiting[chosen], waiting, by_score, amounts, slots, margin)
+
+  prove every needy in waiting {
+    items_in_reach(needy, waiting[0], waiting, by_score, margin)
+      == waiting[..reach].count(other => by_score[other].group == by_score[needy].group)
+  } by {
+    prove items_in_reach(needy, waiting[0], waiting[reach..], by_score, margin) == 0
+    prove items_in_reach(needy, waiting[0], waiting[..reach], by_score, margin)
+      == waiting[..reach].count(other => by_score[other].group == by_score[needy].group)
+  }
+}

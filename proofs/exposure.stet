@@ -1,0 +1,175 @@
+// Lemmas that carry what core/ordering.stet claims of indexes over to the placements.
+part of exposure
+
+// Whether `order`, `contenders` and `shortfalls` describe these placements.
+spec fn describes(
+  controller: Controller,
+  placements: [Placement],
+  order: [Size],
+  contenders: [Contender],
+  shortfalls: [Balance],
+) -> Bool {
+  order.size == placements.size
+    and contenders.size == placements.size
+    and (every contender in contenders { contender.group < shortfalls.size })
+    and every at, placement in placements {
+      order[at] < contenders.size
+        and placement.plain_position == order[at]
+        and placement.item.score == contenders[order[at]].score
+        and controller.accounts().position(placement.item.group) == contenders[order[at]].group
+        and controller.shortfall_of(placement.item) == shortfalls[contenders[order[at]].group].units
+    }
+}
+
+proof fn rule_carries_over(
+  controller: Controller,
+  placements: [Placement],
+  order: [Size],
+  contenders: [Contender],
+  shortfalls: [Balance],
+) {
+  spec slots = controller.attention.first_items(placements.size)
+
+  require describes(controller, placements, order, contenders, shortfalls)
+  require every at in 0..slots.size {
+    ordering.is_rightly_filled(at, order, contenders, shortfalls, slots, controller.margin)
+  }
+
+  require every j in slots.size..order.size {
+    every i in slots.size..j { order[i] < order[j] }
+  }
+
+  claim every at in 0..placements.size { controller.is_rightly_filled(at, placements) }
+
+  prove every at in 0..slots.size { controller.is_rightly_filled(at, placements) } by {
+    slot_carries_over(controller, placements, order, contenders, shortfalls, at)
+  }
+
+  prove every at in slots.size..placements.size { controller.is_rightly_filled(at, placements) }
+}
+
+proof fn slot_carries_over(
+  controller: Controller,
+  placements: [Placement],
+  order: [Size],
+  contenders: [Contender],
+  shortfalls: [Balance],
+  at: Int,
+) {
+  spec slots = controller.attention.first_items(placements.size)
+
+  require describes(controller, placements, order, contenders, shortfalls), 0 <= at < slots.size
+  require ordering.is_rightly_filled(at, order, contenders, shortfalls, slots, controller.margin)
+
+  claim controller.is_rightly_filled(at, placements)
+
+  owed = ordering.owed_after(order[..at], contenders, shortfalls, slots)
+  margin = controller.margin
+  prove every j in at..placements.size {
+    controller.still_owed(placements[j].item, placements[..at]) == owed[contenders[order[j]].group]
+  } by {
+    given_carries_over(
+      controller,
+      placements,
+      order,
+      contenders,
+      shortfalls,
+      j,
+      at,
+      range_list(0, at),
+    )
+  }
+
+  prove every f in at..placements.size {
+    every n in at..placements.size {
+      controller.is_worth_taking(at, placements[n], placements[f], placements)
+        == (slots[at] > 0
+          and ordering.items_in_reach(order[n], order[f], order[at..], contenders, margin)
+            > slots[at..].count(earns => earns > slots[at]))
+    }
+  } by {
+    count_carries_over(controller, placements, order, contenders, shortfalls, n, f, at)
+  }
+
+  prove every f in at..placements.size {
+    every n in at..placements.size {
+      if controller.has_best_claim(
+        placements[n],
+        placements[f],
+        placements[..at],
+        placements[at..],
+      ) {
+        ordering.has_best_claim(order[n], order[f], order[at..], contenders, owed, margin)
+      }
+    }
+  }
+
+  prove ordering.is_choice(order[at], order[at..], contenders, owed, slots[at..], margin)
+  prove every f in at..placements.size {
+    every n in at..placements.size {
+      if (every j in at..placements.size { order[f] <= order[j] })
+          and ordering.has_best_claim(order[n], order[f], order[at..], contenders, owed, margin) {
+        order[at]
+          == if controller.is_worth_taking(at, placements[n], placements[f], placements) {
+            order[n]
+          } else {
+            order[f]
+          }
+      }
+    }
+  }
+}
+
+proof fn given_carries_over(
+  controller: Controller,
+  placements: [Placement],
+  order: [Size],
+  contenders: [Contender],
+  shortfalls: [Balance],
+  own: Int,
+  at: Int,
+  seen: [Int],
+) {
+  spec slots = controller.attention.first_items(placements.size)
+
+  require describes(controller, placements, order, contenders, shortfalls)
+  require 0 <= own < placements.size, 0 <= at <= slots.size, every i in 0..at { seen.has(i) }
+
+  claim earned_by(placements[own].item.group, placements[..at], controller.attention, seen)
+    == ordering.given_to(contenders[order[own]].group, order[..at], contenders, slots)
+
+  if at > 0 {
+    given_carries_over(controller, placements, order, contenders, shortfalls, own, at - 1, seen)
+  }
+}
+
+proof fn count_carries_over(
+  controller: Controller,
+  placements: [Placement],
+  order: [Size],
+  contenders: [Contender],
+  shortfalls: [Balance],
+  needy: Int,
+  first: Int,
+  at: Int,
+) {
+  require describes(controller, placements, order, contenders, shortfalls)
+  require 0 <= needy < placements.size, 0 <= first < placements.size, 0 <= at <= placements.size
+
+  claim placements[at..].count(
+    other => other.item.group == placements[needy].item.group
+      and controller.is_in_reach(other, placements[first])
+  )
+    == ordering.items_in_reach(
+      order[needy],
+      order[first],
+      order[at..],
+      contenders,
+      controller.margin,
+    )
+  decreases placements.size - at
+
+  if at < placements.size {
+    count_carries_over(controller, placements, order, contenders, shortfalls, needy, first, at + 1)
+  }
+}

@@ -18,6 +18,7 @@
 10. No list gives up more relevance than my margin, at any one position or as a mean weighted by attention.
 11. A ranking's `boost`, `plain_position` and `relevance_lost` are true of that ranking.
 12. Every position is filled as README.md's "The order" says, so a group that's behind does get its boost.
+13. No input makes a call panic.
 
 ## Other rules
 - If every eligible group has a share of 0, each is due just what it received, so none falls behind.

@@ -57,7 +57,7 @@ Numbers are exact decimals: scores have nine places and reach about ±9.2 billio
 A round costs a sort, a copy of the accounts, and up to a pass over the list for each position with attention. bench/main.stet measured 8 µs for 100 items and 10 positions, 2.5 ms for 10,000 items and 100 positions, and 0.8 s for a million items.
 
 ## What's proved
-For every call that returns:
+- No call panics or loops forever, whatever it's given, unless memory runs out.
 - A ranking has exactly the items supplied, and `rank` fails only for an unknown group.
 - An item is above a better one only if they're in different groups, their scores are within the margin, and its own group is behind.
 - Every position is filled as "The order" says above. Equal scores stay in the order supplied, unless another group that's behind is boosted past them.
@@ -73,4 +73,3 @@ For every call that returns:
 ## What's only tested
 - That attention tracks the shares over many rounds.
 - JSON.
-- That no call panics. Some indexes and sums are checked at run time.

@@ -6,6 +6,9 @@
 
 pub module
 
+must only panic explicitly
+must terminate
+
 part proofs/exposure
 
 import json { Json }
@@ -85,6 +88,8 @@ pub Problem is Shown {
 }
 
 pub type Controller { attention: List<Attention>, margin: Margin, ledger: Ledger }
+  claim fits(@attention)
+
   // The settings stay as they were given, whatever is called.
   claim every method {
     @margin == old @margin
@@ -94,6 +99,7 @@ pub type Controller { attention: List<Attention>, margin: Margin, ledger: Ledger
 
 // Starts with every account at zero.
 pub fn Controller.new(take settings: Settings) -> Controller fails Problem {
+  claim never panics
   claim fails == not fits((old settings).attention)
   claim if fails { fails :too_much_attention }
   claim if succeeds { result.has_settings(old settings) }
@@ -109,6 +115,8 @@ pub fn Controller.new(take settings: Settings) -> Controller fails Problem {
 // what it's owed, or owes, would vanish.
 pub fn Controller.resume(take settings: Settings, accounts: Map<Text, Account>) -> Controller
     fails Problem {
+  claim never panics
+
   spec knows_groups = every group, _ in accounts { (old settings).shares.has(group) }
   spec received = accounts.values().sum(account => account.received.units)
   spec has_room = fits((old settings).attention) and received <= Int.max_value()
@@ -157,6 +165,7 @@ pub fn Controller.accounts(self) -> read Map<Text, Account> { @ledger.accounts }
 // Orders the items by score, and boosts the groups that are behind. This changes no account, so a
 // ranking that's never shown costs nothing.
 pub fn Controller.rank(self, items: [Item]) -> Ranking fails Problem {
+  claim never panics
   claim fails == items.any(item => not @accounts().has(item.group))
   claim if fails {
     fails :unknown_group(group)
@@ -314,6 +323,12 @@ fn place(by_score: [Item], order: [Size]) -> List<Placement> {
   proved require is_permutation(order, range_list(0, by_score.size))
   proved require every index in order { index < by_score.size }
 
+  proved require every j in 0..order.size {
+    every i in 0..j {
+      by_score[order[j]].score.units - by_score[order[i]].score.units <= Int.max_value()
+    }
+  }
+
   claim result.size == order.size
   claim every at, placement in result { identical(placement.item, by_score[order[at]]) }
   claim identical(result.map(placement => placement.plain_position), order)
@@ -337,6 +352,8 @@ fn place(by_score: [Item], order: [Size]) -> List<Placement> {
 // Enters one showing of a ranking, of which the positions in `seen` were seen. A position that's
 // listed twice counts once. Rankings may be recorded late, in any order, and once for each viewer.
 pub fn Controller.record(edit self, ranking: Ranking, seen: [Int]) fails Problem {
+  claim never panics
+
   spec is_valid = seen.all(position => 0 <= position < ranking.placements.size)
     and ranking.placements.all(placement => (old self).accounts().has(placement.item.group))
 

@@ -6,6 +6,10 @@ import ./ordering { Margin, Score }
 
 // Returns, for each score, the least that has to be added to it for the list to be in order.
 pub fn boosts(shown: [Score]) -> List<Margin> {
+  proved require every j in 0..shown.size {
+    every i in 0..j { shown[j].units - shown[i].units <= Int.max_value() }
+  }
+
   claim result.size == shown.size
   claim every at, boost in result { is_best_from(at, shown[at].units + boost.units, shown) }
 
@@ -31,9 +35,11 @@ pub fn boosts(shown: [Score]) -> List<Margin> {
 }
 
 // Returns how much lower the mean score is in `shown` than in `plain`, when each position is
-// weighted by its attention. The sums fit as long as all the attention adds up to an Attention.
+// weighted by its attention.
 pub fn relevance_lost(plain: [Score], shown: [Score], attention: [Attention]) -> Score {
   require plain.size == shown.size
+  proved require is_near(plain, shown, Int.max_value())
+  proved require attention.sum(earns => earns.units) <= Int.max_value()
 
   claim is_mean_loss(result.units, plain, shown, attention.first_items(shown.size))
 
@@ -41,6 +47,8 @@ pub fn relevance_lost(plain: [Score], shown: [Score], attention: [Attention]) ->
   for position, earns in attention.first_items(shown.size) {
     invariant lost == weighted_loss(plain, shown, attention[..position])
     invariant weight == attention[..position].sum(amount => amount.units)
+    invariant 0 <= weight <= Int.max_value()
+    invariant -Int.max_value() * weight <= lost <= Int.max_value() * weight
 
     lost += (i128(plain[position].units) - shown[position].units) * earns.units
     weight += earns.units

@@ -75,8 +75,9 @@ pub fn Ledger.new(take shares: Map<Text, Share>, saved: Map<Text, Account>) -> L
 // Enters one round. `earned` has the attention that each eligible group received, even if that's 0.
 // The other groups are neither owed nor credited anything.
 pub fn Ledger.settle(edit self, earned: Map<Text, Attention>) fails Full {
-  require every group, _ in earned { @shares.has(group) }
+  proved require every group, _ in earned { @shares.has(group) }
 
+  claim never panics
   claim fails == (old @total.units + earned.values().sum(got => got.units) > Int.max_value())
   claim if fails { identical(self, old self) }
   claim identical(@shares, old @shares)
@@ -107,14 +108,18 @@ pub fn Ledger.settle(edit self, earned: Map<Text, Attention>) fails Full {
   round = add_up(earned.values()) else fail Full {}
   total = @total.checked_add(round) else fail Full {}
 
+  prove every at in 0..earned.size { @shares.has(earned.key_at(at)) }
+
   // If no eligible group was promised anything, each is due what it got, and none falls behind.
-  weights = earned.map((group, _) => @shares[group].units)
+  weights = List.filled_by(earned.size, at => @shares[earned.key_at(at)].units)
   dues = Balance(round).split_by_weights(weights) else earned.map((_, got) => Balance(got))
 
   prove weights.sum() == promised
   prove every at, due in dues {
     is_fair_due(due.units, earned.value_at(at).units, round.units, weights[at], promised)
   }
+
+  prove dues.sum() == round and every due in dues { due >= 0 }
 
   for at, due in dues {
     invariant identical(@shares, old @shares) and @total == old @total
@@ -130,6 +135,14 @@ pub fn Ledger.settle(edit self, earned: Map<Text, Attention>) fails Full {
         @accounts.get(group) == (old @accounts).get(group)
       }
     }
+
+    prove dues[at..].sum() >= due
+    prove dues[..at].sum() + due <= round
+    prove @accounts[earned.key_at(at)].due <= @accounts.values().sum(account => account.due)
+    prove earned.values()[at..].sum() >= earned.value_at(at)
+    prove earned.values()[..at].sum() + earned.value_at(at) <= round
+    prove @accounts[earned.key_at(at)].received
+      <= @accounts.values().sum(account => account.received)
 
     edit account = @accounts[earned.key_at(at)]
     account.due += due

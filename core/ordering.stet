@@ -163,6 +163,8 @@ fn choose(in_reach: [Size], by_score: [Contender], owed: [Balance], slots: [Atte
 // Where attention rises further down, as it may at the end of a page, a boost could otherwise cost
 // the group a better position, and leave it further behind in every round.
 fn is_worth_taking(slots: [Attention], items: Size) -> Bool {
+  proved require slots.size > 0
+
   slots[0] > 0 and items > slots.count(earns => earns > slots[0])
 }
 

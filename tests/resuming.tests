@@ -70,3 +70,24 @@ test "accounts and attention that only just fit are accepted" {
 test "a controller with no groups and no positions is accepted" {
   expect Controller(settings_of([], [], margin: 0)).rank([]).placements == []
 }
+
+test "a ranking that's recorded after the settings changed is valued by the new ones" {
+  before = Controller(even_shares())
+  ranking = before.rank(items_of("a1=0.9 b1=0.8 b2=0.7"))
+
+  // The last position earned nothing when the ranking was made.
+  settings = settings_of([("b", 3), ("a", 1), ("c", 4)], [5, 2, 1])
+  var after = Controller.resume(settings, before.accounts())
+  after.record(ranking, seen: [0, 1, 2])
+  expect after.accounts()["a"] == Account { due: 2, received: 5 }
+  expect after.accounts()["b"] == Account { due: 6, received: 3 }
+  expect after.accounts()["c"] == Account { due: 0, received: 0 }
+}
+
+test "a position that the new settings dropped earns nothing" {
+  before = after_one_round()
+  ranking = before.rank(items_of("a1=9 b1=1"))
+  var after = Controller.resume(settings_of([("a", 1), ("b", 1)], [1]), before.accounts())
+  after.record(ranking, seen: [1])
+  expect after.accounts() == before.accounts()
+}

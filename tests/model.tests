@@ -148,3 +148,80 @@ test "numbers of any size are ranked, or refused with nothing changed" (
     }
   }
 }
+
+// Enters one showing as NOTES.md says: each due is rounded down, and the millionths that are left
+// go one at a time to the largest remainder, or on a tie to the group that was ranked higher.
+fn model_record(
+  settings: Settings,
+  ranking: Ranking,
+  seen: [Int],
+  edit accounts: Map<Text, Account>,
+) {
+  var groups = List<Text>(), total = 0
+  for placement in ranking.placements { groups.push_unique(placement.item.group) }
+
+  whole = groups.sum(group => settings.shares[group].units)
+  for position, earns in settings.attention.first_items(ranking.placements.size) {
+    if not seen.has(position) { continue }
+    edit account = accounts[ranking.placements[position].item.group]
+    account.received += earns
+    if whole == 0 { account.due += earns } else { total += earns.units }
+  }
+
+  if total == 0 { return }
+  var left = total
+  for group in groups {
+    part = total * settings.shares[group].units / whole
+    accounts[group].due += Attention.units(part)
+    left -= part
+  }
+
+  groups.sort_by(group => -(total * settings.shares[group].units % whole))
+  for group in groups[..left] { accounts[group].due += 0.000001 }
+}
+
+// A report is about any ranking so far, counted back from the latest.
+type Step = rank(List<Offer>) | report(Small, List<Small>) | resume(Setup)
+
+test "late reports, repeated viewers and new settings follow the model" (
+  setup: Setup,
+  first: List<Offer>,
+  steps: List<Step>,
+) {
+  var settings = setup.settings(), controller = Controller(settings)
+  var model = Map.of(Group.all, group => (Text(group.name), Account { due: 0, received: 0 }))
+  var rankings: List<Ranking> = [controller.rank(items_for(first))]
+  for step in steps {
+    match step {
+      :rank(offers) => {
+        items = items_for(offers)
+        ranking = controller.rank(items)
+        expect ranking.placements.map(placement => placement.item)
+          == model_order(settings, model, items)
+
+        check_rules(settings, items, ranking)
+        check_adjustments(settings, items, ranking)
+        rankings.insert(0, ranking)
+      }
+      :report(age, positions) => {
+        ranking = rankings[age % rankings.size]
+        size = ranking.placements.size
+        seen = positions.map(position => Int(position))
+        if seen.first_where(position => position >= size) is some(position) {
+          expect controller.record(ranking, seen) fails :no_such_position(position)
+          expect controller.accounts() == model
+        }
+
+        valid = seen.filter(position => position < size)
+        controller.record(ranking, valid)
+        model_record(settings, ranking, valid, edit model)
+      }
+      :resume(next) => {
+        settings = next.settings()
+        controller = Controller.resume(settings, controller.accounts())
+      }
+    }
+
+    expect controller.accounts() == model
+  }
+}

@@ -1,13 +1,14 @@
 // Checks what the controller is for: that over many rounds, attention follows the shares.
-import exposure { Balance, Controller, Item, Score, Share }
+import exposure { Attention, Balance, Controller, Item, Ranking, Score, Share }
 import random
 import ./helpers { items_of, settings_of, shortfalls, show }
 
 // One list's worth of attention, in these tests.
 const whole_list: Balance = 2
+const falling: [Attention; 4] = [1, 0.5, 0.3, 0.2]
 
 fn market(shares: List<(Text, Share)>) -> Controller {
-  Controller(settings_of(shares, [1, 0.5, 0.3, 0.2], margin: 0.1))
+  Controller(settings_of(shares, falling, margin: 0.1))
 }
 
 // Each group has four items, and is a little worse than the group before it.
@@ -35,6 +36,99 @@ test "with close scores, nobody falls two lists behind" (weights: [Weight; 3], s
     controller.record(ranking, seen: List.filled_by(rng.below(6), position => position))
     expect shortfalls(controller).all(shortfall => shortfall < whole_list * 2)
   }
+}
+
+data Traffic {
+  // How many more lists are ranked before a list's feedback arrives.
+  delay: Size = 0,
+  viewers: Size = 1,
+
+  // If this is set, each group leaves or comes back about once in this many rounds.
+  stay: Size? = none,
+}
+
+// The most attention that can be given out before a ranking takes any of it into account.
+fn Traffic.in_flight(self) -> Balance { whole_list * ((@delay + 1) * @viewers) }
+
+// Returns the furthest that any of four groups was ever behind. The run grows with the delay, so
+// that a steady drift passes the limit whatever the traffic.
+fn worst_shortfall(
+  weights: [Weight; 4],
+  traffic: Traffic,
+  seed: u8,
+  attention: [Attention] = falling,
+  rounds: Size = 150,
+) -> Balance {
+  groups = ["a", "b", "c", "d"]
+  shares = List.filled_by(4, at => (Text(groups[at]), Share(weights[at])))
+  var controller = Controller(settings_of(shares, attention, margin: 0.1))
+  var rng = random.new(seed), is_present = [true; 4]
+  var unreported = Deque<Ranking>(), worst: Balance = 0
+  for _ in 0..rounds * (traffic.delay + 1) {
+    if traffic.stay is some(stay) {
+      for edit is_here in is_present {
+        if rng.below(stay) == 0 { is_here = not is_here }
+      }
+    }
+
+    offers = close_offers(groups, edit rng).filter(item => is_present[item.group[0] - 'a'])
+    unreported.push_back(controller.rank(offers))
+    if unreported.size <= traffic.delay { continue }
+
+    ranking = unreported.pop_front() else panic("a ranking was just added")
+    for _ in 0..traffic.viewers {
+      depth = min(rng.below(6), ranking.placements.size)
+      controller.record(ranking, seen: List.filled_by(depth, position => position))
+      for shortfall in shortfalls(controller) { worst = max(worst, shortfall) }
+    }
+  }
+
+  worst
+}
+
+type Delay = Int where 1 <= it <= 5
+type Viewers = Int where 2 <= it <= 8
+type Stay = Int where 2 <= it <= 40
+
+test "with late feedback, nobody falls behind by twice what's in flight" (
+  weights: [Weight; 4],
+  delay: Delay,
+  seed: u8,
+) {
+  traffic = Traffic { delay }
+  expect worst_shortfall(weights, traffic, seed) < traffic.in_flight() * 2
+}
+
+test "with several viewers of each list, nobody falls behind by twice what's in flight" (
+  weights: [Weight; 4],
+  viewers: Viewers,
+  seed: u8,
+) {
+  traffic = Traffic { viewers }
+  expect worst_shortfall(weights, traffic, seed) < traffic.in_flight() * 2
+}
+
+// The limit is wider, since a group can keep meeting a rival who's owed even more.
+test "with four groups that come and go, nobody falls three lists behind" (
+  weights: [Weight; 4],
+  stay: Stay,
+  seed: u8,
+) {
+  expect worst_shortfall(weights, Traffic { stay }, seed, rounds: 400) < whole_list * 3
+}
+
+test "with attention that rises or has gaps, nobody falls two lists behind" (
+  weights: [Weight; 4],
+  seed: u8,
+) {
+  attention: [Attention; 4] = each([0.2, 0.3, 0.5, 1], [0.7, 0.3, 0.2, 0.8], [0, 1, 0, 1])
+  expect worst_shortfall(weights, Traffic {}, seed, attention) < whole_list * 2
+}
+
+test "nobody drifts behind in a long run with delays, crowds and absences" {
+  traffic = Traffic { delay: 2, viewers: 3, stay: each(2, 50) }
+  weights: [Weight; 4] = each([1, 1, 1, 1], [0, 1, 3, 9], [9, 3, 1, 0])
+  expect worst_shortfall(weights, traffic, seed: 1, rounds: 10_000) < traffic.in_flight() * 3
 }
 
 test "a group that's out of reach doesn't stop the others from getting their shares" {

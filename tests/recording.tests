@@ -1,4 +1,4 @@
-import exposure { Account, Attention, Controller }
+import exposure { Account, Attention, Controller, Problem }
 import ./helpers { ids, items_of, settings_of, shortfalls }
 
 fn even_pair() -> Controller {
@@ -108,4 +108,11 @@ test "the last millionth goes to the largest remainder, wherever it was ranked" 
   // The exact dues are 5.71, 2.86 and 1.43 millionths.
   var controller = Controller(settings_of([("a", 4), ("b", 2), ("c", 1)], [0.00001]))
   expect dues_after(edit controller, "c1=3 a1=2 b1=1") == [6, 3, 1]
+}
+
+test "a problem says what was wrong" {
+  expect "{Problem.unknown_group("z")}" == `the group "z" has no share in the settings`
+  expect "{Problem.no_such_position(-1)}" == "the ranking has no position -1"
+  expect "{Problem.too_much_attention}" == "the attention adds up to more than an account can hold"
+  expect "{Problem.unbalanced_accounts}" == "the saved accounts' shortfalls don't add up to zero"
 }

@@ -91,3 +91,24 @@ test "a position that the new settings dropped earns nothing" {
   after.record(ranking, seen: [1])
   expect after.accounts() == before.accounts()
 }
+
+test "any settings, ranking and accounts read back from JSON exactly" (
+  settings: Settings,
+  ranking: Ranking,
+) {
+  read_settings = json.decode<Settings>(json.encode(settings))
+  expect read_settings == settings and read_settings.shares.keys() == settings.shares.keys()
+  expect json.decode<Ranking>(json.encode(ranking)) == ranking
+}
+
+// Callers keep these across upgrades, so a renamed field would lose their accounts.
+test "a ranking and accounts that were saved earlier can still be read" {
+  saved = concat([
+    `{"placements":[{"item":{"id":"b1","group":"b","score":0.85},"plain_position":1,"boost":0.05},`,
+    `{"item":{"id":"a1","group":"a","score":0.9},"plain_position":0,"boost":0}],`,
+    `"relevance_lost":0.016666667,`,
+    `"accounts":{"a":{"due":0.75,"received":1},"b":{"due":0.75,"received":0.5}}}`,
+  ])
+
+  expect json.decode<Ranking>(saved) == after_one_round().rank(items_of("a1=0.9 b1=0.85"))
+}

@@ -16,13 +16,13 @@ pub fn boosts(shown: [Score]) -> List<Margin> {
   var amounts = List.filled(shown.size, Margin(0))
   var best_below = Score.units(Int.min_value())
   for position, score in reverse shown {
-    invariant amounts.size == shown.size
     invariant if position < shown.size {
       is_best_from(position, best_below.units, shown)
     } else {
       best_below.units == Int.min_value()
     }
 
+    // The boosts from `position` down are finished.
     invariant every at in position..shown.size {
       is_best_from(at, shown[at].units + amounts[at].units, shown)
     }
@@ -47,7 +47,6 @@ pub fn relevance_lost(plain: [Score], shown: [Score], attention: [Attention]) ->
   for position, earns in attention.first_items(shown.size) {
     invariant lost == weighted_loss(plain, shown, attention[..position])
     invariant weight == attention[..position].sum(amount => amount.units)
-    invariant 0 <= weight <= Int.max_value()
     invariant -Int.max_value() * weight <= lost <= Int.max_value() * weight
 
     lost += (i128(plain[position].units) - shown[position].units) * earns.units

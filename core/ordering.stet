@@ -63,8 +63,6 @@ pub fn balance(
       is_neediest(order[0], by_score, shortfalls, margin)
     }
 
-    invariant owed.size == shortfalls.size and order.size == by_score.size
-    invariant every index in order { index < by_score.size }
     invariant every group, amount in owed {
       amount.units
         == max(shortfalls[group].units - given_to(group, order[..position], by_score, slots), 0)
@@ -76,7 +74,6 @@ pub fn balance(
 
     spec before = order
     spec amounts = owed_after(order[..position], by_score, shortfalls, slots)
-    prove every group, amount in owed { amounts[group] == amount.units }
 
     waiting = order[position..]
     in_reach = waiting[..count_in_reach(waiting, by_score, margin)]
@@ -110,7 +107,6 @@ pub fn balance(
       slots[position..],
       margin,
     )
-    prove is_rightly_filled(position, order, by_score, shortfalls, slots, margin)
   }
 
   order

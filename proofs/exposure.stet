@@ -21,6 +21,7 @@ spec fn describes(
     }
 }
 
+// If the indexes are in the right order, so are the placements.
 proof fn rule_carries_over(
   controller: Controller,
   placements: [Placement],
@@ -44,10 +45,9 @@ proof fn rule_carries_over(
   prove every at in 0..slots.size { controller.is_rightly_filled(at, placements) } by {
     slot_carries_over(controller, placements, order, contenders, shortfalls, at)
   }
-
-  prove every at in slots.size..placements.size { controller.is_rightly_filled(at, placements) }
 }
 
+// The same, for one position that has attention.
 proof fn slot_carries_over(
   controller: Controller,
   placements: [Placement],
@@ -120,6 +120,7 @@ proof fn slot_carries_over(
   }
 }
 
+// A group is given the same attention above `at`, whether it's known by its name or by its index.
 proof fn given_carries_over(
   controller: Controller,
   placements: [Placement],
@@ -143,6 +144,7 @@ proof fn given_carries_over(
   }
 }
 
+// It has the same number of items in reach, too.
 proof fn count_carries_over(
   controller: Controller,
   placements: [Placement],

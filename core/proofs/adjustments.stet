@@ -33,9 +33,7 @@ proof fn not_all_above(plain: [Score], shown: [Score], at: Int) {
 
   bar = plain[at]
   prove plain[..at + 1].count(score => score >= bar) == at + 1
-  prove plain.count(score => score >= bar) > at
   prove shown.count(score => score >= bar) > at
-  prove shown[at..].count(score => score >= bar) > 0
 }
 
 // Nor do the scores from `at` down fit in the positions below it.
@@ -47,9 +45,7 @@ proof fn not_all_below(plain: [Score], shown: [Score], at: Int) {
 
   bar = plain[at]
   prove plain[at..].count(score => score <= bar) == plain.size - at
-  prove plain.count(score => score <= bar) >= plain.size - at
   prove shown.count(score => score <= bar) >= plain.size - at
-  prove shown[..at + 1].count(score => score <= bar) > 0
 }
 
 // A weighted sum of gaps is no more than the largest gap allows.
@@ -64,6 +60,7 @@ proof fn loss_is_bounded(plain: [Score], shown: [Score], slots: [Attention], mar
   }
 }
 
+// So the mean is within the margin, even after it's rounded.
 pub proof fn mean_is_near(
   mean: Int,
   plain: [Score],
@@ -96,11 +93,6 @@ pub proof fn plain_is_best(plain: [Score], shown: [Score], slots: [Attention]) {
     at = slots.size - 1
     plain_is_best(plain, shown, slots[..at])
     top_is_best(plain, shown, at)
-    top_is_best(plain, shown, slots.size)
-    prove never_rises(slots[..at])
-    prove top_gap(plain, shown, slots.size)
-      == top_gap(plain, shown, at) + plain[at].units - shown[at].units
-    prove weighted_loss(plain, shown, slots[..at]) >= slots[at].units * top_gap(plain, shown, at)
   }
 }
 
@@ -111,7 +103,7 @@ spec fn top_gap(plain: [Score], shown: [Score], count: Int) -> Int {
   plain[..count].sum(score => score.units) - shown[..count].sum(score => score.units)
 }
 
-// The proof compares how far each list's scores rise above the last of the best `count`.
+// No `count` of the scores add up to more than the best `count` do.
 proof fn top_is_best(plain: [Score], shown: [Score], count: Int) {
   require is_permutation(shown, plain), 0 <= count <= shown.size, shown.size == plain.size
   require every j in 0..plain.size {
@@ -122,16 +114,13 @@ proof fn top_is_best(plain: [Score], shown: [Score], count: Int) {
 
   if count > 0 {
     bar = plain[count - 1].units
+
+    // Both lists rise above the bar by the same total, and plain order has all of that at its top.
     permutation_sum(shown, plain, score => max(score.units - bar, 0))
     prove plain[count..].sum(score => max(score.units - bar, 0)) == 0
-    prove shown[count..].sum(score => max(score.units - bar, 0)) >= 0
     prove plain[..count].sum(score => max(score.units - bar, 0))
       == plain[..count].sum(score => score.units - bar)
     prove shown[..count].sum(score => max(score.units - bar, 0))
       >= shown[..count].sum(score => score.units - bar)
-    prove plain[..count].sum(score => score.units - bar)
-      == plain[..count].sum(score => score.units) - count * bar
-    prove shown[..count].sum(score => score.units - bar)
-      == shown[..count].sum(score => score.units) - count * bar
   }
 }

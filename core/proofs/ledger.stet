@@ -1,7 +1,7 @@
 // Lemmas for the ledger's claims.
 part of ledger
 
-// Listing the saved accounts under other keys, with empty ones among them, keeps their sum.
+// Looking up each key adds up the saved accounts that have one of those keys.
 proof fn sum_by_keys(keys: [Text], saved: Map<Text, Account>, amount: fn(Account) -> Int) {
   require keys.all_distinct(key => key)
 
@@ -11,24 +11,10 @@ proof fn sum_by_keys(keys: [Text], saved: Map<Text, Account>, amount: fn(Account
   if keys.last() is some(last) {
     earlier = keys[..keys.size - 1]
     sum_by_keys(earlier, saved, amount)
-    prove not earlier.has(last)
-    if saved.position(last) is some(at) {
-      sum_differs_at(
-        saved.entry_list(),
-        at,
-        entry => if keys.has(entry.key) { amount(entry.value) } else { 0 },
-        entry => if earlier.has(entry.key) { amount(entry.value) } else { 0 },
-      )
-    } else {
-      sum_same(
-        saved.entry_list(),
-        entry => if keys.has(entry.key) { amount(entry.value) } else { 0 },
-        entry => if earlier.has(entry.key) { amount(entry.value) } else { 0 },
-      )
-    }
   }
 }
 
+// Listing the saved accounts in another order, with empty ones among them, keeps their sum.
 proof fn carried_sum(
   accounts: Map<Text, Account>,
   saved: Map<Text, Account>,
@@ -47,8 +33,4 @@ proof fn carried_sum(
     accounts.values().map(amount),
     keys.map(key => if saved.get(key) is some(account) { amount(account) } else { 0 }),
   )
-
-  prove every entry in saved.entry_list() { keys.has(entry.key) }
-  prove saved.entry_list().sum(entry => if keys.has(entry.key) { amount(entry.value) } else { 0 })
-    == saved.values().sum(amount)
 }

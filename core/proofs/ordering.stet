@@ -17,14 +17,6 @@ proof fn choice_ignores_order(
   require is_choice(chosen, before, by_score, owed, slots, margin)
 
   claim is_choice(chosen, after, by_score, owed, slots, margin)
-
-  permutation_has_same_items(after, before)
-  prove every first in before {
-    every needy in before {
-      items_in_reach(needy, first, after, by_score, margin)
-        == items_in_reach(needy, first, before, by_score, margin)
-    }
-  }
 }
 
 // Moving a waiting item up leaves the positions above it rightly filled.
@@ -50,10 +42,6 @@ proof fn earlier_choices_stand(
   claim every at in 0..position {
     is_rightly_filled(at, after, by_score, shortfalls, slots, margin)
   } by {
-    prove identical(after[..at], before[..at]) and after[at] == before[at]
-    prove identical(after[at..], before[at..position] + after[position..])
-    prove identical(before[at..], before[at..position] + before[position..])
-    prove is_permutation(after[at..], before[at..])
     choice_ignores_order(
       before[at],
       before[at..],
@@ -95,10 +83,6 @@ proof fn choice_in_reach(
 
   prove every needy in waiting {
     items_in_reach(needy, waiting[0], waiting, by_score, margin)
-      == waiting[..reach].count(other => by_score[other].group == by_score[needy].group)
-  } by {
-    prove items_in_reach(needy, waiting[0], waiting[reach..], by_score, margin) == 0
-    prove items_in_reach(needy, waiting[0], waiting[..reach], by_score, margin)
       == waiting[..reach].count(other => by_score[other].group == by_score[needy].group)
   }
 }

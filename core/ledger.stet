@@ -28,6 +28,7 @@ pub type Ledger {
   pub readonly total: Attention,
 }
   claim every group: Text { @shares.has(group) == @accounts.has(group) }
+  claim identical(@accounts.keys(), @shares.keys())
   claim @accounts.values().sum(account => account.received) == @total
   claim @accounts.values().sum(account => account.due) == @total
 
@@ -48,7 +49,6 @@ pub fn Ledger.new(take shares: Map<Text, Share>, saved: Map<Text, Account>) -> L
   claim succeeds == (received <= Int.max_value() and due == received)
 
   claim if succeeds { identical(result.shares, old shares) }
-  claim if succeeds { identical(result.accounts.keys(), (old shares).keys()) }
   claim if succeeds {
     every group, account in result.accounts {
       if saved.has(group) {
@@ -124,6 +124,7 @@ pub fn Ledger.settle(edit self, earned: Map<Text, Attention>) fails Full {
   for at, due in dues {
     invariant identical(@shares, old @shares) and @total == old @total
     invariant every group: Text { @accounts.has(group) == (old @accounts).has(group) }
+    invariant identical(@accounts.keys(), (old @accounts).keys())
     invariant @accounts.values().sum(account => account.due) == @total + dues[..at].sum()
     invariant @accounts.values().sum(account => account.received)
       == @total + earned.values()[..at].sum()

@@ -50,26 +50,48 @@ Numbers are exact decimals: scores have nine places and reach about ±9.2 billio
 ## How it decides
 **The account.** A group is eligible in a round if it has an item in the list. The attention that was seen is due to the eligible groups in proportion to their shares, so shares needn't add up to 1.
 
-**The order.** Positions are filled from the top. Each goes to the group that's owed the most, among those with an item within the margin of the best item that's left. If none of them is owed anything, or there's a tie, it goes by score. The position's attention comes off what its group is owed, so a boost ends once this list would pay the group back. No boost is given for a position that earns nothing, or one that would use up an item that the group needs for a better position further down.
+**The order.** Positions are filled from the top. Each goes to the group that's owed the most, among those with an item within the margin of the best item that's left. If none of them is owed anything, or there's a tie, it goes by score. The position's attention comes off what its group is owed, so a boost ends once this list would pay the group back. No boost is given for a position that earns nothing, or one that would use up an item that the group needs for a better position further down. Those positions go by score.
 
-**What to expect.** It corrects after the fact, so a group usually trails its promise by a small, steady amount. The margin always wins over a share: a group with too few items, or with scores out of reach, falls further behind, and is paid back when it can be. The choice is greedy, so if the shares can only just be met within the margin, it may miss them slightly.
+**What to expect.** It corrects after the fact, so a group usually trails its promise by a small, steady amount. That grows with late feedback and with the viewers of each list, since a ranking only knows what's been recorded. The margin always wins over a share: a group with too few items, or with scores out of reach, falls further behind, and is paid back when it can be. The choice is greedy, so if the shares can only just be met within the margin, it may miss them slightly.
 
 A round costs a sort, a copy of the accounts, and up to a pass over the list for each position with attention. bench/main.stet measured 8 µs for 100 items and 10 positions, 2.5 ms for 10,000 items and 100 positions, and 0.8 s for a million items.
 
 ## What's proved
-- No call panics or loops forever, whatever it's given, unless memory runs out.
-- A ranking has exactly the items supplied, and `rank` fails only for an unknown group.
-- An item is above a better one only if they're in different groups, their scores are within the margin, and its own group is behind.
-- Every position is filled as "The order" says above. Equal scores stay in the order supplied, unless another group that's behind is boosted past them.
-- If the top position earns attention and no other earns more, no group that could reach it is owed more than the group that gets it.
-- An item's `plain_position` is its place in score order, with equal scores as they were supplied. Its `boost` is the gap to the best score below it, or 0, and is never more than the margin.
-- A list never loses more relevance than the margin, and each position's score is within the margin of what score order would put there. `relevance_lost` is that loss, weighted by attention, to the nearest billionth. It's only negative if attention rises further down.
+These hold for every input. The proofs rely on the claims of Stet's standard library, such as those of its sort and its division of an amount.
+
+**Every call**
+- It never panics or loops forever, unless memory runs out.
+- It's accepted if it's valid, and a refusal names something that's really wrong and changes nothing. "Calls" above lists the reasons.
+- It never changes a controller's shares, attention or margin.
+
+**A ranking**
+- It has exactly the items supplied, and every group's account as it stood.
+- An item is above a better one only if they're in different groups, their scores are within the margin, and its own group is behind. Equal scores stay in the order supplied, unless another group that's behind is boosted past them.
+- Every position is filled as "The order" says. So if the top position earns attention and no other earns more, no group that could reach it is owed more than the group that gets it.
+- Each position's score is within the margin of what score order would put there, and the list never loses more relevance than the margin.
+- `relevance_lost` is the mean loss in score, weighted by attention, to the nearest billionth. It's only negative if attention rises further down.
+- An item's `plain_position` is its place in score order, with equal scores as they were supplied. Its `boost` is the gap up to the best score below it, or 0, and is never more than the margin.
+
+**The accounts**
 - Recording a ranking leaves the account of a group with nothing in it exactly as it was.
-- A group is credited with exactly the attention of its positions that were seen. An eligible group is due its share of what was seen, to within a millionth, or just what it got if all the eligible shares are 0. The shortfalls add up to zero.
-- Valid feedback is accepted while the accounts have room for what was seen, and refused feedback changes nothing. Every refusal names something that's really wrong.
-- No call changes a controller's shares, attention or margin.
-- `Controller(settings)` and `resume` accept all valid settings and accounts, and use those settings. Every saved account is kept as it was, and any other starts at zero.
+- A group is credited with exactly the attention of its positions that were seen. An eligible group is due its share of what was seen, to within a millionth each time, or just what it got if all the eligible shares are 0. Both go by the settings of the controller that records it. The shortfalls add up to zero.
+- `Controller(settings)` and `resume` use the settings that they're given. Every saved account is kept as it was, and any other starts at zero.
+
+Each proof is about one call. None says that the rule for the order leads to the promised shares. `record` also takes your word that a ranking was shown, and doesn't check that `rank` made it.
 
 ## What's only tested
-- That attention tracks the shares over many rounds.
-- JSON.
+- That attention tracks the shares over many rounds. In these tests, up to four groups have enough items within the margin to fill the list, and viewers read from the top. A *list* is all the positions' attention.
+
+  | Traffic | No group falls this far behind |
+  |-|-|
+  | Feedback at once, with attention that falls, rises or has gaps | 2 lists |
+  | Feedback that's 1 to 5 rankings late | 2 lists, and 2 more for each ranking of delay |
+  | 2 to 8 viewers of each ranking | 2 lists for each viewer |
+  | Groups that come and go | 3 lists |
+  | 3 viewers, 2 rankings late, and groups that come and go, for 30,000 rounds | 27 lists |
+
+- Which group gets a round's last millionth, and that the order of the reports makes no difference to the accounts. Both are compared with a slow model.
+- JSON, and the problems' messages.
+
+## What's checked at run time
+A negative attention, share or margin is refused as it's converted or read from JSON. The package's own indexes and sums are all proved, so any check that's left on them can't fail.

@@ -68,6 +68,7 @@ pub fn balance(
         == max(shortfalls[group].units - given_to(group, order[..position], by_score, slots), 0)
     }
 
+    // The positions above are settled, however the waiting items are moved.
     invariant every at in 0..position {
       is_rightly_filled(at, order, by_score, shortfalls, slots, margin)
     }

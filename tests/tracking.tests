@@ -161,3 +161,44 @@ test "a group that comes back from a long absence doesn't take over" {
   ranking = controller.rank(items_of("a1=0.99 a2=0.98 b1=0.95 b2=0.94"))
   expect ranking.placements.all(placement => placement.boost == 0)
 }
+
+type Group = a | b | c | d
+type Turns = Int where 1 <= it <= 3
+
+// Returns the attention that each group would get from a few random orders of the items, in turn.
+fn shares_of_a_rota(
+  items: [Item],
+  attention: [Attention],
+  turns: Turns,
+  seed: u8,
+) -> List<(Text, Share)> {
+  var shares = Map.of(Group.all, group => (Text(group.name), Share(0)))
+  var rng = random.new(seed), order = copy items
+  for _ in 0..turns {
+    rng.shuffle(edit order)
+    for position, earns in attention.first_items(order.size) {
+      shares[order[position].group] += Share.units(earns.units)
+    }
+  }
+
+  shares.map((group, share) => (group, share))
+}
+
+// This doesn't depend on the rule for the order: the shares are known to be possible, because some
+// rota meets them. A group may have any number of items, and the attention may have any shape.
+test "with close scores, any shares that a rota could meet are tracked" (
+  groups: [Group; 6],
+  earnings: [Weight; 6],
+  turns: Turns,
+  seed: u8,
+) {
+  size = each(2, 3, 6)
+  items = List.filled_by(size, at => Item { id: "", group: groups[at].name, score: Score(-at) })
+  attention = earnings[..size].map(earns => Attention(earns))
+  shares = shares_of_a_rota(items, attention, turns, seed)
+  var controller = Controller(settings_of(shares, attention, margin: 6))
+  for _ in 0..100 {
+    controller.record(controller.rank(items), seen: List.filled_by(size, position => position))
+    expect shortfalls(controller).all(shortfall => shortfall <= attention.sum() * 2)
+  }
+}

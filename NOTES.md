@@ -4,13 +4,14 @@
 - **What makes a group eligible?** Taken to be: it has at least one item in that round's list. So a group whose items are too few, or too far below the margin, to reach its share keeps building a claim, and the account shows that. Nothing caps a claim or makes it fade.
 - **Who is owed an absent group's share?** The groups that are present, in proportion to their shares. So shares are relative weights, and needn't add up to 1.
 - **What does a seen position earn?** The attention that the user gave for that position. One that wasn't seen earns nothing, and isn't owed to anyone.
+- **May a group that's behind be moved down, to a position that earns more?** Taken to be yes, within the margin, since it can't be paid otherwise. A group that isn't behind then passes it. This only arises if attention rises down the list.
 
 ## Rules that must always hold
 1. A ranking has exactly the items that I supplied: none lost, added or changed.
 2. Within a group, a better item is never below a worse one.
 3. No item is above one whose score is higher by more than my margin.
 4. A group builds no claim in a round in which it had nothing eligible.
-5. Only a group that has fallen behind is moved above a better item.
+5. An item is only moved above a better one for the sake of a group that has fallen behind: its own, or the better item's, which is waiting for a position that earns more.
 6. The account is honest: a group is credited with just the attention that it was seen to get, is owed its share of what was seen, and the shortfalls add up to zero.
 7. A call that's refused changes nothing.
 8. My shares, attention and margin stay as I gave them, however much is recorded.
@@ -22,7 +23,7 @@
 
 ## Other rules
 - If every eligible group has a share of 0, each is due just what it received, so none falls behind.
-- Items with equal scores stay in the order supplied, unless a group that's behind is boosted past them. So a margin of 0 still breaks ties.
+- Items with equal scores stay in the order supplied, unless they're moved for a group that's behind. So a margin of 0 still breaks ties.
 - Ids are never read, so repeated ones are passed through.
 - A position that's reported twice in one call counts once. One past the end of the attention list earns nothing.
 - A round's attention is divided in whole millionths. What's left over goes to the largest remainders, and on a tie to the group that was ranked higher.

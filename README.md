@@ -50,11 +50,13 @@ Numbers are exact decimals: scores have nine places and reach about ±9.2 billio
 ## How it decides
 **The account.** A group is eligible in a round if it has an item in the list. The attention that was seen is due to the eligible groups in proportion to their shares, so shares needn't add up to 1.
 
-**The order.** Positions are filled from the top. Each goes to the group that's owed the most, among those with an item within the margin of the best item that's left. If none of them is owed anything, or there's a tie, it goes by score. The position's attention comes off what its group is owed, so a boost ends once this list would pay the group back. No boost is given for a position that earns nothing, or one that would use up an item that the group needs for a better position further down. Those positions go by score.
+**The order.** Positions are filled from the top. Each goes to the group that's owed the most, among those with an item within the margin of the best item that's left. If none of them is owed anything, or there's a tie, it goes by score. The position's attention comes off what its group is owed, so a boost ends once this list would pay the group back. A position that earns nothing goes by score.
+
+If attention rises further down, the neediest items wait for it. Say that *n* items are within the margin, and that *k* of the next *n* − 1 positions earn more than this one. An item waits if at most *k* of the *n*, itself included, are in groups that are owed as much as its own or more. The position goes to one of the others, by the rule above. So a group that isn't behind may pass a better item that's waiting, and that's reported as its `boost`.
 
 **What to expect.** It corrects after the fact, so a group usually trails its promise by a small, steady amount. That grows with late feedback and with the viewers of each list, since a ranking only knows what's been recorded. The margin always wins over a share: a group with too few items, or with scores out of reach, falls further behind, and is paid back when it can be. The choice is greedy, so if the shares can only just be met within the margin, it may miss them slightly.
 
-A round costs a sort, a copy of the accounts, and up to a pass over the list for each position with attention. bench/main.stet measured 8 µs for 100 items and 10 positions, 2.5 ms for 10,000 items and 100 positions, and 0.8 s for a million items.
+A round costs a sort, a copy of the accounts, and up to a pass over the list for each position with attention, or a sort if a later position earns more. bench/main.stet measured 8 µs for 100 items and 10 positions, 2.5 ms for 10,000 items and 100 positions, and 0.8 s for a million items.
 
 ## What's proved
 These hold for every input. The proofs rely on the claims of Stet's standard library, such as those of its sort and its division of an amount.
@@ -66,7 +68,7 @@ These hold for every input. The proofs rely on the claims of Stet's standard lib
 
 **A ranking**
 - It has exactly the items supplied, and every group's account as it stood.
-- An item is above a better one only if they're in different groups, their scores are within the margin, and its own group is behind. Equal scores stay in the order supplied, unless another group that's behind is boosted past them.
+- An item is above a better one only if they're in different groups, their scores are within the margin, and either its own group is behind, or the better one's is and a later position earns more. Equal scores stay in the order supplied, except for the same reasons.
 - Every position is filled as "The order" says. So if the top position earns attention and no other earns more, no group that could reach it is owed more than the group that gets it.
 - Each position's score is within the margin of what score order would put there, and the list never loses more relevance than the margin.
 - `relevance_lost` is the mean loss in score, weighted by attention, to the nearest billionth. It's only negative if attention rises further down.
@@ -90,6 +92,7 @@ Each proof is about one call. None says that the rule for the order leads to the
   | Groups that come and go | 3 lists |
   | 3 viewers, 2 rankings late, and groups that come and go, for 30,000 rounds | 27 lists |
 
+- That any shares which a rota of up to three orders could meet are tracked to within 2 lists. There, up to six items are all within the margin and all seen, a group may have any number of them, and attention has any shape.
 - Which group gets a round's last millionth, and that the order of the reports makes no difference to the accounts. Both are compared with a slow model.
 - JSON, and the problems' messages.
 

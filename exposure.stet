@@ -178,15 +178,15 @@ pub fn Controller.rank(self, items: [Item]) -> Ranking fails Problem {
     is_permutation(result.placements.map(placement => placement.item), items)
   }
 
-  // An item is only above a better one if that's in another group and within the margin, and its
-  // own group is behind.
+  // An item is only above a better one if that's in another group and within the margin, and it's
+  // for the sake of a group that's behind.
   claim if succeeds {
     every j, lower in result.placements {
-      every upper in result.placements[..j] {
+      every i, upper in result.placements[..j] {
         if upper.item.score < lower.item.score {
           upper.item.group != lower.item.group
             and lower.item.score - upper.item.score <= @margin
-            and @shortfall_of(upper.item) > 0
+            and @has_reason_to_pass(i, upper.item, lower.item)
         }
       }
     }
@@ -195,9 +195,9 @@ pub fn Controller.rank(self, items: [Item]) -> Ranking fails Problem {
   // The same goes for equal scores, which otherwise stay in the order supplied.
   claim if succeeds {
     every j, lower in result.placements {
-      every upper in result.placements[..j] {
+      every i, upper in result.placements[..j] {
         if upper.plain_position > lower.plain_position {
-          upper.item.group != lower.item.group and @shortfall_of(upper.item) > 0
+          upper.item.group != lower.item.group and @has_reason_to_pass(i, upper.item, lower.item)
         }
       }
     }
@@ -462,53 +462,40 @@ spec fn Controller.shortfall_of(self, item: Item) -> Int {
   account.due.units - account.received.units
 }
 
-// Whether position `at` went to the waiting item with the best claim, if the position is worth its
-// taking, and otherwise to the first in plain order.
+// Whether `upper`, at position `at`, is in a group that's behind, or else `lower` is and a later
+// position earns more.
+spec fn Controller.has_reason_to_pass(self, at: Int, upper: Item, lower: Item) -> Bool {
+  @shortfall_of(upper) > 0 or (@shortfall_of(lower) > 0 and ordering.rises_after(at, @attention))
+}
+
+// Whether position `at` went to the item in reach that has the highest priority, or on a tie to the
+// first in plain order.
 spec fn Controller.is_rightly_filled(self, at: Int, placements: [Placement]) -> Bool {
   waiting = placements[at..]
+  slots = @attention.first_items(placements.size)[min(at, @attention.size)..]
   every first in waiting {
-    every needy in waiting {
-      is_first = every other in waiting { first.plain_position <= other.plain_position }
-      if is_first and @has_best_claim(needy, first, placements[..at], waiting) {
-        winner = if @is_worth_taking(at, needy, first, placements) { needy } else { first }
-        placements[at].plain_position == winner.plain_position
+    if every other in waiting { first.plain_position <= other.plain_position } {
+      chosen = placements[at]
+      amounts = @owed_in_reach(first, placements[..at], waiting)
+      @is_in_reach(chosen, first) and every other in waiting {
+        if @is_in_reach(other, first) {
+          best = ordering.priority(@still_owed(chosen.item, placements[..at]), amounts, slots)
+          rival = ordering.priority(@still_owed(other.item, placements[..at]), amounts, slots)
+          rival < best or (rival == best and chosen.plain_position <= other.plain_position)
+        }
       }
     }
   }
 }
 
-// Whether `needy` is in reach of `first`, and every other item in reach is owed less, or is owed
-// the same and is later in plain order.
-spec fn Controller.has_best_claim(
+// What's still owed to the group of each item that's waiting within the margin of `first`.
+spec fn Controller.owed_in_reach(
   self,
-  needy: Placement,
   first: Placement,
   above: [Placement],
   waiting: [Placement],
-) -> Bool {
-  most = @still_owed(needy.item, above)
-  @is_in_reach(needy, first) and every other in waiting {
-    owed = @still_owed(other.item, above)
-    if @is_in_reach(other, first) {
-      owed < most or (owed == most and needy.plain_position <= other.plain_position)
-    }
-  }
-}
-
-// Whether position `at` earns something, and the group would still have an item in reach for each
-// later position that earns more.
-spec fn Controller.is_worth_taking(
-  self,
-  at: Int,
-  needy: Placement,
-  first: Placement,
-  placements: [Placement],
-) -> Bool {
-  slots = @attention.first_items(placements.size)
-  items = placements[at..].count(
-    other => other.item.group == needy.item.group and @is_in_reach(other, first)
-  )
-  at < slots.size and slots[at] > 0 and items > slots[at..].count(earns => earns > slots[at])
+) -> [Int] {
+  waiting.filter(other => @is_in_reach(other, first)).map(other => @still_owed(other.item, above))
 }
 
 spec fn Controller.is_in_reach(self, placement: Placement, first: Placement) -> Bool {

@@ -2,7 +2,8 @@
 //
 // The positions are filled from the top. Each goes to the group that's owed the most, among those
 // with an item within the margin of the best item that's left. What a group is given comes off what
-// it's owed, so its boost ends as soon as this list would pay it back.
+// it's owed, so its boost ends as soon as this list would pay it back. Where later positions earn
+// more, the neediest items are kept for those, and this one goes to the next in line.
 part proofs/ordering
 
 import ./ledger { Attention, Balance }
@@ -27,7 +28,7 @@ pub fn balance(
   claim result.size == by_score.size and every index in result { index < by_score.size }
   claim every j in 0..result.size {
     every i in 0..j {
-      may_precede(result[i], result[j], by_score, shortfalls, margin)
+      may_precede(result[i], result[j], rises_after(i, attention), by_score, shortfalls, margin)
     }
   }
 
@@ -50,9 +51,17 @@ pub fn balance(
 
   slots = attention.first_items(order.size)
   for position, earns in slots {
+    invariant is_permutation(order, range_list(0, by_score.size))
+
     // The items from `position` on are still waiting for a place, and stay in score order.
     invariant every j in position..order.size {
       every i in position..j { order[i] < order[j] }
+    }
+
+    invariant every i in 0..position {
+      every j in i + 1..order.size {
+        may_precede(order[i], order[j], rises_after(i, attention), by_score, shortfalls, margin)
+      }
     }
 
     invariant every group, amount in owed { 0 <= amount <= max(shortfalls[group], 0) }
@@ -78,7 +87,7 @@ pub fn balance(
 
     waiting = order[position..]
     in_reach = waiting[..count_in_reach(waiting, by_score, margin)]
-    chosen = choose(in_reach, by_score, owed, slots[position..])
+    chosen = choose(in_reach.map(index => owed[by_score[index].group]), slots[position..])
 
     proof choice_in_reach(
       chosen,
@@ -90,6 +99,18 @@ pub fn balance(
       slots[position..],
       margin,
     )
+
+    prove if rises_after(0, slots[position..]) { rises_after(position, attention) }
+    prove every other in waiting {
+      may_precede(
+        waiting[chosen],
+        other,
+        rises_after(position, attention),
+        by_score,
+        shortfalls,
+        margin,
+      ) or other == waiting[chosen]
+    }
 
     group = by_score[waiting[chosen]].group
     owed[group] = max(owed[group] - earns, 0)
@@ -108,6 +129,8 @@ pub fn balance(
       slots[position..],
       margin,
     )
+
+    prove is_rightly_filled(position, order, by_score, shortfalls, slots, margin)
   }
 
   order
@@ -129,40 +152,58 @@ fn count_in_reach(waiting: [Size], by_score: [Contender], margin: Margin) -> Siz
   waiting.partition_point(index => is_within(margin, best, by_score[index].score))
 }
 
-// Returns the place in `in_reach` of the item that gets the first of `slots`.
-fn choose(in_reach: [Size], by_score: [Contender], owed: [Balance], slots: [Attention]) -> Size {
-  proved require in_reach.size > 0 and slots.size > 0
-  proved require every index in in_reach { index < by_score.size }
-  proved require every contender in by_score { contender.group < owed.size }
+// Returns which of the items in reach gets the first of `slots`, given what each one's group is
+// owed. The earliest wins a tie, which is what keeps each group in score order.
+fn choose(owed: [Balance], slots: [Attention]) -> Size {
+  proved require owed.size > 0 and slots.size > 0
+  proved require every amount in owed { amount >= 0 }
 
-  claim is_pick(result, in_reach, by_score, owed, slots)
-  claim result < in_reach.size
-  claim every at in 0..result {
-    owed[by_score[in_reach[at]].group] < owed[by_score[in_reach[result]].group]
+  claim is_pick(result, owed, slots)
+  claim every at in 0..result { owed[at] != owed[result] }
+  claim if not rises_after(0, slots) {
+    (every at in 0..result { owed[at] < owed[result] })
+      and if slots[0] > 0 {
+        every amount in owed { amount <= owed[result] }
+      }
   }
 
-  claim if top_earns_most(slots) {
-    every index in in_reach {
-      owed[by_score[index].group] <= owed[by_score[in_reach[result]].group]
-    }
+  // An item is only sure to stay in reach for as long as the others can be put ahead of it.
+  better = slots[1..].first_items(owed.size - 1).count(earns => earns > slots[0])
+
+  // The items that are owed more than this are kept for the better positions.
+  cutoff = nth_largest(owed, better)
+
+  spec amounts = owed.map(amount => amount.units)
+  prove better == slots.first_items(owed.size).count(earns => earns > slots[0])
+  prove if not rises_after(0, slots) { better == 0 }
+  prove every own in owed {
+    amounts.count(amount => amount >= own.units) == owed.count(other => other >= own)
   }
 
-  // The earliest wins a tie, which is what keeps each group in score order.
-  neediest = in_reach.find_max_by(index => owed[by_score[index].group])
-    else panic("the best item is always in reach")
+  prove every own in owed {
+    priority(own.units, amounts, slots)
+      == if own > cutoff { -1 } else if slots[0] > 0 { own.units } else { 0 }
+  }
 
-  group = by_score[in_reach[neediest]].group
-  items = in_reach.count(index => by_score[index].group == group)
-  if is_worth_taking(slots, items) { neediest } else { 0 }
+  owed.find_where(amount => if slots[0] > 0 { amount == cutoff } else { amount <= cutoff })
+    else panic("the cutoff is one of the amounts")
 }
 
-// Whether a group with this many items in reach gains by spending one on the first of `slots`.
-// Where attention rises further down, as it may at the end of a page, a boost could otherwise cost
-// the group a better position, and leave it further behind in every round.
-fn is_worth_taking(slots: [Attention], items: Size) -> Bool {
-  proved require slots.size > 0
+// Returns the amount that would have `n` others before it, with the largest first.
+fn nth_largest(amounts: [Balance], n: Size) -> Balance {
+  proved require n < amounts.size
 
-  slots[0] > 0 and items > slots.count(earns => earns > slots[0])
+  claim amounts.has(result)
+  claim every amount in amounts {
+    (amount > result) == (amounts.count(other => other >= amount) <= n)
+  }
+
+  // This is the only case where attention never rises, so it's spared the sort.
+  if n == 0 { return amounts.max() else panic("there's an amount") }
+
+  var ascending = copy amounts
+  ascending.sort_by_int(amount => amount.units)
+  ascending[amounts.size - 1 - n]
 }
 
 // The gap between two Scores may be too large for a Score.
@@ -176,10 +217,12 @@ pub spec fn is_best_first(by_score: [Contender]) -> Bool {
   }
 }
 
-// Whether the item at index `upper` may be shown above the one at `lower`.
+// Whether the item at index `upper` may be shown above the one at `lower`. A better item `may_wait`
+// if a later position earns more than the one that it gives up.
 pub spec fn may_precede(
   upper: Int,
   lower: Int,
+  may_wait: Bool,
   by_score: [Contender],
   shortfalls: [Balance],
   margin: Margin,
@@ -187,7 +230,13 @@ pub spec fn may_precede(
   upper < lower
     or (by_score[upper].group != by_score[lower].group
       and by_score[lower].score - by_score[upper].score <= margin
-      and shortfalls[by_score[upper].group] > 0)
+      and (shortfalls[by_score[upper].group] > 0
+        or (may_wait and shortfalls[by_score[lower].group] > 0)))
+}
+
+// Whether some position after `at` earns more than it does.
+pub spec fn rises_after(at: Int, attention: [Attention]) -> Bool {
+  any later in at + 1..attention.size { attention[later] > attention[at] }
 }
 
 pub spec fn top_earns_most(attention: [Attention]) -> Bool {
@@ -234,51 +283,42 @@ pub spec fn is_choice(
 ) -> Bool {
   opaque
   every first in waiting {
-    every needy in waiting {
-      if (every other in waiting { first <= other })
-          and has_best_claim(needy, first, waiting, by_score, owed, margin) {
-        items = items_in_reach(needy, first, waiting, by_score, margin)
-        chosen
-          == if slots[0] > 0 and items > slots.count(earns => earns > slots[0]) {
-            needy
-          } else {
-            first
+    if every other in waiting { first <= other } {
+      amounts = owed_in_reach(first, waiting, by_score, owed, margin)
+      waiting.has(chosen)
+        and by_score[first].score - by_score[chosen].score <= margin
+        and every other in waiting {
+          if by_score[first].score - by_score[other].score <= margin {
+            best = priority(owed[by_score[chosen].group], amounts, slots)
+            rival = priority(owed[by_score[other].group], amounts, slots)
+            rival < best or (rival == best and chosen <= other)
           }
-      }
+        }
     }
   }
 }
 
-// Whether `needy` is in reach of `first`, and every other item in reach is owed less, or is owed
-// the same and comes later by score.
-pub spec fn has_best_claim(
-  needy: Int,
+// What's owed to the group of each item that's waiting within the margin of `first`.
+pub spec fn owed_in_reach(
   first: Int,
   waiting: [Size],
   by_score: [Contender],
   owed: [Int],
   margin: Margin,
-) -> Bool {
-  most = owed[by_score[needy].group]
-  by_score[first].score - by_score[needy].score <= margin and every other in waiting {
-    if by_score[first].score - by_score[other].score <= margin {
-      owed[by_score[other].group] < most or (owed[by_score[other].group] == most and needy <= other)
-    }
-  }
+) -> [Int] {
+  waiting
+    .filter(other => by_score[first].score - by_score[other].score <= margin)
+    .map(other => owed[by_score[other].group])
 }
 
-// How many items of `needy`'s group are waiting within the margin of `first`.
-pub spec fn items_in_reach(
-  needy: Int,
-  first: Int,
-  waiting: [Size],
-  by_score: [Contender],
-  margin: Margin,
-) -> Int {
-  waiting.count(
-    other => by_score[other].group == by_score[needy].group
-      and by_score[first].score - by_score[other].score <= margin
-  )
+// How strong a claim an item has on the first of `slots`, if its group is owed `own`. `amounts` has
+// the same for every item in reach. An item that's kept for a better position comes last.
+pub spec fn priority(own: Int, amounts: [Int], slots: [Attention]) -> Int {
+  opaque
+  earns = slots.first() else return 0
+  better = slots.first_items(amounts.size).count(later => later > earns)
+  if amounts.count(amount => amount >= own) <= better { return -1 }
+  if earns > 0 { own } else { 0 }
 }
 
 // What each group would still be owed, if the positions above were all seen.
@@ -300,21 +340,12 @@ pub spec fn given_to(group: Int, above: [Size], by_score: [Contender], slots: [A
     + if is_own and at < slots.size { slots[at].units } else { 0 }
 }
 
-// Whether `chosen` is the place in `in_reach` of the first item whose group is owed the most, if
-// the position is worth its taking, and is otherwise 0.
-spec fn is_pick(
-  chosen: Int,
-  in_reach: [Size],
-  by_score: [Contender],
-  owed: [Balance],
-  slots: [Attention],
-) -> Bool {
-  every at, needy in in_reach {
-    most = owed[by_score[needy].group]
-    if (every other in in_reach { owed[by_score[other].group] <= most })
-        and (every other in in_reach[..at] { owed[by_score[other].group] < most }) {
-      items = in_reach.count(other => by_score[other].group == by_score[needy].group)
-      chosen == if slots[0] > 0 and items > slots.count(earns => earns > slots[0]) { at } else { 0 }
-    }
+// Whether `chosen` is the first of the items in reach that have the highest priority.
+spec fn is_pick(chosen: Int, owed: [Balance], slots: [Attention]) -> Bool {
+  amounts = owed.map(amount => amount.units)
+  0 <= chosen < owed.size and every at, amount in amounts {
+    rival = priority(amount, amounts, slots)
+    best = priority(amounts[chosen], amounts, slots)
+    rival < best or (rival == best and chosen <= at)
   }
 }

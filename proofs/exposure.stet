@@ -81,43 +81,17 @@ proof fn slot_carries_over(
   }
 
   prove every f in at..placements.size {
-    every n in at..placements.size {
-      controller.is_worth_taking(at, placements[n], placements[f], placements)
-        == (slots[at] > 0
-          and ordering.items_in_reach(order[n], order[f], order[at..], contenders, margin)
-            > slots[at..].count(earns => earns > slots[at]))
-    }
+    identical(
+      controller.owed_in_reach(placements[f], placements[..at], placements[at..]),
+      ordering.owed_in_reach(order[f], order[at..], contenders, owed, margin),
+    )
   } by {
-    count_carries_over(controller, placements, order, contenders, shortfalls, n, f, at)
-  }
-
-  prove every f in at..placements.size {
-    every n in at..placements.size {
-      if controller.has_best_claim(
-        placements[n],
-        placements[f],
-        placements[..at],
-        placements[at..],
-      ) {
-        ordering.has_best_claim(order[n], order[f], order[at..], contenders, owed, margin)
-      }
-    }
+    reach_carries_over(
+      controller, placements, order, contenders, shortfalls, owed, f, at, placements.size,
+    )
   }
 
   prove ordering.is_choice(order[at], order[at..], contenders, owed, slots[at..], margin)
-  prove every f in at..placements.size {
-    every n in at..placements.size {
-      if (every j in at..placements.size { order[f] <= order[j] })
-          and ordering.has_best_claim(order[n], order[f], order[at..], contenders, owed, margin) {
-        order[at]
-          == if controller.is_worth_taking(at, placements[n], placements[f], placements) {
-            order[n]
-          } else {
-            order[f]
-          }
-      }
-    }
-  }
 }
 
 // A group is given the same attention above `at`, whether it's known by its name or by its index.
@@ -144,34 +118,42 @@ proof fn given_carries_over(
   }
 }
 
-// It has the same number of items in reach, too.
-proof fn count_carries_over(
+// The same amounts are owed to the items in reach, too.
+proof fn reach_carries_over(
   controller: Controller,
   placements: [Placement],
   order: [Size],
   contenders: [Contender],
   shortfalls: [Balance],
-  needy: Int,
+  owed: [Int],
   first: Int,
   at: Int,
+  end: Int,
 ) {
   require describes(controller, placements, order, contenders, shortfalls)
-  require 0 <= needy < placements.size, 0 <= first < placements.size, 0 <= at <= placements.size
+  require 0 <= first < placements.size,
+    0 <= at <= end <= placements.size,
+    owed.size == shortfalls.size
+  require every j in at..placements.size {
+    controller.still_owed(placements[j].item, placements[..at]) == owed[contenders[order[j]].group]
+  }
 
-  claim placements[at..].count(
-    other => other.item.group == placements[needy].item.group
-      and controller.is_in_reach(other, placements[first])
+  claim identical(
+    controller.owed_in_reach(placements[first], placements[..at], placements[at..end]),
+    ordering.owed_in_reach(order[first], order[at..end], contenders, owed, controller.margin),
   )
-    == ordering.items_in_reach(
-      order[needy],
-      order[first],
-      order[at..],
-      contenders,
-      controller.margin,
-    )
-  decreases placements.size - at
 
-  if at < placements.size {
-    count_carries_over(controller, placements, order, contenders, shortfalls, needy, first, at + 1)
+  if end > at {
+    reach_carries_over(
+      controller,
+      placements,
+      order,
+      contenders,
+      shortfalls,
+      owed,
+      first,
+      at,
+      end - 1,
+    )
   }
 }

@@ -34,14 +34,15 @@ fn model_order(settings: Settings, accounts: Map<Text, Account>, items: [Item]) 
   slots = settings.attention.first_items(items.size)
   for position, earns in slots {
     in_reach = waiting.filter(item => waiting[0].score - item.score <= settings.margin)
-    var pick = 0
-    for at, item in in_reach {
-      if owed[item.group] > 0 and owed[item.group] > owed[in_reach[pick].group] { pick = at }
-    }
+    amounts = in_reach.map(item => max(owed[item.group], 0))
+    better_slots = slots[position..].first_items(in_reach.size).count(later => later > earns)
+    free = List
+      .filled_by(in_reach.size, at => at)
+      .filter(at => amounts.count(amount => amount >= amounts[at]) > better_slots)
 
-    better_slots = slots[position..].count(later => later > earns)
-    if earns == 0 or in_reach.count(item => item.group == in_reach[pick].group) <= better_slots {
-      pick = 0
+    var pick = free[0]
+    for at in free {
+      if earns > 0 and amounts[at] > amounts[pick] { pick = at }
     }
 
     owed[waiting[pick].group] -= earns
@@ -60,7 +61,9 @@ fn check_rules(settings: Settings, items: [Item], ranking: Ranking) {
       if lower.score <= upper.score { continue }
       expect lower.group != upper.group
       expect lower.score - upper.score <= settings.margin
-      expect ranking.accounts[upper.group].due > ranking.accounts[upper.group].received
+      if ranking.accounts[upper.group].shortfall() > 0 { continue }
+      expect ranking.accounts[lower.group].shortfall() > 0
+      expect settings.attention[position..].any(later => later > settings.attention[position])
     }
   }
 }

@@ -17,6 +17,37 @@ proof fn choice_ignores_order(
   require is_choice(chosen, before, by_score, owed, slots, margin)
 
   claim is_choice(chosen, after, by_score, owed, slots, margin)
+
+  prove every first in after {
+    every own in owed {
+      priority(own, owed_in_reach(first, after, by_score, owed, margin), slots)
+        == priority(own, owed_in_reach(first, before, by_score, owed, margin), slots)
+    }
+  } by {
+    permutation_filter(
+      after,
+      before,
+      other => by_score[first].score - by_score[other].score <= margin,
+    )
+    permutation_map(
+      after.filter(other => by_score[first].score - by_score[other].score <= margin),
+      before.filter(other => by_score[first].score - by_score[other].score <= margin),
+      other => owed[by_score[other].group],
+    )
+    priority_ignores_order(
+      own,
+      owed_in_reach(first, after, by_score, owed, margin),
+      owed_in_reach(first, before, by_score, owed, margin),
+      slots,
+    )
+  }
+}
+
+// An item's priority doesn't depend on the order of its rivals.
+proof fn priority_ignores_order(own: Int, after: [Int], before: [Int], slots: [Attention]) {
+  require is_permutation(after, before)
+
+  claim priority(own, after, slots) == priority(own, before, slots)
 }
 
 // Moving a waiting item up leaves the positions above it rightly filled.
@@ -77,12 +108,26 @@ proof fn choice_in_reach(
     (at < reach) == (by_score[waiting[0]].score - by_score[index].score <= margin)
   }
 
-  require is_pick(chosen, waiting[..reach], by_score, owed, slots)
+  require is_pick(chosen, waiting[..reach].map(index => owed[by_score[index].group]), slots)
 
   claim is_choice(waiting[chosen], waiting, by_score, amounts, slots, margin)
 
-  prove every needy in waiting {
-    items_in_reach(needy, waiting[0], waiting, by_score, margin)
-      == waiting[..reach].count(other => by_score[other].group == by_score[needy].group)
-  }
+  filter_all(
+    waiting[..reach],
+    other => by_score[waiting[0]].score - by_score[other].score <= margin,
+  )
+  filter_none(
+    waiting[reach..],
+    other => by_score[waiting[0]].score - by_score[other].score <= margin,
+  )
+  filter_join(
+    waiting[..reach],
+    waiting[reach..],
+    other => by_score[waiting[0]].score - by_score[other].score <= margin,
+  )
+  prove identical(waiting[..reach] + waiting[reach..], waiting)
+  prove identical(
+    owed_in_reach(waiting[0], waiting, by_score, amounts, margin),
+    waiting[..reach].map(index => owed[by_score[index].group]).map(amount => amount.units),
+  )
 }

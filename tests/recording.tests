@@ -1,4 +1,4 @@
-import exposure { Account, Attention, Controller, Problem }
+import exposure { Account, Attention, Controller, Item, Problem, Share }
 import ./helpers { ids, items_of, settings_of, shortfalls }
 
 fn even_pair() -> Controller {
@@ -115,4 +115,12 @@ test "a problem says what was wrong" {
   expect "{Problem.no_such_position(-1)}" == "the ranking has no position -1"
   expect "{Problem.too_much_attention}" == "the attention adds up to more than an account can hold"
   expect "{Problem.unbalanced_accounts}" == "the saved accounts' shortfalls don't add up to zero"
+}
+
+test "a group whose part of each round is under a millionth still gets its turn" {
+  groups = List.filled_by(40, at => "g{at}")
+  var controller = Controller(settings_of(groups.map(group => (group, Share(1))), [0.00002]))
+  items = groups.map(group => Item { id: group, group, score: 0.9 })
+  for _ in 0..400 { controller.record(controller.rank(items), seen: [0]) }
+  expect controller.accounts().count((_, account) => account.received == 0) == 0
 }

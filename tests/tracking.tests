@@ -202,3 +202,32 @@ test "with close scores, any shares that a rota could meet are tracked" (
     expect shortfalls(controller).all(shortfall => shortfall <= attention.sum() * 2)
   }
 }
+
+// The other tests trust the accounts, so this one works out the promises for itself. An error that
+// leans one way grows with the rounds, and one that doesn't grows with their square root.
+test "rounding favors no group, whichever lists are repeated" (
+  shares: [Share; 4],
+  millionths: u16,
+  lists: [[Group; 3]; 2],
+) {
+  named = Group.all.map(group => (Text(group.name), shares[Int(group)]))
+  var controller = Controller(settings_of(named, [Attention.units(millionths)], margin: 0))
+  var promised = [0.0; 4]
+  for round in 0..900 {
+    groups = lists[round % 2]
+    present = Set.of(groups).keys()
+    whole = present.sum(group => F64(shares[Int(group)]))
+    if whole == 0.0 { continue }
+
+    items = groups.map(group => Item { id: "", group: group.name, score: Score(Int(group)) })
+    controller.record(controller.rank(items), seen: [0])
+    for group in present {
+      promised[Int(group)] += F64(millionths) * F64(shares[Int(group)]) / whole
+    }
+  }
+
+  for group in Group.all {
+    due = F64(controller.accounts()[group.name].due.units)
+    expect (due - promised[Int(group)]).abs() <= 4.0 * 900.0.sqrt()
+  }
+}

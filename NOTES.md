@@ -20,12 +20,13 @@
 11. A ranking's `boost`, `plain_position` and `relevance_lost` are true of that ranking.
 12. Every position is filled as README.md's "The order" says, so a group that's behind does get its boost.
 13. No input makes a call panic.
+14. Rounding favors no group, however many groups there are and however small their parts.
 
 ## Other rules
 - If every eligible group has a share of 0, each is due just what it received, so none falls behind.
 - Items with equal scores stay in the order supplied, unless they're moved for a group that's behind. So a margin of 0 still breaks ties.
 - Ids are never read, so repeated ones are passed through.
 - A position that's reported twice in one call counts once. One past the end of the attention list earns nothing.
-- A round's attention is divided in whole millionths. What's left over goes to the largest remainders, and on a tie to the group that was ranked higher.
+- A round's attention is divided in whole millionths. A group's chance of being rounded up is its fraction of a millionth, in a lot that's seeded by the total attention so far.
 - A ranking that's recorded after the settings have changed is valued by the new shares and attention.
 - New settings can't leave out a group that has an account. To retire one, keep it listed and stop supplying its items.

@@ -48,7 +48,7 @@ Settings, rankings and accounts can be written and read as JSON. A call fails wi
 Numbers are exact decimals: scores have nine places and reach about ±9.2 billion, and attention and shares have six places. To convert a float, write `Score.from_float(x, :half_even)`, which returns none if it isn't finite or doesn't fit. Attention, shares and margins can't be negative, so convert to a `Balance`, a `Weight` or a `Score`, and check that with `Attention.of`, `Share.of` or `Margin.of`.
 
 ## How it decides
-**The account.** A group is eligible in a round if it has an item in the list. The attention that was seen is due to the eligible groups in proportion to their shares, so shares needn't add up to 1.
+**The account.** A group is eligible in a round if it has an item in the list. The attention that was seen is due to the eligible groups in proportion to their shares, so shares needn't add up to 1. Each group's part is rounded to a millionth, up or down by lot, so that rounding favors nobody however small the parts are. The lot is seeded from the accounts, so the same calls always give the same answers. The same reports in another order can differ by that rounding.
 
 **The order.** Positions are filled from the top. Each goes to the group that's owed the most, among those with an item within the margin of the best item that's left. If none of them is owed anything, or there's a tie, it goes by score. The position's attention comes off what its group is owed, so a boost ends once this list would pay the group back. A position that earns nothing goes by score.
 
@@ -59,7 +59,7 @@ If attention rises further down, the neediest items wait for it. Say that *n* it
 A round costs a sort, a copy of the accounts, and up to a pass over the list for each position with attention, or a sort if a later position earns more. bench/main.stet measured 8 µs for 100 items and 10 positions, 2.5 ms for 10,000 items and 100 positions, and 0.8 s for a million items.
 
 ## What's proved
-These hold for every input. The proofs rely on the claims of Stet's standard library, such as those of its sort and its division of an amount.
+These hold for every input. The proofs rely on the claims of Stet's standard library, such as those of its sorts.
 
 **Every call**
 - It never panics or loops forever, unless memory runs out.
@@ -93,7 +93,7 @@ Each proof is about one call. None says that the rule for the order leads to the
   | 3 viewers, 2 rankings late, and groups that come and go, for 30,000 rounds | 27 lists |
 
 - That any shares which a rota of up to three orders could meet are tracked to within 2 lists. There, up to six items are all within the margin and all seen, a group may have any number of them, and attention has any shape.
-- Which group gets a round's last millionth, and that the order of the reports makes no difference to the accounts. Both are compared with a slow model.
+- That rounding favors no group: after 900 rounds, each group's due is within 120 millionths of its exact promise. Who gets each leftover millionth is compared with a slow model, through late reports and restarts.
 - JSON, and the problems' messages.
 
 ## What's checked at run time

@@ -2,6 +2,7 @@
 part proofs/ledger
 
 import json { Json }
+import ./rounding
 
 // An amount of attention that may be negative, in whatever unit the user measures it in.
 pub type Balance = Decimal(6)
@@ -110,9 +111,16 @@ pub fn Ledger.settle(edit self, earned: Map<Text, Attention>) fails Full {
 
   prove every at in 0..earned.size { @shares.has(earned.key_at(at)) }
 
-  // If no eligible group was promised anything, each is due what it got, and none falls behind.
+  // The total is the seed, since it differs in every round that counts, and survives a restart.
   weights = List.filled_by(earned.size, at => @shares[earned.key_at(at)].units)
-  dues = Balance(round).split_by_weights(weights) else earned.map((_, got) => Balance(got))
+  parts = rounding.split(round.units, weights, seed: @total.units)
+
+  // If no eligible group was promised anything, each is due what it got, and none falls behind.
+  dues = if parts is some(units) {
+    units.map(part => Balance.units(part))
+  } else {
+    earned.map((_, got) => Balance(got))
+  }
 
   prove weights.sum() == promised
   prove every at, due in dues {

@@ -22,7 +22,8 @@ test "the groups that are present divide an absent group's share" {
 test "rounding loses no attention" {
   var ledger = ledger_of([("a", 1), ("b", 1), ("c", 1)])
   ledger.enter([("a", 1), ("b", 0), ("c", 0)])
-  expect ledger.shortfalls() == [-0.666666, 0.333333, 0.333333]
+  expect ledger.accounts.map((_, account) => account.due).sorted() == [0.333333, 0.333333, 0.333334]
+  expect ledger.shortfalls().sum() == 0
 }
 
 test "nobody falls behind when no eligible group was promised anything" {

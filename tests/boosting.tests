@@ -79,7 +79,7 @@ test "a group with an item to spare takes the lesser position too" {
 }
 
 test "a position that one group waits out goes to the next that's behind" {
-  var controller = Controller(settings_of([("a", 1), ("b", 1), ("c", 1)], [0.9, 1]))
+  var controller = Controller(settings_of([("a", 1), ("b", 1), ("c", 1)], [0.8, 1]))
   _ = show(edit controller, "a1=9 a2=8 b1=2 c1=1")
   expect ids(controller.rank(items_of("a1=0.99 b1=0.98 c1=0.97"))) == "b1 c1 a1"
 }

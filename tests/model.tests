@@ -1,6 +1,7 @@
 // Runs generated histories through the controller, and checks each round against a slow model that
 // follows README.md, and against the rules in NOTES.md.
 import exposure { Account, Attention, Controller, Item, Margin, Ranking, Score, Settings, Share }
+import random
 
 // There are few values of each thing, so that ties and gaps of exactly the margin are common.
 type Small = Int where 0 <= it <= 5
@@ -152,8 +153,8 @@ test "numbers of any size are ranked, or refused with nothing changed" (
   }
 }
 
-// Enters one showing as NOTES.md says: each due is rounded down, and the millionths that are left
-// go one at a time to the largest remainder, or on a tie to the group that was ranked higher.
+// Enters one showing as NOTES.md says. The groups' exact dues are laid end to end, in the order
+// that they were ranked, from a start that's drawn by lot. Each gets the millionths that end in it.
 fn model_record(
   settings: Settings,
   ranking: Ranking,
@@ -163,6 +164,7 @@ fn model_record(
   var groups = List<Text>(), total = 0
   for placement in ranking.placements { groups.push_unique(placement.item.group) }
 
+  var rng = random.new(accounts.values().sum(account => account.received.units))
   whole = groups.sum(group => settings.shares[group].units)
   for position, earns in settings.attention.first_items(ranking.placements.size) {
     if not seen.has(position) { continue }
@@ -172,15 +174,12 @@ fn model_record(
   }
 
   if total == 0 { return }
-  var left = total
-  for group in groups {
-    part = total * settings.shares[group].units / whole
-    accounts[group].due += Attention.units(part)
-    left -= part
+  start = Int((i128(rng.next() / 2) * (1 << 64) + rng.next()) % whole)
+  for at, group in groups {
+    from = start + total * groups[..at].sum(earlier => settings.shares[earlier].units)
+    to = from + total * settings.shares[group].units
+    accounts[group].due += Attention.units(to / whole - from / whole)
   }
-
-  groups.sort_by(group => -(total * settings.shares[group].units % whole))
-  for group in groups[..left] { accounts[group].due += 0.000001 }
 }
 
 // A report is about any ranking so far, counted back from the latest.

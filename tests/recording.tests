@@ -80,34 +80,14 @@ test "more attention than an account can hold is refused" {
   expect controller.record(ranking, seen: [0]) fails :too_much_attention
 }
 
-// Returns the millionths that a, b and c are due, after a viewer sees the top of the list.
-fn dues_after(edit controller: Controller, items: Str) -> List<Int> {
-  controller.record(controller.rank(items_of(items)), seen: [0])
-  controller.accounts().map((_, account) => account.due.units)
-}
-
-test "a tie for the last millionth goes to the group that was ranked higher" {
-  (items, dues) = each(
-    ("a1=3 b1=2 c1=1", [2, 2, 1]),
-    ("a1=1 b1=2 c1=3", [1, 2, 2]),
-    ("b1=1 c1=3 a1=2", [2, 1, 2]),
-    ("a1=3 b1=2 c1=1 c2=4 b2=0 a2=-1", [2, 1, 2]),  // A group's highest item is what counts.
-  )
-
-  var controller = Controller(settings_of([("a", 1), ("b", 1), ("c", 1)], [0.000005]))
-  expect dues_after(edit controller, items) == dues
-}
-
-test "a group that was boosted counts as ranked higher in a tie" {
-  var controller = Controller(settings_of([("a", 1), ("b", 1), ("c", 1)], [0.000003]))
-  expect dues_after(edit controller, "a1=9 b1=1") == [2, 1, 0]
-  expect dues_after(edit controller, "a1=0.9 b1=0.85") == [3, 3, 0]
-}
-
-test "the last millionth goes to the largest remainder, wherever it was ranked" {
+test "a group gets the last millionth as often as its remainder says, wherever it was ranked" {
   // The exact dues are 5.71, 2.86 and 1.43 millionths.
   var controller = Controller(settings_of([("a", 4), ("b", 2), ("c", 1)], [0.00001]))
-  expect dues_after(edit controller, "c1=3 a1=2 b1=1") == [6, 3, 1]
+  ranking = controller.rank(items_of(each("c1=3 a1=2 b1=1", "a1=3 b1=2 c1=1")))
+  for _ in 0..7000 { controller.record(ranking, seen: [0]) }
+  for (group, exact) in [("a", 40_000), ("b", 20_000), ("c", 10_000)] {
+    expect (controller.accounts()[group].due.units - exact).abs() < 200
+  }
 }
 
 test "a problem says what was wrong" {

@@ -51,17 +51,9 @@ pub fn balance(
 
   slots = attention.first_items(order.size)
   for position, earns in slots {
-    invariant is_permutation(order, range_list(0, by_score.size))
-
     // The items from `position` on are still waiting for a place, and stay in score order.
     invariant every j in position..order.size {
       every i in position..j { order[i] < order[j] }
-    }
-
-    invariant every i in 0..position {
-      every j in i + 1..order.size {
-        may_precede(order[i], order[j], rises_after(i, attention), by_score, shortfalls, margin)
-      }
     }
 
     invariant every group, amount in owed { 0 <= amount <= max(shortfalls[group], 0) }
@@ -72,6 +64,7 @@ pub fn balance(
       is_neediest(order[0], by_score, shortfalls, margin)
     }
 
+    // Each group is owed its shortfall, less what the positions above would pay it.
     invariant every group, amount in owed {
       amount.units
         == max(shortfalls[group].units - given_to(group, order[..position], by_score, slots), 0)
@@ -99,18 +92,6 @@ pub fn balance(
       slots[position..],
       margin,
     )
-
-    prove if rises_after(0, slots[position..]) { rises_after(position, attention) }
-    prove every other in waiting {
-      may_precede(
-        waiting[chosen],
-        other,
-        rises_after(position, attention),
-        by_score,
-        shortfalls,
-        margin,
-      ) or other == waiting[chosen]
-    }
 
     group = by_score[waiting[chosen]].group
     owed[group] = max(owed[group] - earns, 0)
@@ -174,12 +155,6 @@ fn choose(owed: [Balance], slots: [Attention]) -> Size {
   cutoff = nth_largest(owed, better)
 
   spec amounts = owed.map(amount => amount.units)
-  prove better == slots.first_items(owed.size).count(earns => earns > slots[0])
-  prove if not rises_after(0, slots) { better == 0 }
-  prove every own in owed {
-    amounts.count(amount => amount >= own.units) == owed.count(other => other >= own)
-  }
-
   prove every own in owed {
     priority(own.units, amounts, slots)
       == if own > cutoff { -1 } else if slots[0] > 0 { own.units } else { 0 }

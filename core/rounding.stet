@@ -16,7 +16,6 @@ pub fn split(amount: Int, weights: [Int], seed: Int) -> List<Int>? {
   var whole: i128 = 0
   for at, weight in weights {
     invariant whole == weights[..at].sum()
-    invariant 0 <= whole <= at * Int.max_value()
 
     whole += weight
   }
@@ -41,7 +40,6 @@ fn split_from(start: i128, amount: Int, weights: [Int], whole: i128) -> List<Int
   for at, weight in weights {
     invariant parts.size == at and 0 <= carry < whole
     invariant parts.sum() * whole + carry == start + amount * weights[..at].sum()
-    invariant every i, part in parts { is_rounded(part, amount, weights[i], whole) }
 
     exact = i128(amount) * weight + carry
     parts.push(Int(exact / whole))

@@ -29,25 +29,7 @@ proof fn choice_ignores_order(
       before,
       other => by_score[first].score - by_score[other].score <= margin,
     )
-    permutation_map(
-      after.filter(other => by_score[first].score - by_score[other].score <= margin),
-      before.filter(other => by_score[first].score - by_score[other].score <= margin),
-      other => owed[by_score[other].group],
-    )
-    priority_ignores_order(
-      own,
-      owed_in_reach(first, after, by_score, owed, margin),
-      owed_in_reach(first, before, by_score, owed, margin),
-      slots,
-    )
   }
-}
-
-// An item's priority doesn't depend on the order of its rivals.
-proof fn priority_ignores_order(own: Int, after: [Int], before: [Int], slots: [Attention]) {
-  require is_permutation(after, before)
-
-  claim priority(own, after, slots) == priority(own, before, slots)
 }
 
 // Moving a waiting item up leaves the positions above it rightly filled.

@@ -1,9 +1,10 @@
 # Notes
 
 ## Open questions about the spec
-- **What makes a group eligible?** Taken to be: it has at least one item in that round's list. So a group whose items are too few, or too far below the margin, to reach its share keeps building a claim, and the account shows that. Nothing caps a claim or makes it fade.
+- **Should a group give up its share, to bring a needier one within reach?** Taken to be no: each position goes to the neediest group that can reach it now. So a group just outside the margin can miss most of a share that was possible, as README.md's example shows. The alternative is to place the items that block the neediest group first. That meets more shares, but if that group's share is impossible, groups that now get theirs would fall behind too.
+- **What makes a group eligible?** Taken to be: it has at least one item in that round's list. So a group whose items are too few, or too far below the margin, to reach its share keeps building a claim, and the account shows that. Nothing caps a claim or makes it fade, so a new group can get nothing until it's as far behind as a rival with an old claim. The alternative is that only an item within the margin makes its group eligible.
 - **Who is owed an absent group's share?** The groups that are present, in proportion to their shares. So shares are relative weights, and needn't add up to 1.
-- **What does a seen position earn?** The attention that the user gave for that position. One that wasn't seen earns nothing, and isn't owed to anyone.
+- **What does a seen position earn?** The attention that the user gave for that position. One that wasn't seen earns nothing, and isn't owed to anyone. How often each position is seen isn't tracked, so a position that earns more counts as better even if nobody looks at it. The alternative is to learn those rates, and save them with the accounts.
 - **May a group that's behind be moved down, to a position that earns more?** Taken to be yes, within the margin, since it can't be paid otherwise. A group that isn't behind then passes it. This only arises if attention rises down the list.
 
 ## Rules that must always hold

@@ -1,7 +1,7 @@
 # exposure
 A Stet package that adjusts successive rankings, so that the attention each group accumulates tracks its promised share. You supply scored items and report which positions were seen. It boosts the groups that have fallen behind, but never past an item whose score is higher by more than your margin.
 
-Add it to a program with `stet add PATH_TO_THIS_FOLDER local/exposure`. It uses no files, clock or network.
+Add it to a program with `stet add PATH_TO_THIS_FOLDER local/exposure`. It uses no files, clock or network. A program that says `must only panic explicitly` can use it, but Stet refuses a call of `record` under `must not panic`.
 
 ```stet
 import local/exposure { Controller, Item, Settings }
@@ -54,9 +54,13 @@ Numbers are exact decimals: scores have nine places and reach about ±9.2 billio
 
 If attention rises further down, the neediest items wait for it. Say that *n* items are within the margin, and that *k* of the next *n* − 1 positions earn more than this one. An item waits if at most *k* of the *n*, itself included, are in groups that are owed as much as its own or more. The position goes to one of the others, by the rule above. So a group that isn't behind may pass a better item that's waiting, and that's reported as its `boost`.
 
-**What to expect.** It corrects after the fact, so a group usually trails its promise by a small, steady amount. That grows with late feedback and with the viewers of each list, since a ranking only knows what's been recorded. The margin always wins over a share: a group with too few items, or with scores out of reach, falls further behind, and is paid back when it can be. The choice is greedy, so if the shares can only just be met within the margin, it may miss them slightly.
+**What to expect.** It corrects after the fact, so a group usually trails its promise by a small, steady amount. That grows with late feedback and with the viewers of each list, since a ranking only knows what's been recorded. The margin always wins over a share: a group with too few items, or with scores out of reach, falls further behind, and is paid back when it can be.
 
-A round costs a sort, a copy of the accounts, and up to a pass over the list for each position with attention, or a sort if a later position earns more. bench/main.stet measured 8 µs for 100 items and 10 positions, 2.5 ms for 10,000 items and 100 positions, and 0.8 s for a million items.
+It can also miss shares that some other order would meet, in two cases:
+- **The margin keeps some items out of reach of the top.** The choice doesn't look ahead, so one group's boost can block a needier group below it. With attention `[1, 0.8]`, a margin of 0.03 and scores a 0.99, b 0.97, b 0.96 and c 0.95, shares of 35, 51 and 14 are possible, but c gets under 4%.
+- **A later position earns more, but is seldom seen.** Positions are compared by what they earn when they're seen, so a group that's behind is kept for that one, and falls further behind.
+
+A round costs a sort, a copy of the accounts, and up to a pass over the list for each position with attention, or a sort if a later position earns more. bench/main.stet measured 8 µs for 100 items and 10 positions, 2.5 ms for 10,000 items and 100 positions, and 0.8 s for a million items. Giving attention to all of a long list makes the time grow with the square of its length: 10,000 positions took 45 ms.
 
 ## What's proved
 These hold for every input. The proofs rely on the claims of Stet's standard library, such as those of its sorts.

@@ -45,16 +45,16 @@ demo/main.stet is a longer example, which `stet run demo/main.stet` builds and r
 
 Settings, rankings and accounts can be written and read as JSON. A call fails with a `Problem` if a group has no share, a seen position isn't in the ranking, saved accounts don't balance, or the total attention would pass about 9.2 trillion.
 
-Numbers are exact decimals: scores have nine places and reach about ±9.2 billion, and attention and shares have six places. To convert a float, write `Score.from_float(x, :half_even)`, which returns none if it isn't finite or doesn't fit. Attention, shares and margins can't be negative, so convert to a `Balance`, a `Weight` or a `Score`, and check that with `Attention.of`, `Share.of` or `Margin.of`.
+Numbers are exact decimals: scores have nine places and reach about ±9.2 billion, and attention and shares have six places. JSON with a score of more than nine places, such as 0.30000000000000004, is refused, so round it first. To convert a float, write `Score.from_float(x, :half_even)`, which returns none if it isn't finite or doesn't fit. Attention, shares and margins can't be negative, so convert to a `Balance`, a `Weight` or a `Score`, and check that with `Attention.of`, `Share.of` or `Margin.of`.
 
 ## How it decides
-**The account.** A group is eligible in a round if it has an item in the list. The attention that was seen is due to the eligible groups in proportion to their shares, so shares needn't add up to 1. Each group's part is rounded to a millionth, up or down by lot, so that rounding favors nobody however small the parts are. The lot is seeded from the accounts, so the same calls always give the same answers. The same reports in another order can differ by that rounding.
+**The account.** A group is eligible in a round if it has an item in the list, even one that's out of the margin's reach. A position that was seen earns the attention that you gave it. That's due to the eligible groups in proportion to their shares, so they divide an absent group's share, and shares needn't add up to 1. Each group's part is rounded to a millionth, up or down by lot, so that rounding favors nobody however small the parts are. The lot is seeded from the accounts, so the same calls always give the same answers. The same reports in another order can differ by that rounding.
 
 **The order.** Positions are filled from the top. Each goes to the group that's owed the most, among those with an item within the margin of the best item that's left. If none of them is owed anything, or there's a tie, it goes by score. The position's attention comes off what its group is owed, so a boost ends once this list would pay the group back. A position that earns nothing goes by score.
 
 If attention rises further down, the neediest items wait for it. Say that *n* items are within the margin, and that *k* of the next *n* − 1 positions earn more than this one. An item waits if at most *k* of the *n*, itself included, are in groups that are owed as much as its own or more. The position goes to one of the others, by the rule above. So a group that isn't behind may pass a better item that's waiting, and that's reported as its `boost`.
 
-**What to expect.** It corrects after the fact, so a group usually trails its promise by a small, steady amount. That grows with late feedback and with the viewers of each list, since a ranking only knows what's been recorded. The margin always wins over a share: a group with too few items, or with scores out of reach, falls further behind, and is paid back when it can be.
+**What to expect.** It corrects after the fact, so a group usually trails its promise by a small, steady amount. That grows with late feedback and with the viewers of each list, since a ranking only knows what's been recorded. The margin always wins over a share: a group with too few items, or with scores out of reach, falls further behind, and is paid back when it can be. Claims have no cap and don't fade, so a new group can get nothing until it's as far behind as a rival with an old claim.
 
 It can also miss shares that some other order would meet, in two cases:
 - **The margin keeps some items out of reach of the top.** The choice doesn't look ahead, so one group's boost can block a needier group below it. With attention `[1, 0.8]`, a margin of 0.03 and scores a 0.99, b 0.97, b 0.96 and c 0.95, shares of 35, 51 and 14 are possible, but c gets under 4%.

@@ -1,4 +1,4 @@
-import exposure { Account, Attention, Controller, Ranking, Settings }
+import exposure { Account, Attention, Controller, Item, Ranking, Settings }
 import json
 import ./helpers { items_of, settings_of, shortfalls, show }
 
@@ -54,6 +54,12 @@ test "JSON with a negative or missing number is refused" {
   expect json.try_decode<Settings>(`{"shares":{"a":-1},"attention":[1],"margin":0.1}`) is none
   expect json.try_decode<Settings>(`{"shares":{"a":1},"attention":[-1],"margin":0.1}`) is none
   expect json.try_decode<Settings>(`{"shares":{"a":1},"attention":[1],"margin":-0.1}`) is none
+}
+
+test "JSON with a score of more than nine places is refused" {
+  expect json.try_decode<Item>(`{"id":"","group":"a","score":0.300000004}`) is not none
+  expect json.try_decode<Item>(`{"id":"","group":"a","score":0.3000000004}`) is none
+  expect json.try_decode<Item>(`{"id":"","group":"a","score":0.30000000000000004}`) is none
 }
 
 test "accounts and attention that only just fit are accepted" {

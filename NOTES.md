@@ -18,6 +18,7 @@ None.
 12. Every position is filled as README.md's "The order" says, so a group that's behind does get its boost.
 13. No input makes a call panic.
 14. Rounding favors no group, however many groups there are and however small their parts.
+15. Each accepted report counts as one showing of the positions that its ranking has. Nothing else counts.
 
 ## Other rules
 - If every eligible group has a share of 0, each is due just what it received, so none falls behind.

@@ -41,6 +41,7 @@ demo/main.stet is a longer example, which `stet run demo/main.stet` builds and r
 | `rank(items)` | Returns a Ranking, and changes nothing. Its `placements` each have an `item`, its `boost` and its `plain_position` by score alone. It also has the list's `relevance_lost`, and every group's `accounts`. |
 | `record(ranking, seen)` | Enters one showing of a ranking. Call it once for each viewer, as late as you like, and in any order. It can't tell a repeated report from another viewer, so drop duplicates first. |
 | `accounts()` | Returns the attention that each group has been `due` and has `received`. An account's `shortfall()` is the difference, and is negative for a group that's ahead. |
+| `counts()` | Returns a `Counts` for each position in the attention list: how many recorded rankings have `shown` an item there, and in how many of those it was `seen`. |
 | `Controller.resume(settings, accounts)` | Carries on from saved accounts, after a restart or with new settings. |
 
 Settings, rankings and accounts can be written and read as JSON. A call fails with a `Problem` if a group has no share, a seen position isn't in the ranking, saved accounts don't balance, or the total attention would pass about 9.2 trillion.
@@ -49,6 +50,8 @@ Numbers are exact decimals: scores have nine places and reach about ±9.2 billio
 
 ## How it decides
 **The account.** A group is eligible in a round if it has an item in the list, even one that's out of the margin's reach. A position that was seen earns the attention that you gave it. That's due to the eligible groups in proportion to their shares, so they divide an absent group's share, and shares needn't add up to 1. Each group's part is rounded to a millionth, up or down by lot, so that rounding favors nobody however small the parts are. The lot is seeded from the accounts, so the same calls always give the same answers. The same reports in another order can differ by that rounding.
+
+**The counts.** Every accepted report is one showing, even if nothing was seen. A ranking that's too short to have a position leaves that position's counts alone.
 
 **The order.** Positions are filled from the top. Each goes to the group that's owed the most, among those with an item within the margin of the best item that's left. If none of them is owed anything, or there's a tie, it goes by score. The position's attention comes off what its group is owed, so a boost ends once this list would pay the group back. A position that earns nothing goes by score.
 

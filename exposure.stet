@@ -15,6 +15,7 @@ import json { Json }
 import ./core/adjustments
 import ./core/ledger { Ledger }
 import ./core/ordering { Contender }
+import ./core/showings
 
 // An amount of attention, to six places, in any unit. A Balance is one that may be negative.
 pub type Attention = ledger.Attention
@@ -27,6 +28,9 @@ pub type Weight = ledger.Weight
 
 // The attention that a group has been `due` and has `received`. `shortfall()` is the difference.
 pub type Account = ledger.Account
+
+// How many recorded rankings have `shown` a position, and in how many of those it was `seen`.
+pub type Counts = showings.Counts
 
 // An item's relevance, to nine places. Higher is better, and it may be negative.
 pub type Score = ordering.Score
@@ -87,8 +91,14 @@ pub Problem is Shown {
   }
 }
 
-pub type Controller { attention: List<Attention>, margin: Margin, ledger: Ledger }
+pub type Controller {
+  attention: List<Attention>,
+  margin: Margin,
+  ledger: Ledger,
+  counts: List<Counts>,
+}
   claim fits(@attention)
+  claim @counts.size == @attention.size
 
   // The settings stay as they were given, whatever is called.
   claim every method {
@@ -105,6 +115,10 @@ pub fn Controller.new(take settings: Settings) -> Controller fails Problem {
   claim if succeeds { result.has_settings(old settings) }
   claim if succeeds {
     every _, account in result.accounts() { account.due == 0 and account.received == 0 }
+  }
+
+  claim if succeeds {
+    every counts in result.counts() { counts.shown == 0 }
   }
 
   Controller.resume(settings, Map())
@@ -156,11 +170,15 @@ pub fn Controller.resume(take settings: Settings, accounts: Map<Text, Account>) 
     }
   }
 
-  Controller { attention, margin, ledger: opened }
+  counts = List.filled(attention.size, showings.never_shown)
+  Controller { attention, margin, ledger: opened, counts }
 }
 
 // Returns every group's account, in the order of the settings' shares.
 pub fn Controller.accounts(self) -> read Map<Text, Account> { @ledger.accounts }
+
+// Returns the counts of each position in the settings' attention, from the top.
+pub fn Controller.counts(self) -> read List<Counts> { @counts }
 
 // Orders the items by score, and boosts the groups that are behind. This changes no account, so a
 // ranking that's never shown costs nothing.
@@ -403,6 +421,13 @@ pub fn Controller.record(edit self, ranking: Ranking, seen: [Int]) fails Problem
   claim @accounts().values().sum(account => account.due)
     == @accounts().values().sum(account => account.received)
 
+  // Each position that the ranking has is counted once, and the others are left alone.
+  claim if succeeds {
+    every at, after in @counts {
+      showings.is_counted((old @counts)[at], after, at < ranking.placements.size, seen.has(at))
+    }
+  }
+
   var was_seen = List.filled(ranking.placements.size, false)
   for at, position in seen {
     invariant was_seen.size == ranking.placements.size
@@ -434,6 +459,9 @@ pub fn Controller.record(edit self, ranking: Ranking, seen: [Int]) fails Problem
   }
 
   @ledger.settle(earned) catch ledger.Full(_) { fail :too_much_attention }
+
+  // This comes last, since a report that's refused mustn't count.
+  showings.enter(edit @counts, was_seen)
 }
 
 // Returns the place of a group's account. An unknown group is refused, since a misspelled one would

@@ -28,6 +28,10 @@ pub fn shortfalls(controller: Controller) -> List<Balance> {
   controller.accounts().map((_, account) => account.shortfall())
 }
 
+pub fn counts_of(controller: Controller) -> Text {
+  controller.counts().map(counts => "{counts}").join(", ")
+}
+
 // Shows the list once, to a viewer who sees all of it.
 pub fn show(edit controller: Controller, items: Str) -> Ranking {
   ranking = controller.rank(items_of(items))

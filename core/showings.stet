@@ -1,0 +1,48 @@
+// Counts how often each position is shown, and how often it's seen.
+import json { Json }
+
+// How many recorded showings had an item at a position, and in how many of those it was seen.
+pub type Counts { pub readonly seen: Int, pub readonly shown: Int }
+  where 0 <= seen <= shown, "seen must be from 0 to shown"
+
+pub Counts is Json
+pub Counts is Equal
+
+pub Counts is Shown {
+  fn text(self) -> Text { "{@seen} of {@shown}" }
+}
+
+// Returns none if a count is negative, or if more were seen than shown.
+pub fn Counts.of(seen: Int, shown: Int) -> Counts? {
+  claim (result is not none) == (0 <= seen <= shown)
+  claim if result is some(counts) { counts.seen == seen and counts.shown == shown }
+
+  if 0 <= seen <= shown { Counts { seen, shown } } else { none }
+}
+
+pub const never_shown = Counts { seen: 0, shown: 0 }
+
+// Enters one showing of a list, which has an entry in `was_seen` for each of its positions.
+pub fn enter(edit counts: [Counts], was_seen: [Bool]) {
+  claim every at, after in counts {
+    is_counted((old counts)[at], after, at < was_seen.size, was_seen.get(at) == true)
+  }
+
+  for at, is_seen in was_seen.first_items(counts.size) {
+    Counts { seen, shown } = counts[at]
+
+    // Saved counts may be as large as an Int goes. They stop there, so the report is still
+    // accepted.
+    if shown == Int.max_value() { continue }
+    counts[at] = Counts { seen: if is_seen { seen + 1 } else { seen }, shown: shown + 1 }
+  }
+}
+
+// Whether `after` is right for a position that had the counts `before` one showing.
+pub spec fn is_counted(before: Counts, after: Counts, was_shown: Bool, was_seen: Bool) -> Bool {
+  if was_shown and before.shown < Int.max_value() {
+    after.shown == before.shown + 1 and after.seen == before.seen + if was_seen { 1 } else { 0 }
+  } else {
+    after == before
+  }
+}

@@ -37,14 +37,16 @@ demo/main.stet is a longer example, which `stet run demo/main.stet` builds and r
 ## Calls
 | Call | What it does |
 |-|-|
-| `Controller(settings)` | Starts with every account at zero. |
+| `Controller(settings)` | Starts with every account and count at zero. |
 | `rank(items)` | Returns a Ranking, and changes nothing. Its `placements` each have an `item`, its `boost` and its `plain_position` by score alone. It also has the list's `relevance_lost`, and every group's `accounts`. |
 | `record(ranking, seen)` | Enters one showing of a ranking. Call it once for each viewer, as late as you like, and in any order. It can't tell a repeated report from another viewer, so drop duplicates first. |
 | `accounts()` | Returns the attention that each group has been `due` and has `received`. An account's `shortfall()` is the difference, and is negative for a group that's ahead. |
 | `counts()` | Returns a `Counts` for each position in the attention list: how many recorded rankings have `shown` an item there, and in how many of those it was `seen`. |
-| `Controller.resume(settings, accounts)` | Carries on from saved accounts, after a restart or with new settings. |
+| `Controller.resume(settings, accounts, counts)` | Carries on from saved accounts and counts, after a restart or with new settings. Counts stay with their positions: those past the end of the attention list are dropped, and added positions start at zero. If you leave out `counts`, they all start at zero. |
 
-Settings, rankings and accounts can be written and read as JSON. A call fails with a `Problem` if a group has no share, a seen position isn't in the ranking, saved accounts don't balance, or the total attention would pass about 9.2 trillion.
+Settings, rankings, accounts and counts can be written and read as JSON. Counts that are negative, or have more seen than shown, are refused as they're read. If you store them another way, rebuild each with `Counts.of(seen, shown)`, which returns none for those.
+
+A call fails with a `Problem` if a group has no share, a seen position isn't in the ranking, saved accounts don't balance, or the total attention would pass about 9.2 trillion.
 
 Numbers are exact decimals: scores have nine places and reach about ±9.2 billion, and attention and shares have six places. JSON with a score of more than nine places, such as 0.30000000000000004, is refused, so round it first. To convert a float, write `Score.from_float(x, :half_even)`, which returns none if it isn't finite or doesn't fit. Attention, shares and margins can't be negative, so convert to a `Balance`, a `Weight` or a `Score`, and check that with `Attention.of`, `Share.of` or `Margin.of`.
 

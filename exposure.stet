@@ -30,6 +30,7 @@ pub type Weight = ledger.Weight
 pub type Account = ledger.Account
 
 // How many recorded rankings have `shown` a position, and in how many of those it was `seen`.
+// Impossible counts are refused as they're read from JSON, or made by `Counts.of(seen, shown)`.
 pub type Counts = showings.Counts
 
 // An item's relevance, to nine places. Higher is better, and it may be negative.
@@ -107,7 +108,7 @@ pub type Controller {
       and identical(@ledger.shares, old @ledger.shares)
   }
 
-// Starts with every account at zero.
+// Starts with every account and count at zero.
 pub fn Controller.new(take settings: Settings) -> Controller fails Problem {
   claim never panics
   claim fails == not fits((old settings).attention)
@@ -124,11 +125,15 @@ pub fn Controller.new(take settings: Settings) -> Controller fails Problem {
   Controller.resume(settings, Map())
 }
 
-// Carries on from another controller's `accounts()`, after a restart or to change the settings.
-// New shares apply from now on, and a new group starts at zero. A group can't be left out, since
-// what it's owed, or owes, would vanish.
-pub fn Controller.resume(take settings: Settings, accounts: Map<Text, Account>) -> Controller
-    fails Problem {
+// Carries on from another controller's `accounts()` and `counts()`, after a restart or to change
+// the settings. New shares apply from now on, and a new group starts at zero. A group can't be left
+// out, since what it's owed, or owes, would vanish. Counts stay with their positions: those past
+// the end of the attention list are dropped, and a position that has none starts at zero.
+pub fn Controller.resume(
+  take settings: Settings,
+  accounts: Map<Text, Account>,
+  counts: [Counts] = [],
+) -> Controller fails Problem {
   claim never panics
 
   spec knows_groups = every group, _ in accounts { (old settings).shares.has(group) }
@@ -157,6 +162,12 @@ pub fn Controller.resume(take settings: Settings, accounts: Map<Text, Account>) 
     }
   }
 
+  claim if succeeds {
+    every at, kept in result.counts() {
+      if at < counts.size { kept == counts[at] } else { kept.shown == 0 }
+    }
+  }
+
   Settings { shares, attention, margin } = take settings
   if ledger.add_up(attention) is none { fail :too_much_attention }
   for group, _ in accounts {
@@ -170,8 +181,9 @@ pub fn Controller.resume(take settings: Settings, accounts: Map<Text, Account>) 
     }
   }
 
-  counts = List.filled(attention.size, showings.never_shown)
-  Controller { attention, margin, ledger: opened, counts }
+  var carried = copy counts.first_items(attention.size)
+  carried.grow_to(attention.size, showings.never_shown)
+  Controller { attention, margin, ledger: opened, counts: carried }
 }
 
 // Returns every group's account, in the order of the settings' shares.

@@ -1,6 +1,9 @@
 // Runs generated histories through the controller, and checks each round against a slow model that
 // follows README.md, and against the rules in NOTES.md.
-import exposure { Account, Attention, Controller, Item, Margin, Ranking, Score, Settings, Share }
+import exposure {
+  Account, Attention, Controller, Counts, Item, Margin, Ranking, Score, Settings, Share,
+}
+import json
 import random
 
 // There are few values of each thing, so that ties and gaps of exactly the margin are common.
@@ -16,6 +19,15 @@ fn Setup.settings(self) -> Settings {
     attention: @attention.map(earns => Attention(earns)),
     margin: Margin(@margin),
   }
+}
+
+// What a report said of a ranking with this many items.
+data Report { size: Size, seen: List<Int> }
+
+// Returns how many of the reports saw the position, and how many had it.
+fn model_counts(reports: [Report], position: Int) -> (Int, Int) {
+  had = reports.filter(report => position < report.size)
+  (had.count(report => report.seen.has(position)), had.size)
 }
 
 fn items_for(offers: [Offer]) -> List<Item> {
@@ -183,7 +195,7 @@ fn model_record(
 }
 
 // A report is about any ranking so far, counted back from the latest.
-type Step = rank(List<Offer>) | report(Small, List<Small>) | resume(Setup)
+type Step = rank(List<Offer>) | report(Small, List<Small>) | resume(Setup) | lose_counts
 
 test "late reports, repeated viewers and new settings follow the model" (
   setup: Setup,
@@ -193,6 +205,7 @@ test "late reports, repeated viewers and new settings follow the model" (
   var settings = setup.settings(), controller = Controller(settings)
   var model = Map.of(Group.all, group => (Text(group.name), Account { due: 0, received: 0 }))
   var rankings: List<Ranking> = [controller.rank(items_for(first))]
+  var reports = List<Report>()
   for step in steps {
     match step {
       :rank(offers) => {
@@ -217,13 +230,42 @@ test "late reports, repeated viewers and new settings follow the model" (
         valid = seen.filter(position => position < size)
         controller.record(ranking, valid)
         model_record(settings, ranking, valid, edit model)
+        reports.push(Report { size: min(size, settings.attention.size), seen: valid })
       }
       :resume(next) => {
         settings = next.settings()
+        controller = Controller.resume(settings, controller.accounts(), controller.counts())
+        for edit report in reports { report.size = min(report.size, settings.attention.size) }
+      }
+      :lose_counts => {
         controller = Controller.resume(settings, controller.accounts())
+        reports.clear()
       }
     }
 
     expect controller.accounts() == model
+    expect controller.counts().map(counts => (counts.seen, counts.shown))
+      == List.filled_by(settings.attention.size, position => model_counts(reports, position))
+  }
+}
+
+test "a restart from JSON before any round changes no later answer" (
+  setup: Setup,
+  rounds: List<(Bool, List<Offer>)>,
+) {
+  settings = setup.settings()
+  var running = Controller(settings), restarted = Controller(settings)
+  for (restarts, offers) in rounds {
+    if restarts {
+      accounts = json.decode<Map<Text, Account>>(json.encode(restarted.accounts()))
+      counts = json.decode<List<Counts>>(json.encode(restarted.counts()))
+      restarted = Controller.resume(settings, accounts, counts)
+    }
+
+    ranking = running.rank(items_for(offers))
+    expect restarted.rank(items_for(offers)) == ranking
+    running.record(ranking, seen_in(offers))
+    restarted.record(ranking, seen_in(offers))
+    expect restarted.accounts() == running.accounts() and restarted.counts() == running.counts()
   }
 }

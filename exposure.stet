@@ -216,7 +216,7 @@ pub fn Controller.rank(self, items: [Item]) -> Ranking fails Problem {
         if upper.item.score < lower.item.score {
           upper.item.group != lower.item.group
             and lower.item.score - upper.item.score <= @margin
-            and @has_reason_to_pass(i, upper.item, lower.item)
+            and @has_reason_to_pass(i, items.size, upper.item, lower.item)
         }
       }
     }
@@ -227,7 +227,8 @@ pub fn Controller.rank(self, items: [Item]) -> Ranking fails Problem {
     every j, lower in result.placements {
       every i, upper in result.placements[..j] {
         if upper.plain_position > lower.plain_position {
-          upper.item.group != lower.item.group and @has_reason_to_pass(i, upper.item, lower.item)
+          upper.item.group != lower.item.group
+            and @has_reason_to_pass(i, items.size, upper.item, lower.item)
         }
       }
     }
@@ -502,10 +503,12 @@ spec fn Controller.shortfall_of(self, item: Item) -> Int {
   account.due.units - account.received.units
 }
 
-// Whether `upper`, at position `at`, is in a group that's behind, or else `lower` is and a later
-// position earns more.
-spec fn Controller.has_reason_to_pass(self, at: Int, upper: Item, lower: Item) -> Bool {
-  @shortfall_of(upper) > 0 or (@shortfall_of(lower) > 0 and ordering.rises_after(at, @attention))
+// Whether `upper`, at position `at` in a list of `size` items, is in a group that's behind, or else
+// `lower` is and the list has a better position further down.
+spec fn Controller.has_reason_to_pass(self, at: Int, size: Int, upper: Item, lower: Item) -> Bool {
+  @shortfall_of(upper) > 0
+    or (@shortfall_of(lower) > 0
+      and ordering.improves_after(at, @attention.first_items(size), @counts))
 }
 
 // Whether position `at` went to the item in reach that has the highest priority, or on a tie to the

@@ -7,6 +7,7 @@
 part proofs/ordering
 
 import ./ledger { Attention, Balance }
+import ./showings { Counts }
 
 pub type Score = Decimal(9)
 pub type Margin = Score where it >= 0
@@ -212,6 +213,13 @@ pub spec fn may_precede(
 // Whether some position after `at` earns more than it does.
 pub spec fn rises_after(at: Int, attention: [Attention]) -> Bool {
   any later in at + 1..attention.size { attention[later] > attention[at] }
+}
+
+// Whether some position after `at` is better than it is.
+pub spec fn improves_after(at: Int, slots: [Attention], counts: [Counts]) -> Bool {
+  any later in at + 1..slots.size {
+    showings.is_better(slots[later], counts[later], slots[at], counts[at])
+  }
 }
 
 pub spec fn top_earns_most(attention: [Attention]) -> Bool {

@@ -1,5 +1,6 @@
 // Counts how often each position is shown, and how often it's seen.
 import json { Json }
+import ./ledger { Attention }
 
 // How many recorded showings had an item at a position, and in how many of those it was seen.
 pub type Counts { pub readonly seen: Int, pub readonly shown: Int }
@@ -45,4 +46,17 @@ pub spec fn is_counted(before: Counts, after: Counts, was_shown: Bool, was_seen:
   } else {
     after == before
   }
+}
+
+// Whether a position earns more than another when it's seen, and is worth more too. Its worth is
+// its attention times `seen` over `shown`, or just its attention if it has never been shown.
+pub spec fn is_better(
+  earns: Attention,
+  counts: Counts,
+  other_earns: Attention,
+  other: Counts,
+) -> Bool {
+  (seen, shown) = if counts.shown == 0 { (1, 1) } else { (counts.seen, counts.shown) }
+  (other_seen, other_shown) = if other.shown == 0 { (1, 1) } else { (other.seen, other.shown) }
+  earns > other_earns and earns.units * seen * other_shown > other_earns.units * other_seen * shown
 }

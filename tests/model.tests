@@ -30,6 +30,20 @@ fn model_counts(reports: [Report], position: Int) -> (Int, Int) {
   (had.count(report => report.seen.has(position)), had.size)
 }
 
+// Whether an item at position `at` may wait for `later`.
+fn model_is_better(settings: Settings, reports: [Report], later: Int, at: Int) -> Bool {
+  (later_worth, later_over) = model_worth(settings, reports, later)
+  (worth, over) = model_worth(settings, reports, at)
+  settings.attention[later] > settings.attention[at] and later_worth * over > worth * later_over
+}
+
+// Returns a position's worth as a fraction.
+fn model_worth(settings: Settings, reports: [Report], position: Int) -> (Int, Int) {
+  earns = settings.attention[position].units
+  (seen, shown) = model_counts(reports, position)
+  if shown == 0 { (earns, 1) } else { (earns * seen, shown) }
+}
+
 fn items_for(offers: [Offer]) -> List<Item> {
   List.filled_by(offers.size, at => {
     Item { id: "{at}", group: offers[at].group.name, score: Score(offers[at].score - 2) }
@@ -65,10 +79,11 @@ fn model_order(settings: Settings, accounts: Map<Text, Account>, items: [Item]) 
   shown + waiting
 }
 
-fn check_rules(settings: Settings, items: [Item], ranking: Ranking) {
+fn check_rules(settings: Settings, reports: [Report], items: [Item], ranking: Ranking) {
   shown = ranking.placements.map(placement => placement.item)
   expect shown.sorted_by(item => item.id) == items.sorted_by(item => item.id)
 
+  slots = List.filled_by(min(shown.size, settings.attention.size), position => position)
   for position, upper in shown {
     for lower in shown[position + 1..] {
       if lower.score <= upper.score { continue }
@@ -76,7 +91,7 @@ fn check_rules(settings: Settings, items: [Item], ranking: Ranking) {
       expect lower.score - upper.score <= settings.margin
       if ranking.accounts[upper.group].shortfall() > 0 { continue }
       expect ranking.accounts[lower.group].shortfall() > 0
-      expect settings.attention[position..].any(later => later > settings.attention[position])
+      expect slots[position..].any(later => model_is_better(settings, reports, later, position))
     }
   }
 }
@@ -126,7 +141,7 @@ fn check_accounts(settings: Settings, ranking: Ranking, seen: [Int], after: Map<
 
 test "every round follows the model and keeps the rules" (setup: Setup, rounds: List<List<Offer>>) {
   settings = setup.settings()
-  var controller = Controller(settings)
+  var controller = Controller(settings), reports = List<Report>()
   for offers in rounds {
     items = items_for(offers)
     ranking = controller.rank(items)
@@ -134,9 +149,10 @@ test "every round follows the model and keeps the rules" (setup: Setup, rounds: 
     expect ranking.placements.map(placement => placement.item)
       == model_order(settings, ranking.accounts, items)
 
-    check_rules(settings, items, ranking)
+    check_rules(settings, reports, items, ranking)
     check_adjustments(settings, items, ranking)
     controller.record(ranking, seen_in(offers))
+    reports.push(Report { size: items.size, seen: seen_in(offers) })
     check_accounts(settings, ranking, seen_in(offers), controller.accounts())
   }
 }
@@ -214,7 +230,7 @@ test "late reports, repeated viewers and new settings follow the model" (
         expect ranking.placements.map(placement => placement.item)
           == model_order(settings, model, items)
 
-        check_rules(settings, items, ranking)
+        check_rules(settings, reports, items, ranking)
         check_adjustments(settings, items, ranking)
         rankings.insert(0, ranking)
       }

@@ -203,6 +203,33 @@ test "with close scores, any shares that a rota could meet are tracked" (
   }
 }
 
+type Depth = Int where 0 <= it <= 6
+
+// Here each list is shown to the same three viewers, who read from the top to their own depths. So
+// a position pays the same in every round, and again some rota meets the shares.
+test "any shares that a rota could meet are tracked, however soon viewers stop" (
+  groups: [Group; 6],
+  earnings: [Weight; 6],
+  depths: [Depth; 3],
+  turns: Turns,
+  seed: u8,
+) {
+  size = each(2, 3, 6)
+  items = List.filled_by(size, at => Item { id: "", group: groups[at].name, score: Score(-at) })
+  attention = earnings[..size].map(earns => Attention(earns))
+  pays = List.filled_by(size, at => Attention(earnings[at] * depths.count(depth => at < depth)))
+  shares = shares_of_a_rota(items, pays, turns, seed)
+  var controller = Controller(settings_of(shares, attention, margin: 6))
+  for _ in 0..100 {
+    ranking = controller.rank(items)
+    for depth in depths {
+      controller.record(ranking, seen: List.filled_by(min(depth, size), position => position))
+    }
+
+    expect shortfalls(controller).all(shortfall => shortfall <= attention.sum() * 2 * depths.size)
+  }
+}
+
 // The other tests trust the accounts, so this one works out the promises for itself. An error that
 // leans one way grows with the rounds, and one that doesn't grows with their square root.
 test "rounding favors no group, whichever lists are repeated" (

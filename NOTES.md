@@ -8,7 +8,7 @@ None.
 2. Within a group, a better item is never below a worse one.
 3. No item is above one whose score is higher by more than my margin.
 4. A group builds no claim in a round in which it had no item in the list.
-5. An item is only moved above a better one for the sake of a group that has fallen behind: its own, or the better item's, which is waiting for a position that earns more.
+5. An item is only moved above a better one for the sake of a group that has fallen behind: its own, or the better item's, which is waiting for a later position in that list that both earns more and is worth strictly more, going by what I've reported.
 6. The account is honest: a group is credited with just the attention that I gave the positions where it was seen, is owed its share of what was seen, and the shortfalls add up to zero.
 7. A call that's refused changes nothing.
 8. My shares, attention and margin stay as I gave them, however much is recorded.
@@ -20,6 +20,7 @@ None.
 14. Rounding favors no group, however many groups there are and however small their parts.
 15. Each accepted report counts as one showing of the positions that its ranking has. Nothing else counts.
 16. A restart from the saved accounts and counts, with the same settings, changes no later answer.
+17. If attention never rises down the list, or every position shown has always been seen, the counts change no ranking. The accounts and the relevance lost always go by attention, and never by worth.
 
 ## Other rules
 - If every eligible group has a share of 0, each is due just what it received, so none falls behind.

@@ -53,19 +53,19 @@ Numbers are exact decimals: scores have nine places and reach about ±9.2 billio
 ## How it decides
 **The account.** A group is eligible in a round if it has an item in the list, even one that's out of the margin's reach. A position that was seen earns the attention that you gave it. That's due to the eligible groups in proportion to their shares, so they divide an absent group's share, and shares needn't add up to 1. Each group's part is rounded to a millionth, up or down by lot, so that rounding favors nobody however small the parts are. The lot is seeded from the accounts, so the same calls always give the same answers. The same reports in another order can differ by that rounding.
 
-**The counts.** Every accepted report is one showing, even if nothing was seen. A ranking that's too short to have a position leaves that position's counts alone.
+**The counts.** Every accepted report is one showing, even if nothing was seen. A ranking that's too short to have a position leaves that position's counts alone. A position's *worth* is its attention, times the count seen, over the count shown. One that has never been shown is worth its attention. Worths are compared exactly, and only decide which positions are waited for.
 
 **The order.** Positions are filled from the top. Each goes to the group that's owed the most, among those with an item within the margin of the best item that's left. If none of them is owed anything, or there's a tie, it goes by score. The position's attention comes off what its group is owed, so a boost ends once this list would pay the group back. A position that earns nothing goes by score.
 
-If attention rises further down, the neediest items wait for it. Say that *n* items are within the margin, and that *k* of the next *n* − 1 positions earn more than this one. An item waits if at most *k* of the *n*, itself included, are in groups that are owed as much as its own or more. The position goes to one of the others, by the rule above. So a group that isn't behind may pass a better item that's waiting, and that's reported as its `boost`.
+A later position is *better* than this one if it both earns more when it's seen, and is worth strictly more. The neediest items wait for the better positions. Say that *n* items are within the margin, and that *k* of the next *n* − 1 positions are better than this one. An item waits if at most *k* of the *n*, itself included, are in groups that are owed as much as its own or more. The position goes to one of the others, by the rule above. So a group that isn't behind may pass a better item that's waiting, and that's reported as its `boost`.
 
 **What to expect.** It corrects after the fact, so a group usually trails its promise by a small, steady amount. That grows with late feedback and with the viewers of each list, since a ranking only knows what's been recorded. The margin always wins over a share: a group with too few items, or with scores out of reach, falls further behind, and is paid back when it can be. Claims have no cap and don't fade, so a new group can get nothing until it's as far behind as a rival with an old claim.
 
 It can also miss shares that some other order would meet, in two cases:
 - **The margin keeps some items out of reach of the top.** The choice doesn't look ahead, so one group's boost can block a needier group below it. With attention `[1, 0.8]`, a margin of 0.03 and scores a 0.99, b 0.97, b 0.96 and c 0.95, shares of 35, 51 and 14 are possible, but c gets under 4%.
-- **A later position earns more, but is seldom seen.** Positions are compared by what they earn when they're seen, so a group that's behind is kept for that one, and falls further behind.
+- **Viewers skip a position, and see a later one that earns no more.** That one is never waited for, however often it's seen. With attention `[1, 0.5]` and viewers who only see position 1, a group that's behind is put at the top, and falls further behind.
 
-A round costs a sort, a copy of the accounts, and up to a pass over the list for each position with attention, or a sort if a later position earns more. bench/main.stet measured 8 µs for 100 items and 10 positions, 2.5 ms for 10,000 items and 100 positions, and 0.8 s for a million items. Giving attention to all of a long list makes the time grow with the square of its length: 10,000 positions took 45 ms.
+A round costs a sort, a copy of the accounts, and up to a pass over the list for each position with attention, or a sort if a later position is better. bench/main.stet measured 8 µs for 100 items and 10 positions, 2.5 ms for 10,000 items and 100 positions, and 0.8 s for a million items. Giving attention to all of a long list makes the time grow with the square of its length: 10,000 positions took 45 ms.
 
 ## What's proved
 These hold for every input. The proofs rely on the claims of Stet's standard library, such as those of its sorts.
@@ -77,8 +77,8 @@ These hold for every input. The proofs rely on the claims of Stet's standard lib
 
 **A ranking**
 - It has exactly the items supplied, and every group's account as it stood.
-- An item is above a better one only if they're in different groups, their scores are within the margin, and either its own group is behind, or the better one's is and a later position earns more. Equal scores stay in the order supplied, except for the same reasons.
-- Every position is filled as "The order" says. So if the top position earns attention and no other earns more, no group that could reach it is owed more than the group that gets it.
+- An item is above a better one only if they're in different groups, their scores are within the margin, and either its own group is behind, or the better one's is and a later position in that list both earns more and is worth more, by the counts. Equal scores stay in the order supplied, except for the same reasons.
+- Every position is filled as "The order" says. So if the top position earns attention and no other is better, no group that could reach it is owed more than the group that gets it.
 - Each position's score is within the margin of what score order would put there, and the list never loses more relevance than the margin.
 - `relevance_lost` is the mean loss in score, weighted by attention, to the nearest billionth. It's only negative if attention rises further down.
 - An item's `plain_position` is its place in score order, with equal scores as they were supplied. Its `boost` is the gap up to the best score below it, or 0, and is never more than the margin.

@@ -235,7 +235,7 @@ pub fn Controller.rank(self, items: [Item]) -> Ranking fails Problem {
   }
 
   // Boosts do happen: the top goes to the group that's furthest behind, of those that can reach it.
-  claim if succeeds and ordering.top_earns_most(@attention) {
+  claim if succeeds and ordering.top_is_best(@attention.first_items(items.size), @counts) {
     every item in items {
       if items.all(other => other.score - item.score <= @margin) {
         @shortfall_of(item) <= max(@shortfall_of(result.placements[0].item), 0)
@@ -296,7 +296,7 @@ pub fn Controller.rank(self, items: [Item]) -> Ranking fails Problem {
   by_score = in_plain_order(items)
   contenders = by_score.map(item => Contender { group: @find_group(item.group), score: item.score })
   shortfalls = @ledger.accounts.map((_, account) => account.shortfall())
-  order = ordering.balance(contenders, shortfalls, @attention, @margin)
+  order = ordering.balance(contenders, shortfalls, @attention, @counts, @margin)
 
   // These steps carry what `balance` claims of the contenders back to the items.
   prove every at, item in by_score {
@@ -516,14 +516,17 @@ spec fn Controller.has_reason_to_pass(self, at: Int, size: Int, upper: Item, low
 spec fn Controller.is_rightly_filled(self, at: Int, placements: [Placement]) -> Bool {
   waiting = placements[at..]
   slots = @attention.first_items(placements.size)[min(at, @attention.size)..]
+  counts = @counts[min(at, @counts.size)..]
   every first in waiting {
     if every other in waiting { first.plain_position <= other.plain_position } {
       chosen = placements[at]
       amounts = @owed_in_reach(first, placements[..at], waiting)
       @is_in_reach(chosen, first) and every other in waiting {
         if @is_in_reach(other, first) {
-          best = ordering.priority(@still_owed(chosen.item, placements[..at]), amounts, slots)
-          rival = ordering.priority(@still_owed(other.item, placements[..at]), amounts, slots)
+          best =
+            ordering.priority(@still_owed(chosen.item, placements[..at]), amounts, slots, counts)
+          rival =
+            ordering.priority(@still_owed(other.item, placements[..at]), amounts, slots, counts)
           rival < best or (rival == best and chosen.plain_position <= other.plain_position)
         }
       }

@@ -2,8 +2,9 @@
 //
 // The positions are filled from the top. Each goes to the group that's owed the most, among those
 // with an item within the margin of the best item that's left. What a group is given comes off what
-// it's owed, so its boost ends as soon as this list would pay it back. Where later positions earn
-// more, the neediest items are kept for those, and this one goes to the next in line.
+// it's owed, so its boost ends as soon as this list would pay it back. Where later positions are
+// better, the neediest items are kept for those, and this one goes to the next in line. A better
+// position earns more when it's seen, and is worth more given how often that is.
 part proofs/ordering
 
 import ./ledger { Attention, Balance }
@@ -15,32 +16,41 @@ pub type Margin = Score where it >= 0
 // An item, as far as ordering cares. `group` is an index into the shortfalls.
 pub data Contender { group: Size, score: Score }
 
-// Returns the indexes of `by_score`, which has the best first, in the order to show them.
+// Returns the indexes of `by_score`, which has the best first, in the order to show them. `counts`
+// has an entry for each position in `attention`.
 pub fn balance(
   by_score: [Contender],
   shortfalls: [Balance],
   attention: [Attention],
+  counts: [Counts],
   margin: Margin,
 ) -> List<Size> {
-  proved require is_best_first(by_score)
+  proved require is_best_first(by_score) and counts.size == attention.size
   proved require every contender in by_score { contender.group < shortfalls.size }
 
+  spec filled = attention.first_items(by_score.size)
   claim is_permutation(result, range_list(0, by_score.size))
   claim result.size == by_score.size and every index in result { index < by_score.size }
   claim every j in 0..result.size {
     every i in 0..j {
-      may_precede(result[i], result[j], rises_after(i, attention), by_score, shortfalls, margin)
+      may_precede(
+        result[i],
+        result[j],
+        improves_after(i, filled, counts),
+        by_score,
+        shortfalls,
+        margin,
+      )
     }
   }
 
-  claim if result.size > 0 and top_earns_most(attention) {
+  claim if result.size > 0 and top_is_best(filled, counts) {
     is_neediest(result[0], by_score, shortfalls, margin)
   }
 
   // The positions that have attention are filled by the rule, and the rest by score.
-  spec filled = attention.first_items(by_score.size)
   claim every at in 0..filled.size {
-    is_rightly_filled(at, result, by_score, shortfalls, filled, margin)
+    is_rightly_filled(at, result, by_score, shortfalls, filled, counts, margin)
   }
 
   claim every j in filled.size..result.size {
@@ -61,7 +71,7 @@ pub fn balance(
     invariant if position == 0 {
       (every at, index in order { index == at })
         and every group, amount in owed { amount == max(shortfalls[group], 0) }
-    } else if top_earns_most(attention) {
+    } else if top_is_best(filled, counts) {
       is_neediest(order[0], by_score, shortfalls, margin)
     }
 
@@ -73,7 +83,7 @@ pub fn balance(
 
     // The positions above are settled, however the waiting items are moved.
     invariant every at in 0..position {
-      is_rightly_filled(at, order, by_score, shortfalls, slots, margin)
+      is_rightly_filled(at, order, by_score, shortfalls, slots, counts, margin)
     }
 
     spec before = order
@@ -81,7 +91,11 @@ pub fn balance(
 
     waiting = order[position..]
     in_reach = waiting[..count_in_reach(waiting, by_score, margin)]
-    chosen = choose(in_reach.map(index => owed[by_score[index].group]), slots[position..])
+    chosen = choose(
+      in_reach.map(index => owed[by_score[index].group]),
+      slots[position..],
+      counts[position..],
+    )
 
     proof choice_in_reach(
       chosen,
@@ -91,6 +105,7 @@ pub fn balance(
       owed,
       amounts,
       slots[position..],
+      counts[position..],
       margin,
     )
 
@@ -101,7 +116,9 @@ pub fn balance(
     prove identical(order[..position], before[..position])
     prove is_permutation(order[position..], before[position..])
     prove order[position] == before[position + chosen]
-    proof earlier_choices_stand(position, before, order, by_score, shortfalls, slots, margin)
+    proof earlier_choices_stand(
+      position, before, order, by_score, shortfalls, slots, counts, margin,
+    )
     proof choice_ignores_order(
       order[position],
       before[position..],
@@ -109,10 +126,11 @@ pub fn balance(
       by_score,
       amounts,
       slots[position..],
+      counts[position..],
       margin,
     )
 
-    prove is_rightly_filled(position, order, by_score, shortfalls, slots, margin)
+    prove is_rightly_filled(position, order, by_score, shortfalls, slots, counts, margin)
   }
 
   order
@@ -136,13 +154,13 @@ fn count_in_reach(waiting: [Size], by_score: [Contender], margin: Margin) -> Siz
 
 // Returns which of the items in reach gets the first of `slots`, given what each one's group is
 // owed. The earliest wins a tie, which is what keeps each group in score order.
-fn choose(owed: [Balance], slots: [Attention]) -> Size {
-  proved require owed.size > 0 and slots.size > 0
+fn choose(owed: [Balance], slots: [Attention], counts: [Counts]) -> Size {
+  proved require owed.size > 0 and 0 < slots.size <= counts.size
   proved require every amount in owed { amount >= 0 }
 
-  claim is_pick(result, owed, slots)
+  claim is_pick(result, owed, slots, counts)
   claim every at in 0..result { owed[at] != owed[result] }
-  claim if not rises_after(0, slots) {
+  claim if not improves_after(0, slots, counts) {
     (every at in 0..result { owed[at] < owed[result] })
       and if slots[0] > 0 {
         every amount in owed { amount <= owed[result] }
@@ -150,19 +168,40 @@ fn choose(owed: [Balance], slots: [Attention]) -> Size {
   }
 
   // An item is only sure to stay in reach for as long as the others can be put ahead of it.
-  better = slots[1..].first_items(owed.size - 1).count(earns => earns > slots[0])
+  better = count_better(min(owed.size, slots.size), slots, counts)
 
   // The items that are owed more than this are kept for the better positions.
   cutoff = nth_largest(owed, better)
 
   spec amounts = owed.map(amount => amount.units)
   prove every own in owed {
-    priority(own.units, amounts, slots)
+    priority(own.units, amounts, slots, counts)
       == if own > cutoff { -1 } else if slots[0] > 0 { own.units } else { 0 }
   }
 
   owed.find_where(amount => if slots[0] > 0 { amount == cutoff } else { amount <= cutoff })
     else panic("the cutoff is one of the amounts")
+}
+
+// Returns how many of the first `size` slots are better than the first.
+fn count_better(size: Size, slots: [Attention], counts: [Counts]) -> Size {
+  proved require 0 < size <= slots.size <= counts.size
+
+  claim never panics
+  claim result == better_than_first(size, slots, counts)
+  claim result < size and (result == 0 or improves_after(0, slots, counts))
+
+  // Attention seldom rises, and this pass is quicker than comparing worths.
+  if slots[1..size].count(earns => earns > slots[0]) == 0 { return 0 }
+
+  var better: Size = 0
+  for later in 1..size {
+    invariant better == better_than_first(later, slots, counts) and better < later
+
+    if showings.beats(slots[later], counts[later], slots[0], counts[0]) { better += 1 }
+  }
+
+  better
 }
 
 // Returns the amount that would have `n` others before it, with the largest first.
@@ -194,7 +233,7 @@ pub spec fn is_best_first(by_score: [Contender]) -> Bool {
 }
 
 // Whether the item at index `upper` may be shown above the one at `lower`. A better item `may_wait`
-// if a later position earns more than the one that it gives up.
+// if a later position is better than the one that it gives up.
 pub spec fn may_precede(
   upper: Int,
   lower: Int,
@@ -210,11 +249,6 @@ pub spec fn may_precede(
         or (may_wait and shortfalls[by_score[lower].group] > 0)))
 }
 
-// Whether some position after `at` earns more than it does.
-pub spec fn rises_after(at: Int, attention: [Attention]) -> Bool {
-  any later in at + 1..attention.size { attention[later] > attention[at] }
-}
-
 // Whether some position after `at` is better than it is.
 pub spec fn improves_after(at: Int, slots: [Attention], counts: [Counts]) -> Bool {
   any later in at + 1..slots.size {
@@ -222,8 +256,15 @@ pub spec fn improves_after(at: Int, slots: [Attention], counts: [Counts]) -> Boo
   }
 }
 
-pub spec fn top_earns_most(attention: [Attention]) -> Bool {
-  attention.size > 0 and attention[0] > 0 and every earns in attention { earns <= attention[0] }
+// How many of the first `size` slots are better than the first.
+spec fn better_than_first(size: Int, slots: [Attention], counts: [Counts]) -> Int {
+  range_list(1, size)
+    .count(later => showings.is_better(slots[later], counts[later], slots[0], counts[0]))
+}
+
+// Whether the top position earns attention, and no other is better.
+pub spec fn top_is_best(slots: [Attention], counts: [Counts]) -> Bool {
+  slots.size > 0 and slots[0] > 0 and not improves_after(0, slots, counts)
 }
 
 // Whether no group with an item in reach of the top is owed more than the group of the item at
@@ -248,11 +289,12 @@ pub spec fn is_rightly_filled(
   by_score: [Contender],
   shortfalls: [Balance],
   slots: [Attention],
+  counts: [Counts],
   margin: Margin,
 ) -> Bool {
   opaque
   owed = owed_after(order[..at], by_score, shortfalls, slots)
-  is_choice(order[at], order[at..], by_score, owed, slots[at..], margin)
+  is_choice(order[at], order[at..], by_score, owed, slots[at..], counts[at..], margin)
 }
 
 // Whether `chosen` is the waiting item that should get the first of `slots`.
@@ -262,6 +304,7 @@ pub spec fn is_choice(
   by_score: [Contender],
   owed: [Int],
   slots: [Attention],
+  counts: [Counts],
   margin: Margin,
 ) -> Bool {
   opaque
@@ -272,8 +315,8 @@ pub spec fn is_choice(
         and by_score[first].score - by_score[chosen].score <= margin
         and every other in waiting {
           if by_score[first].score - by_score[other].score <= margin {
-            best = priority(owed[by_score[chosen].group], amounts, slots)
-            rival = priority(owed[by_score[other].group], amounts, slots)
+            best = priority(owed[by_score[chosen].group], amounts, slots, counts)
+            rival = priority(owed[by_score[other].group], amounts, slots, counts)
             rival < best or (rival == best and chosen <= other)
           }
         }
@@ -296,10 +339,10 @@ pub spec fn owed_in_reach(
 
 // How strong a claim an item has on the first of `slots`, if its group is owed `own`. `amounts` has
 // the same for every item in reach. An item that's kept for a better position comes last.
-pub spec fn priority(own: Int, amounts: [Int], slots: [Attention]) -> Int {
+pub spec fn priority(own: Int, amounts: [Int], slots: [Attention], counts: [Counts]) -> Int {
   opaque
   earns = slots.first() else return 0
-  better = slots.first_items(amounts.size).count(later => later > earns)
+  better = better_than_first(min(amounts.size, slots.size), slots, counts)
   if amounts.count(amount => amount >= own) <= better { return -1 }
   if earns > 0 { own } else { 0 }
 }
@@ -324,11 +367,11 @@ pub spec fn given_to(group: Int, above: [Size], by_score: [Contender], slots: [A
 }
 
 // Whether `chosen` is the first of the items in reach that have the highest priority.
-spec fn is_pick(chosen: Int, owed: [Balance], slots: [Attention]) -> Bool {
+spec fn is_pick(chosen: Int, owed: [Balance], slots: [Attention], counts: [Counts]) -> Bool {
   amounts = owed.map(amount => amount.units)
   0 <= chosen < owed.size and every at, amount in amounts {
-    rival = priority(amount, amounts, slots)
-    best = priority(amounts[chosen], amounts, slots)
+    rival = priority(amount, amounts, slots, counts)
+    best = priority(amounts[chosen], amounts, slots, counts)
     rival < best or (rival == best and chosen <= at)
   }
 }

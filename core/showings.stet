@@ -1,4 +1,4 @@
-// Counts how often each position is shown, and how often it's seen.
+// Counts how often each position is shown and seen, and compares positions by what they're worth.
 import json { Json }
 import ./ledger { Attention }
 
@@ -37,6 +37,41 @@ pub fn enter(edit counts: [Counts], was_seen: [Bool]) {
     if shown == Int.max_value() { continue }
     counts[at] = Counts { seen: if is_seen { seen + 1 } else { seen }, shown: shown + 1 }
   }
+}
+
+// Returns whether a position is better than another, so that an item may wait for it.
+pub fn beats(earns: Attention, counts: Counts, other_earns: Attention, other: Counts) -> Bool {
+  claim never panics
+  claim result == is_better(earns, counts, other_earns, other)
+
+  if earns <= other_earns { return false }
+  (seen, shown) = counts.rate()
+  (other_seen, other_shown) = other.rate()
+
+  // These are the rates over one denominator. They often settle it, which spares the products.
+  rate = i128(seen) * other_shown
+  other_rate = i128(other_seen) * shown
+  if rate >= other_rate { return seen > 0 }
+  product(rate, earns.units) > product(other_rate, other_earns.units)
+}
+
+// Returns how often the position is seen, as a fraction.
+fn Counts.rate(self) -> (Int, Int) {
+  if @shown == 0 { (1, 1) } else { (@seen, @shown) }
+}
+
+const base: i128 = 1 << 63
+
+// The product may be too large for an i128, so this returns its quotient and remainder by `base`.
+fn product(wide: i128, factor: Int) -> (i128, i128) {
+  proved require 0 <= wide < base * base and factor >= 0
+
+  claim never panics
+  claim result.0 * base + result.1 == wide * factor and 0 <= result.1 < base
+
+  high = wide / base * factor
+  low = wide % base * factor
+  (high + low / base, low % base)
 }
 
 // Whether `after` is right for a position that had the counts `before` one showing.

@@ -33,7 +33,9 @@ proof fn rule_carries_over(
 
   require describes(controller, placements, order, contenders, shortfalls)
   require every at in 0..slots.size {
-    ordering.is_rightly_filled(at, order, contenders, shortfalls, slots, controller.margin)
+    ordering.is_rightly_filled(
+      at, order, contenders, shortfalls, slots, controller.counts, controller.margin,
+    )
   }
 
   require every j in slots.size..order.size {
@@ -59,7 +61,9 @@ proof fn slot_carries_over(
   spec slots = controller.attention.first_items(placements.size)
 
   require describes(controller, placements, order, contenders, shortfalls), 0 <= at < slots.size
-  require ordering.is_rightly_filled(at, order, contenders, shortfalls, slots, controller.margin)
+  require ordering.is_rightly_filled(
+    at, order, contenders, shortfalls, slots, controller.counts, controller.margin,
+  )
 
   claim controller.is_rightly_filled(at, placements)
 
@@ -91,7 +95,15 @@ proof fn slot_carries_over(
     )
   }
 
-  prove ordering.is_choice(order[at], order[at..], contenders, owed, slots[at..], margin)
+  prove ordering.is_choice(
+    order[at],
+    order[at..],
+    contenders,
+    owed,
+    slots[at..],
+    controller.counts[at..],
+    margin,
+  )
 }
 
 // A group is given the same attention above `at`, whether it's known by its name or by its index.

@@ -54,7 +54,12 @@ fn seen_in(offers: [Offer]) -> List<Int> {
   List.filled_by(offers.size, at => at).filter(at => offers[at].is_seen)
 }
 
-fn model_order(settings: Settings, accounts: Map<Text, Account>, items: [Item]) -> List<Item> {
+fn model_order(
+  settings: Settings,
+  reports: [Report],
+  accounts: Map<Text, Account>,
+  items: [Item],
+) -> List<Item> {
   var waiting = items.sorted_by(item => -item.score), shown = List<Item>()
   var owed =
     Map.of(accounts.entry_list(), entry => (entry.key, entry.value.due - entry.value.received))
@@ -62,7 +67,8 @@ fn model_order(settings: Settings, accounts: Map<Text, Account>, items: [Item]) 
   for position, earns in slots {
     in_reach = waiting.filter(item => waiting[0].score - item.score <= settings.margin)
     amounts = in_reach.map(item => max(owed[item.group], 0))
-    better_slots = slots[position..].first_items(in_reach.size).count(later => later > earns)
+    next = List.filled_by(slots.size, at => at)[position + 1..].first_items(in_reach.size - 1)
+    better_slots = next.count(later => model_is_better(settings, reports, later, position))
     free = List
       .filled_by(in_reach.size, at => at)
       .filter(at => amounts.count(amount => amount >= amounts[at]) > better_slots)
@@ -140,6 +146,20 @@ fn check_accounts(settings: Settings, ranking: Ranking, seen: [Int], after: Map<
 }
 
 test "every round follows the model and keeps the rules" (setup: Setup, rounds: List<List<Offer>>) {
+  check_rounds(setup, rounds)
+}
+
+// In short, full lists, items often wait, and worths often tie.
+test "so does every round of a short list" (
+  shares: [Small; 3],
+  attention: [Small; 4],
+  margin: Small,
+  rounds: [[Offer; 4]; 8],
+) {
+  check_rounds(Setup { shares, attention, margin }, rounds.map(offers => copy offers[..]))
+}
+
+fn check_rounds(setup: Setup, rounds: [List<Offer>]) {
   settings = setup.settings()
   var controller = Controller(settings), reports = List<Report>()
   for offers in rounds {
@@ -147,7 +167,7 @@ test "every round follows the model and keeps the rules" (setup: Setup, rounds: 
     ranking = controller.rank(items)
     expect ranking.accounts == controller.accounts()
     expect ranking.placements.map(placement => placement.item)
-      == model_order(settings, ranking.accounts, items)
+      == model_order(settings, reports, ranking.accounts, items)
 
     check_rules(settings, reports, items, ranking)
     check_adjustments(settings, items, ranking)
@@ -228,7 +248,7 @@ test "late reports, repeated viewers and new settings follow the model" (
         items = items_for(offers)
         ranking = controller.rank(items)
         expect ranking.placements.map(placement => placement.item)
-          == model_order(settings, model, items)
+          == model_order(settings, reports, model, items)
 
         check_rules(settings, reports, items, ranking)
         check_adjustments(settings, items, ranking)

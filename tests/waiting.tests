@@ -1,11 +1,27 @@
 // An item only waits for a later position that earns more, and is worth more by the reports.
-import exposure { Account, Attention, Controller, Settings, Share }
-import ./helpers { ids, items_of, settings_of }
+import exposure { Account, Attention, Controller, Counts, Settings, Share }
+import json
+import ./helpers { counts_of, ids, items_of, settings_of, shortfalls, show }
 
 const close = "a1=0.9 b1=0.89"
+const far = "a1=0.9 a2=0.8 b1=0.1"
 
 fn even_pair(attention: [Attention]) -> Settings {
   settings_of([("a", 1), ("b", 1)], attention, margin: 0.05)
+}
+
+fn report(edit controller: Controller, items: Str, seen: [Int]) {
+  controller.record(controller.rank(items_of(items)), seen)
+}
+
+fn close_order(controller: Controller) -> Text { ids(controller.rank(items_of(close))) }
+
+// Returns a controller in which b is 1 behind, and both positions are worth 0.5.
+fn with_equal_worths() -> Controller {
+  var controller = Controller(even_pair([0.5, 1]))
+  report(edit controller, far, seen: [0, 1, 1])
+  report(edit controller, far, seen: [0])
+  controller
 }
 
 test "two close rivals take turns at the only position that's seen" {
@@ -30,4 +46,82 @@ test "three close rivals share a carousel whose viewers stop early" {
 
   received = controller.accounts().map((_, account) => F64(account.received))
   for own in received { expect 0.33 < own / received.sum() < 0.34 }
+}
+
+test "a position has to be worth strictly more" {
+  var controller = with_equal_worths()
+  expect shortfalls(controller) == [-1, 1]
+  expect close_order(controller) == "b1 a1"
+  report(edit controller, far, seen: [0, 1])
+  expect close_order(controller) == "a1 b1"
+}
+
+test "a list that's too short to have a position doesn't lower its worth" {
+  var controller = Controller(even_pair([0.5, 1]))
+  report(edit controller, far, seen: [0, 1])
+  report(edit controller, "a1=0.9", seen: [0])
+  report(edit controller, "a1=0.9", seen: [0])
+  report(edit controller, "a1=0.9", seen: [])
+  expect counts_of(controller) == "3 of 4, 1 of 1"
+  expect shortfalls(controller) == [-0.75, 0.75]
+  expect close_order(controller) == "a1 b1"
+}
+
+test "a refused report changes no worth" {
+  var controller = with_equal_worths()
+  expect report(edit controller, far, seen: [1, 3]) fails :no_such_position(3)
+  expect counts_of(controller) == "2 of 2, 1 of 2"
+  expect close_order(controller) == "b1 a1"
+}
+
+test "a resumed controller goes by the saved counts and the new attention" {
+  before = with_equal_worths()
+  accounts = json.decode<Map<Text, Account>>(json.encode(before.accounts()))
+  counts = json.decode<List<Counts>>(json.encode(before.counts()))
+  expect close_order(Controller.resume(even_pair([0.5, 1]), accounts, counts)) == "b1 a1"
+  expect close_order(Controller.resume(even_pair([0.5, 1]), accounts)) == "a1 b1"
+
+  longer = Controller.resume(even_pair([0.4, 1, 0.2]), accounts, counts)
+  expect close_order(longer) == "a1 b1"
+  expect counts_of(longer) == "2 of 2, 1 of 2, 0 of 0"
+  expect json.try_decode<List<Counts>>(`[{"seen":3,"shown":2}]`) is none
+}
+
+test "a position that earns less isn't waited for, however often it's seen" {
+  var controller = Controller(even_pair([1, 0.5]))
+  for _ in 0..2 { report(edit controller, far, seen: [1]) }
+  expect shortfalls(controller) == [-0.5, 0.5]
+  expect close_order(controller) == "b1 a1"
+}
+
+test "a position that earns more and is always seen is waited for" {
+  var controller = Controller(even_pair([0.1, 1]))
+  rounds = List.filled_by(4, _ => ids(show(edit controller, close)))
+  expect rounds == ["a1 b1", "b1 a1", "a1 b1", "b1 a1"]
+  expect shortfalls(controller) == [0, 0]
+}
+
+// Returns whether b, which is behind, waits for position 1. Each pair is seen and shown.
+fn b_waits(attention: [Attention], pairs: [(Int, Int)]) -> Bool {
+  counts = pairs.map(((seen, shown)) => Counts.of(seen, shown) else panic("impossible counts"))
+  controller = Controller.resume(even_pair(attention), with_equal_worths().accounts(), counts)
+  close_order(controller) == "a1 b1"
+}
+
+test "a position that has never been shown is worth its attention" {
+  expect b_waits([0.9, 1], [(1, 1), (0, 0)])
+  expect not b_waits([0.9, 1], [(0, 0), (9, 10)])
+  expect b_waits([0.9, 1], [(0, 0), (10, 11)])
+}
+
+test "worths are compared exactly, however small or large the numbers" {
+  expect b_waits([0.000001, 0.000002], [(1, 4), (1, 7)])
+  expect not b_waits([0.1, 0.3], [(1, 1), (1, 3)])
+
+  // Position 0 is worth n * (n - 1) / n millionths. Position 1 is worth the same, and then more by
+  // a part in about 2^123.
+  n = Int.max_value() / 2
+  attention = [Attention.units(n), Attention.units(n + 1)]
+  expect not b_waits(attention, [(n - 1, n), (n - 1, n + 1)])
+  expect b_waits(attention, [(n - 1, n), (n, n + 2)])
 }

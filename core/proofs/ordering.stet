@@ -9,19 +9,20 @@ proof fn choice_ignores_order(
   by_score: [Contender],
   owed: [Int],
   slots: [Attention],
+  counts: [Counts],
   margin: Margin,
 ) {
-  require is_permutation(after, before), slots.size > 0
+  require is_permutation(after, before), 0 < slots.size <= counts.size
   require every index in before { index < by_score.size }
   require every contender in by_score { contender.group < owed.size }
-  require is_choice(chosen, before, by_score, owed, slots, margin)
+  require is_choice(chosen, before, by_score, owed, slots, counts, margin)
 
-  claim is_choice(chosen, after, by_score, owed, slots, margin)
+  claim is_choice(chosen, after, by_score, owed, slots, counts, margin)
 
   prove every first in after {
     every own in owed {
-      priority(own, owed_in_reach(first, after, by_score, owed, margin), slots)
-        == priority(own, owed_in_reach(first, before, by_score, owed, margin), slots)
+      priority(own, owed_in_reach(first, after, by_score, owed, margin), slots, counts)
+        == priority(own, owed_in_reach(first, before, by_score, owed, margin), slots, counts)
     }
   } by {
     permutation_filter(
@@ -40,20 +41,23 @@ proof fn earlier_choices_stand(
   by_score: [Contender],
   shortfalls: [Balance],
   slots: [Attention],
+  counts: [Counts],
   margin: Margin,
 ) {
-  require 0 <= position < slots.size <= before.size, after.size == before.size
+  require 0 <= position < slots.size <= before.size,
+    after.size == before.size,
+    slots.size <= counts.size
   require identical(after[..position], before[..position])
   require is_permutation(after[position..], before[position..])
   require every index in before { index < by_score.size }
   require every index in after { index < by_score.size }
   require every contender in by_score { contender.group < shortfalls.size }
   require every at in 0..position {
-    is_rightly_filled(at, before, by_score, shortfalls, slots, margin)
+    is_rightly_filled(at, before, by_score, shortfalls, slots, counts, margin)
   }
 
   claim every at in 0..position {
-    is_rightly_filled(at, after, by_score, shortfalls, slots, margin)
+    is_rightly_filled(at, after, by_score, shortfalls, slots, counts, margin)
   } by {
     choice_ignores_order(
       before[at],
@@ -62,6 +66,7 @@ proof fn earlier_choices_stand(
       by_score,
       owed_after(before[..at], by_score, shortfalls, slots),
       slots[at..],
+      counts[at..],
       margin,
     )
   }
@@ -76,9 +81,12 @@ proof fn choice_in_reach(
   owed: [Balance],
   amounts: [Int],
   slots: [Attention],
+  counts: [Counts],
   margin: Margin,
 ) {
-  require 0 <= chosen < reach <= waiting.size, slots.size > 0, amounts.size == owed.size
+  require 0 <= chosen < reach <= waiting.size,
+    0 < slots.size <= counts.size,
+    amounts.size == owed.size
   require every index in waiting { index < by_score.size }
   require every contender in by_score { contender.group < owed.size }
   require every group, amount in owed { amounts[group] == amount.units }
@@ -90,9 +98,9 @@ proof fn choice_in_reach(
     (at < reach) == (by_score[waiting[0]].score - by_score[index].score <= margin)
   }
 
-  require is_pick(chosen, waiting[..reach].map(index => owed[by_score[index].group]), slots)
+  require is_pick(chosen, waiting[..reach].map(index => owed[by_score[index].group]), slots, counts)
 
-  claim is_choice(waiting[chosen], waiting, by_score, amounts, slots, margin)
+  claim is_choice(waiting[chosen], waiting, by_score, amounts, slots, counts, margin)
 
   filter_all(
     waiting[..reach],

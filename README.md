@@ -88,7 +88,12 @@ These hold for every input. The proofs rely on the claims of Stet's standard lib
 - A group is credited with exactly the attention of its positions that were seen. An eligible group is due its share of what was seen, to within a millionth each time, or just what it got if all the eligible shares are 0. Both go by the settings of the controller that records it. The shortfalls add up to zero.
 - `Controller(settings)` and `resume` use the settings that they're given. Every saved account is kept as it was, and any other starts at zero.
 
-Each proof is about one call. None says that the rule for the order leads to the promised shares. `record` also takes your word that a ranking was shown, and doesn't check that `rank` made it.
+**The counts**
+- An accepted report adds one showing to each position that its ranking has, and one to the count seen if it listed that position. It leaves the others alone. The one exception is a position that has been shown 2^63 − 1 times, whose counts stop there.
+- `resume` keeps each position's saved counts, and any other starts at zero. With a controller's own settings, accounts and counts, it gives the very same controller, so no later answer changes. The trip through JSON is only tested.
+- If attention never rises, or every position shown has always been seen, a later position is better just when it earns more.
+
+No proof says that the rule for the order leads to the promised shares. `record` also takes your word that a ranking was shown, and doesn't check that `rank` made it.
 
 ## What's only tested
 - That attention tracks the shares over many rounds. In these tests, up to four groups have enough items within the margin to fill the list, and viewers read from the top. A *list* is all the positions' attention.
@@ -102,8 +107,9 @@ Each proof is about one call. None says that the rule for the order leads to the
   | 3 viewers, 2 rankings late, and groups that come and go, for 30,000 rounds | 27 lists |
 
 - That any shares which a rota of up to three orders could meet are tracked to within 2 lists. There, up to six items are all within the margin and all seen, a group may have any number of them, and attention has any shape.
+- That the same holds when viewers stop early, to within 2 lists for each viewer. There, three viewers see each ranking, and each always reads to the same depth.
 - That rounding favors no group: after 900 rounds, each group's due is within 120 millionths of its exact promise. Who gets each leftover millionth is compared with a slow model, through late reports and restarts.
 - JSON, and the problems' messages.
 
 ## What's checked at run time
-A negative attention, share or margin is refused as it's converted or read from JSON. The package's own indexes and sums are all proved, so any check that's left on them can't fail.
+A negative attention, share or margin is refused as it's converted or read from JSON, and so are impossible counts. The package's own indexes and sums are all proved, so any check that's left on them can't fail.

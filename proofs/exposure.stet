@@ -1,4 +1,5 @@
-// Lemmas that carry what core/ordering.stet claims of indexes over to the placements.
+// Lemmas that carry what core/ordering.stet claims of indexes over to the placements, and the
+// rules that span more than one call.
 part of exposure
 
 // Whether `order`, `contenders` and `shortfalls` describe these placements.
@@ -167,5 +168,36 @@ proof fn reach_carries_over(
       at,
       end - 1,
     )
+  }
+}
+
+// If attention never rises, or whatever was shown was seen, attention alone says which positions
+// are better. That's all that the order reads from the counts.
+pub proof fn attention_alone_decides(controller: Controller, at: Int, later: Int) {
+  spec attention = controller.attention
+  spec counts = controller.counts
+
+  require 0 <= at < later < attention.size
+  require adjustments.never_rises(attention) or every own in counts { own.seen == own.shown }
+
+  claim showings.is_better(attention[later], counts[later], attention[at], counts[at])
+    == (attention[later] > attention[at])
+}
+
+// A restart with the same settings gives the very same controller, so no later answer changes.
+pub proof fn restart_changes_nothing(controller: Controller, settings: Settings) {
+  require controller.has_settings(settings)
+
+  claim if Controller.resume(settings, controller.accounts(), controller.counts()) returns resumed {
+    identical(resumed, controller)
+  }
+
+  prove every other: Ledger {
+    if identical(other.shares, controller.ledger.shares)
+        and every group, account in controller.accounts() { other.accounts.get(group) == account } {
+      identical(other, controller.ledger)
+    }
+  } by {
+    ledger.same_accounts_same_ledger(other, controller.ledger)
   }
 }

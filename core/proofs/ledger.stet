@@ -34,3 +34,19 @@ proof fn carried_sum(
     keys.map(key => if saved.get(key) is some(account) { amount(account) } else { 0 }),
   )
 }
+
+// A ledger holds nothing that its shares and accounts don't fix, such as their order or the total.
+pub proof fn same_accounts_same_ledger(a: Ledger, b: Ledger) {
+  require identical(a.shares, b.shares)
+  require every group, account in b.accounts { a.accounts.get(group) == account }
+
+  claim identical(a, b)
+
+  prove every at in 0..b.accounts.size {
+    a.accounts.key_at(at) == b.accounts.key_at(at)
+      and a.accounts.value_at(at) == b.accounts.value_at(at)
+  }
+
+  prove identical(a.accounts.entry_list(), b.accounts.entry_list())
+  prove identical(a.accounts, b.accounts) by { maps_go_by_entries() }
+}

@@ -1,7 +1,7 @@
 # Notes
 
 ## Open questions about the spec
-None.
+- **Should an item that's waiting keep waiting, past a position that earns more but is worth less?** Taken to be no, since a later position that earns no more is never waited for. So with attention [0.5, 1, 0.8], three close items and viewers who skip position 1, one group gives up the top for position 2, lands at position 1, and never gets anything. The alternative is to compare positions by worth alone, which would also change rankings where attention never rises.
 
 ## Rules that must always hold
 1. A ranking has exactly the items that I supplied: none lost, added or changed.

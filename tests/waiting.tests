@@ -94,6 +94,13 @@ test "a position that earns less isn't waited for, however often it's seen" {
   expect close_order(controller) == "b1 a1"
 }
 
+// This pins a limit that README.md gives, and that NOTES.md asks about.
+test "a waiting item stops at a skipped position, if no later one earns more" {
+  var controller = Controller(even_pair([0.5, 1, 0.8]))
+  report(edit controller, "a1=9 b1=5 a2=1", seen: [0, 2])
+  expect ids(controller.rank(items_of("a1=0.9 a2=0.9 b1=0.89"))) == "a1 b1 a2"
+}
+
 test "a position that earns more and is always seen is waited for" {
   var controller = Controller(even_pair([0.1, 1]))
   rounds = List.filled_by(4, _ => ids(show(edit controller, close)))

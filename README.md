@@ -68,7 +68,7 @@ It can also miss shares that some other order would meet, in two cases:
 A round costs a sort, a copy of the accounts, and up to a pass over the list for each position with attention, or a sort if a later position is better. bench/main.stet measured 8 µs for 100 items and 10 positions, 1.5 ms for 10,000 items and 100 positions, and 0.6 s for a million items. With rising attention, those took 14 µs, 6 ms and 0.8 s. Giving attention to all of a long list makes the time grow with the square of its length: 10,000 positions took 42 ms, or 0.3 s with rising attention.
 
 ## What's proved
-These hold for every input. The proofs rely on the claims of Stet's standard library, such as those of its sorts.
+These hold for every input. The proofs rely on the claims of Stet's standard library, such as those of its sorts, and on its model of Maps.
 
 **Every call**
 - It never panics or loops forever, unless memory runs out.

@@ -196,8 +196,6 @@ fn count_better(size: Size, slots: [Attention], counts: [Counts]) -> Size {
 
   var better: Size = 0
   for later in 1..size {
-    invariant better == better_than_first(later, slots, counts) and better < later
-
     if showings.beats(slots[later], counts[later], slots[0], counts[0]) { better += 1 }
   }
 

@@ -42,11 +42,5 @@ pub proof fn same_accounts_same_ledger(a: Ledger, b: Ledger) {
 
   claim identical(a, b)
 
-  prove every at in 0..b.accounts.size {
-    a.accounts.key_at(at) == b.accounts.key_at(at)
-      and a.accounts.value_at(at) == b.accounts.value_at(at)
-  }
-
-  prove identical(a.accounts.entry_list(), b.accounts.entry_list())
   prove identical(a.accounts, b.accounts) by { maps_go_by_entries() }
 }

@@ -1,7 +1,7 @@
 # exposure
 A Stet package that adjusts successive rankings, so that the attention each group accumulates tracks its promised share. You supply scored items and report which positions were seen. It boosts the groups that have fallen behind, but never past an item whose score is higher by more than your margin.
 
-Add it to a program with `stet add PATH_TO_THIS_FOLDER local/exposure`. It uses no files, clock or network. A program that says `must only panic explicitly` can use it, but Stet refuses a call of `record` under `must not panic`.
+Add it to a program with `stet add PATH_TO_THIS_FOLDER local/exposure`. It uses no files, clock or network. A program that says `must only panic explicitly` can use it, but Stet refuses a call of `rank` or `record` under `must not panic`.
 
 ```stet
 import local/exposure { Controller, Item, Settings }

@@ -1,7 +1,7 @@
 # Notes
 
 ## Open questions about the spec
-- **Should an item that's waiting keep waiting, past a position that earns more but is worth less?** Taken to be no, since a later position that earns no more is never waited for. So with attention [0.5, 1, 0.8], three close items and viewers who skip position 1, one group gives up the top for position 2, lands at position 1, and never gets anything. The alternative is to compare positions by worth alone, which would also change rankings where attention never rises.
+- **May a program stop building if it takes an `Account` or a `Ranking` apart by listing every field?** Taken to be yes. Older programs are meant to build unless they list every kind of refusal, but each of those records has to gain a field, and Stet refuses a pattern such as `Account { due, received }` that leaves one out. Ending the pattern with `..` mends it.
 
 ## Rules that must always hold
 1. A ranking has exactly the items that I supplied: none lost, added or changed.
@@ -9,18 +9,22 @@
 3. No item is above one whose score is higher by more than my margin.
 4. A group builds no claim in a round in which it had no item in the list.
 5. An item is only moved above a better one for the sake of a group that has fallen behind: its own, or the better item's, which is waiting for a later position in that list that both earns more and is worth strictly more, going by what I've reported.
-6. The account is honest: a group is credited with just the attention that I gave the positions where it was seen, is owed its share of what was seen, and the shortfalls add up to zero.
+6. The account is honest: a group is credited with just the attention that I gave the positions where it was seen, is owed its share of what was seen, and the shortfalls add up to zero. Due and received cover only the open period, and a shortfall is brought forward plus due minus received.
 7. A call that's refused changes nothing.
-8. My shares, attention and margin stay as I gave them, however much is recorded.
-9. Valid settings, saved accounts and counts, items and feedback are accepted, and a refusal names something that's really wrong.
+8. My shares, attention and margin stay as I gave them, however much is recorded. Closing only removes the shares of the groups that I retire, along with their accounts.
+9. Valid settings, saved accounts, counts and periods, items, feedback and closes are accepted, and a refusal names something that's really wrong.
 10. No list gives up more relevance than my margin, at any one position or as a mean weighted by attention.
 11. A ranking's `boost`, `plain_position` and `relevance_lost` are true of that ranking.
 12. Every position is filled as README.md's "The order" says, so a group that's behind does get its boost.
 13. No input makes a call panic.
-14. Rounding favors no group, however many groups there are and however small their parts.
-15. Each accepted report counts as one showing of the positions that its ranking has. Nothing else counts.
-16. A restart from the saved accounts and counts, with the same settings, changes no later answer.
+14. Neither a report's rounding nor a close's favors any group, however many groups there are, however small their parts and however short the periods.
+15. Each accepted report counts as one showing of the positions that its ranking has. Nothing else counts, and closing keeps the counts.
+16. A restart from the saved settings, accounts, counts and period changes no later answer, statements included.
 17. If attention never rises down the list, or every position shown has always been seen, the counts change no ranking. The accounts and the relevance lost always go by attention, and never by worth.
+18. Closing never makes a group further behind or further ahead, nor turns one into the other, and no group is left further behind than the limit.
+19. Nothing vanishes unrecorded: each shortfall is exactly what's carried plus what's written off, and each of those adds up to zero over the groups.
+20. A close carries the sum of the claims or the sum of the leads, whichever is less, and each side divides that in proportion. A retired group carries nothing.
+21. A report of an earlier period's ranking is entered in the open period. A group in it that no longer has a share isn't eligible, and its positions earn nothing, though they're counted. A ranking from a later period is refused.
 
 ## Other rules
 - If every eligible group has a share of 0, each is due just what it received, so none falls behind.
@@ -28,6 +32,11 @@
 - Ids are never read, so repeated ones are passed through.
 - A position that's reported twice in one call counts once. One past the end of the attention list earns nothing.
 - A position's counts stop once it has been shown 2^63 − 1 times. Later reports are still accepted, and entered in the accounts.
-- A round's attention is divided in whole millionths. A group's chance of being rounded up is its fraction of a millionth, in a lot that's seeded by the total attention so far.
+- A round's attention is divided in whole millionths. A group's chance of being rounded up is its fraction of a millionth, in a lot that's seeded by the period's number and its attention so far. So is a close's.
 - A ranking that's recorded after the settings have changed is valued by the new shares and attention, and counted at the positions of the new attention list.
-- New settings can't leave out a group that has an account. To retire one, keep it listed and stop supplying its items.
+- New settings can't leave out a group that has an account. Retire it in a close first.
+- A group that was retired and then added again has a share, so it's eligible in a late report of a ranking from before it left.
+- A ranking that says it's from a period below 1 is refused.
+- Period 2^63 − 1 can't be closed, since the next would have no number.
+- Saved accounts are held to the ceiling on attention too, counting their positive amounts brought forward.
+- `shortfall()` stops at about ±9.2 trillion. Only a made-up account goes past that, and `resume` refuses it.

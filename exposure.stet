@@ -26,7 +26,8 @@ pub type Balance = ledger.Balance
 pub type Share = ledger.Share
 pub type Weight = ledger.Weight
 
-// The attention that a group has been `due` and has `received`. `shortfall()` is the difference.
+// What a group has `brought_forward`, and the attention that it has been `due` and has `received`
+// in the open period. `shortfall()` is the first two, less the third.
 pub type Account = ledger.Account
 
 // How many recorded rankings have `shown` a position, and in how many of those it was `seen`.
@@ -80,6 +81,7 @@ pub type Problem =
   | no_such_position(Int)
   | too_much_attention
   | unbalanced_accounts
+  | unbalanced_brought_forward
 
 pub Problem is Shown {
   fn text(self) -> Text {
@@ -88,6 +90,7 @@ pub Problem is Shown {
       :no_such_position(position) => "the ranking has no position {position}"
       :too_much_attention => "the attention adds up to more than an account can hold"
       :unbalanced_accounts => "the saved accounts' shortfalls don't add up to zero"
+      :unbalanced_brought_forward => "the saved amounts brought forward don't add up to zero"
     }
   }
 }
@@ -115,7 +118,7 @@ pub fn Controller.new(take settings: Settings) -> Controller fails Problem {
   claim if fails { fails :too_much_attention }
   claim if succeeds { result.has_settings(old settings) }
   claim if succeeds {
-    every _, account in result.accounts() { account.due == 0 and account.received == 0 }
+    every _, account in result.accounts() { account.is_zero() }
   }
 
   claim if succeeds {
@@ -138,17 +141,21 @@ pub fn Controller.resume(
 
   spec knows_groups = every group, _ in accounts { (old settings).shares.has(group) }
   spec received = accounts.values().sum(account => account.received.units)
-  spec has_room = fits((old settings).attention) and received <= Int.max_value()
+  spec has_room =
+    fits((old settings).attention) and received + ledger.carried_in(accounts) <= Int.max_value()
+
+  spec brought_forward = accounts.values().sum(account => account.brought_forward.units)
   spec is_balanced = accounts.values().sum(account => account.due.units) == received
 
   // Whatever is valid is accepted, and a refusal names something that's really wrong.
-  claim succeeds == (knows_groups and has_room and is_balanced)
+  claim succeeds == (knows_groups and has_room and brought_forward == 0 and is_balanced)
   claim if fails :unknown_group(group) {
     accounts.has(group) and not (old settings).shares.has(group)
   }
 
   claim if fails :too_much_attention { not has_room }
-  claim if fails :unbalanced_accounts { not is_balanced }
+  claim if fails :unbalanced_accounts { brought_forward == 0 and not is_balanced }
+  claim if fails :unbalanced_brought_forward { brought_forward != 0 }
   claim never fails :no_such_position(_)
 
   claim if succeeds { result.has_settings(old settings) }
@@ -157,9 +164,7 @@ pub fn Controller.resume(
   }
 
   claim if succeeds {
-    every group, account in result.accounts() {
-      accounts.has(group) or (account.due == 0 and account.received == 0)
-    }
+    every group, account in result.accounts() { accounts.has(group) or account.is_zero() }
   }
 
   claim if succeeds {
@@ -178,6 +183,7 @@ pub fn Controller.resume(
     match e {
       ledger.Full(_) => fail :too_much_attention
       ledger.Unbalanced(_) => fail :unbalanced_accounts
+      ledger.UnbalancedCarry(_) => fail :unbalanced_brought_forward
     }
   }
 
@@ -389,7 +395,7 @@ pub fn Controller.record(edit self, ranking: Ranking, seen: [Int]) fails Problem
     and ranking.placements.all(placement => (old self).accounts().has(placement.item.group))
 
   spec round = seen_attention(ranking.placements.size, old @attention, seen)
-  spec has_room = old @ledger.total.units + round <= Int.max_value()
+  spec has_room = round <= (old @ledger).room()
 
   // Whatever is valid is accepted, and a refusal names something that's really wrong.
   claim succeeds == (is_valid and has_room)
@@ -399,7 +405,7 @@ pub fn Controller.record(edit self, ranking: Ranking, seen: [Int]) fails Problem
 
   claim if fails :unknown_group(group) { ranking.has_group(group) and not @accounts().has(group) }
   claim if fails :too_much_attention { not has_room }
-  claim never fails :unbalanced_accounts
+  claim never fails :unbalanced_accounts | :unbalanced_brought_forward
 
   claim if fails { identical(self, old self) }
 
@@ -414,6 +420,10 @@ pub fn Controller.record(edit self, ranking: Ranking, seen: [Int]) fails Problem
         == (old self).accounts()[group].received.units
           + earned_by(group, ranking.placements, @attention, seen)
     }
+  }
+
+  claim every group, account in @accounts() {
+    account.brought_forward == (old self).accounts()[group].brought_forward
   }
 
   // A group in the list is due its share of what was seen.
@@ -500,7 +510,7 @@ spec fn fits(attention: [Attention]) -> Bool {
 
 spec fn Controller.shortfall_of(self, item: Item) -> Int {
   account = @accounts().get(item.group) else return 0
-  account.due.units - account.received.units
+  account.exact_shortfall()
 }
 
 // Whether `upper`, at position `at` in a list of `size` items, is in a group that's behind, or else

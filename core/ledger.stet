@@ -12,51 +12,66 @@ pub type Attention = Balance where it >= 0
 pub type Weight = Decimal(6)
 pub type Share = Weight where it >= 0
 
-pub data Account is Json { due: Attention, received: Attention }
+// What's due and received covers only the open period.
+pub data Account is Json { brought_forward: Balance = 0, due: Attention, received: Attention }
 
 // Returns how far the group is behind its promise, which is negative if it's ahead.
 pub fn Account.shortfall(self) -> Balance {
-  claim result.units == @due.units - @received.units
+  claim -Int.max_value() <= result.units
+  claim if @has_shortfall_in_range() { result.units == @exact_shortfall() }
 
-  @due - @received
+  // A ledger's accounts are always in range. But a caller can make up one that isn't, and even that
+  // mustn't panic.
+  exact = i128(@brought_forward.units) + @due.units - @received.units
+  Balance.units(Int(max(min(exact, Int.max_value()), -Int.max_value())))
 }
+
+// Returns the amount brought forward if it's positive, and otherwise 0.
+fn Account.brought_behind(self) -> Attention { max(@brought_forward, 0) }
 
 pub type Ledger {
   pub readonly shares: Map<Text, Share>,
   pub readonly accounts: Map<Text, Account>,
 
-  // All the attention so far. While this fits in its type, so does every account.
+  // The open period's attention, and the sum of the positive amounts brought forward. While the two
+  // together fit in an Attention, so does every account and shortfall.
   pub readonly total: Attention,
+  pub readonly carried: Attention,
 }
   claim every group: Text { @shares.has(group) == @accounts.has(group) }
   claim identical(@accounts.keys(), @shares.keys())
   claim @accounts.values().sum(account => account.received) == @total
   claim @accounts.values().sum(account => account.due) == @total
+  claim @accounts.values().sum(account => account.brought_forward.units) == 0
+  claim carried_in(@accounts) == @carried.units
+  claim @total.units + @carried.units <= Int.max_value()
 
-// The total would be more than an Attention can hold.
+// The total, with what was carried, would be more than an Attention can hold.
 pub data Full {}
 
 // Accounts in which the attention that was due isn't the attention that was received.
 pub data Unbalanced {}
 
+// Accounts whose amounts brought forward don't add up to zero.
+pub data UnbalancedCarry {}
+
 // Opens an account for each share. A group that's in `saved` carries on from there.
 pub fn Ledger.new(take shares: Map<Text, Share>, saved: Map<Text, Account>) -> Ledger
-    fails Full | Unbalanced {
+    fails Full | Unbalanced | UnbalancedCarry {
   require every group, _ in saved { shares.has(group) }
 
   spec received = saved.values().sum(account => account.received.units)
   spec due = saved.values().sum(account => account.due.units)
-  claim (fails Full) == (received > Int.max_value())
-  claim succeeds == (received <= Int.max_value() and due == received)
+  spec brought_forward = saved.values().sum(account => account.brought_forward.units)
+  spec has_room = received + carried_in(saved) <= Int.max_value()
+  claim (fails Full) == not has_room
+  claim (fails UnbalancedCarry) == (has_room and brought_forward != 0)
+  claim succeeds == (has_room and brought_forward == 0 and due == received)
 
   claim if succeeds { identical(result.shares, old shares) }
   claim if succeeds {
     every group, account in result.accounts {
-      if saved.has(group) {
-        account == saved[group]
-      } else {
-        account.due == 0 and account.received == 0
-      }
+      if saved.has(group) { account == saved[group] } else { account.is_zero() }
     }
   }
 
@@ -67,10 +82,18 @@ pub fn Ledger.new(take shares: Map<Text, Share>, saved: Map<Text, Account>) -> L
 
   proof carried_sum(accounts, saved, account => account.received.units)
   proof carried_sum(accounts, saved, account => account.due.units)
+  proof carried_sum(accounts, saved, account => account.brought_forward.units)
+  proof carried_sum(accounts, saved, account => max(account.brought_forward.units, 0))
 
   total = add_up(accounts.values().map(account => account.received)) else fail Full {}
+  carried = add_up(accounts.values().map(account => account.brought_behind())) else fail Full {}
+  if total.checked_add(carried) is none { fail Full {} }
+  if accounts.values().sum(account => i128(account.brought_forward.units)) != 0 {
+    fail UnbalancedCarry {}
+  }
+
   if add_up(accounts.values().map(account => account.due)) != total { fail Unbalanced {} }
-  Ledger { shares, accounts, total }
+  Ledger { shares, accounts, total, carried }
 }
 
 // Enters one round. `earned` has the attention that each eligible group received, even if that's 0.
@@ -79,7 +102,7 @@ pub fn Ledger.settle(edit self, earned: Map<Text, Attention>) fails Full {
   proved require every group, _ in earned { @shares.has(group) }
 
   claim never panics
-  claim fails == (old @total.units + earned.values().sum(got => got.units) > Int.max_value())
+  claim fails == (earned.values().sum(got => got.units) > (old self).room())
   claim if fails { identical(self, old self) }
   claim identical(@shares, old @shares)
   claim every group: Text {
@@ -90,6 +113,10 @@ pub fn Ledger.settle(edit self, earned: Map<Text, Attention>) fails Full {
     every group, got in earned {
       @accounts[group].received == (old @accounts)[group].received + got
     }
+  }
+
+  claim every group, account in @accounts {
+    account.brought_forward == (old @accounts)[group].brought_forward
   }
 
   spec promised = earned.keys().sum(group => (old @shares)[group].units)
@@ -108,6 +135,7 @@ pub fn Ledger.settle(edit self, earned: Map<Text, Attention>) fails Full {
 
   round = add_up(earned.values()) else fail Full {}
   total = @total.checked_add(round) else fail Full {}
+  if total.checked_add(@carried) is none { fail Full {} }
 
   prove every at in 0..earned.size { @shares.has(earned.key_at(at)) }
 
@@ -130,7 +158,9 @@ pub fn Ledger.settle(edit self, earned: Map<Text, Attention>) fails Full {
   prove dues.sum() == round and every due in dues { due >= 0 }
 
   for at, due in dues {
-    invariant identical(@shares, old @shares) and @total == old @total
+    invariant identical(@shares, old @shares) and @total == old @total and @carried == old @carried
+    invariant @accounts.values().sum(account => account.brought_forward.units) == 0
+    invariant carried_in(@accounts) == @carried.units
     invariant every group: Text { @accounts.has(group) == (old @accounts).has(group) }
     invariant identical(@accounts.keys(), (old @accounts).keys())
     invariant @accounts.values().sum(account => account.due) == @total + dues[..at].sum()
@@ -140,6 +170,7 @@ pub fn Ledger.settle(edit self, earned: Map<Text, Attention>) fails Full {
       if earned.position(group) is some(i) and i < at {
         @accounts[group].due == (old @accounts)[group].due + dues[i]
           and @accounts[group].received == (old @accounts)[group].received + earned[group]
+          and @accounts[group].brought_forward == (old @accounts)[group].brought_forward
       } else {
         @accounts.get(group) == (old @accounts).get(group)
       }
@@ -170,6 +201,24 @@ pub fn add_up(amounts: [Attention]) -> Attention? {
   for amount in amounts { sum = try sum.checked_add(amount) }
   sum
 }
+
+pub spec fn Account.exact_shortfall(self) -> Int {
+  @brought_forward.units + @due.units - @received.units
+}
+
+pub spec fn Account.has_shortfall_in_range(self) -> Bool {
+  -Int.max_value() <= @exact_shortfall() <= Int.max_value()
+}
+
+pub spec fn Account.is_zero(self) -> Bool { @brought_forward == 0 and @due == 0 and @received == 0 }
+
+// The sum of the positive amounts brought forward.
+pub spec fn carried_in(accounts: Map<Text, Account>) -> Int {
+  accounts.values().sum(account => max(account.brought_forward.units, 0))
+}
+
+// How much more attention the open period can take.
+pub spec fn Ledger.room(self) -> Int { Int.max_value() - @total.units - @carried.units }
 
 // Whether `due` is a group's part of the round's attention, rounded up or down to a whole unit.
 // `promised` is the sum of the eligible groups' shares.

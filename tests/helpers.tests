@@ -1,4 +1,6 @@
-import exposure { Attention, Balance, Controller, Item, Margin, Ranking, Score, Settings, Share }
+import exposure {
+  Account, Attention, Balance, Controller, Item, Margin, Ranking, Score, Settings, Share,
+}
 
 pub fn settings_of(
   shares: List<(Text, Share)>,
@@ -6,6 +8,21 @@ pub fn settings_of(
   margin: Margin = 0.1,
 ) -> Settings {
   Settings { shares: Map.of_pairs(shares), attention, margin }
+}
+
+const letters: List<Text> = ["a", "b", "c", "d", "e", "f"]
+
+// Gives equal shares to this many groups, named a, b and so on.
+pub fn equal_shares(groups: Size, attention: [Attention]) -> Settings {
+  settings_of(letters[..groups].map(group => (group, Share(1))), attention, margin: 0.05)
+}
+
+// Makes accounts for a, b and so on, from each one's brought forward, due and received.
+pub fn accounts_of(amounts: [(Balance, Attention, Attention)]) -> Map<Text, Account> {
+  Map.of_pairs(List.filled_by(amounts.size, at => {
+    (brought_forward, due, received) = amounts[at]
+    (letters[at], Account { brought_forward, due, received })
+  }))
 }
 
 // Reads items written as "a1=0.9 b1=0.8". The first letter of an item's id is its group.

@@ -95,6 +95,8 @@ test "a problem says what was wrong" {
   expect "{Problem.no_such_position(-1)}" == "the ranking has no position -1"
   expect "{Problem.too_much_attention}" == "the attention adds up to more than an account can hold"
   expect "{Problem.unbalanced_accounts}" == "the saved accounts' shortfalls don't add up to zero"
+  expect "{Problem.unbalanced_brought_forward}"
+    == "the saved amounts brought forward don't add up to zero"
 }
 
 test "a group whose part of each round is under a millionth still gets its turn" {

@@ -74,6 +74,9 @@ pub data Ranking is Json {
 
   // Every group's account, as it stood when this ranking was made.
   accounts: Map<Text, Account>,
+
+  // The period that this ranking was made in.
+  period: Int = 1,
 }
 
 pub type Problem =
@@ -82,6 +85,7 @@ pub type Problem =
   | too_much_attention
   | unbalanced_accounts
   | unbalanced_brought_forward
+  | no_such_period(Int)
 
 pub Problem is Shown {
   fn text(self) -> Text {
@@ -91,6 +95,7 @@ pub Problem is Shown {
       :too_much_attention => "the attention adds up to more than an account can hold"
       :unbalanced_accounts => "the saved accounts' shortfalls don't add up to zero"
       :unbalanced_brought_forward => "the saved amounts brought forward don't add up to zero"
+      :no_such_period(period) => "there has been no period {period}"
     }
   }
 }
@@ -116,7 +121,7 @@ pub fn Controller.new(take settings: Settings) -> Controller fails Problem {
   claim never panics
   claim fails == not fits((old settings).attention)
   claim if fails { fails :too_much_attention }
-  claim if succeeds { result.has_settings(old settings) }
+  claim if succeeds { result.has_settings(old settings) and result.period() == 1 }
   claim if succeeds {
     every _, account in result.accounts() { account.is_zero() }
   }
@@ -128,14 +133,16 @@ pub fn Controller.new(take settings: Settings) -> Controller fails Problem {
   Controller.resume(settings, Map())
 }
 
-// Carries on from another controller's `accounts()` and `counts()`, after a restart or to change
-// the settings. New shares apply from now on, and a new group starts at zero. A group can't be left
-// out, since what it's owed, or owes, would vanish. Counts stay with their positions: those past
-// the end of the attention list are dropped, and a position that has none starts at zero.
+// Carries on from another controller's `accounts()`, `counts()` and `period()`, after a restart or
+// to change the settings. New shares apply from now on, and a new group starts at zero. A group
+// can't be left out, since what it's owed, or owes, would vanish. Counts stay with their positions:
+// those past the end of the attention list are dropped, and a position that has none starts at
+// zero.
 pub fn Controller.resume(
   take settings: Settings,
   accounts: Map<Text, Account>,
   counts: [Counts] = [],
+  period: Int = 1,
 ) -> Controller fails Problem {
   claim never panics
 
@@ -148,7 +155,8 @@ pub fn Controller.resume(
   spec is_balanced = accounts.values().sum(account => account.due.units) == received
 
   // Whatever is valid is accepted, and a refusal names something that's really wrong.
-  claim succeeds == (knows_groups and has_room and brought_forward == 0 and is_balanced)
+  claim succeeds
+    == (period >= 1 and knows_groups and has_room and brought_forward == 0 and is_balanced)
   claim if fails :unknown_group(group) {
     accounts.has(group) and not (old settings).shares.has(group)
   }
@@ -156,9 +164,13 @@ pub fn Controller.resume(
   claim if fails :too_much_attention { not has_room }
   claim if fails :unbalanced_accounts { brought_forward == 0 and not is_balanced }
   claim if fails :unbalanced_brought_forward { brought_forward != 0 }
+  claim if fails :no_such_period(given) { given == period and period < 1 }
   claim never fails :no_such_position(_)
 
-  claim if succeeds { result.has_settings(old settings) }
+  claim if succeeds {
+    result.has_settings(old settings) and result.period() == period
+  }
+
   claim if succeeds {
     every group, account in accounts { result.accounts().get(group) == account }
   }
@@ -174,12 +186,13 @@ pub fn Controller.resume(
   }
 
   Settings { shares, attention, margin } = take settings
+  if period < 1 { fail :no_such_period(period) }
   if ledger.add_up(attention) is none { fail :too_much_attention }
   for group, _ in accounts {
     if not shares.has(group) { fail :unknown_group(group) }
   }
 
-  opened = Ledger.new(shares, accounts) catch e {
+  opened = Ledger.new(shares, accounts, period) catch e {
     match e {
       ledger.Full(_) => fail :too_much_attention
       ledger.Unbalanced(_) => fail :unbalanced_accounts
@@ -187,10 +200,20 @@ pub fn Controller.resume(
     }
   }
 
-  var carried = copy counts.first_items(attention.size)
-  carried.grow_to(attention.size, showings.never_shown)
-  Controller { attention, margin, ledger: opened, counts: carried }
+  var kept_counts = copy counts.first_items(attention.size)
+  kept_counts.grow_to(attention.size, showings.never_shown)
+  Controller { attention, margin, ledger: opened, counts: kept_counts }
 }
+
+// Returns the settings that are now in force.
+pub fn Controller.settings(self) -> Settings {
+  claim @has_settings(result)
+
+  Settings { shares: @ledger.shares, attention: @attention, margin: @margin }
+}
+
+// Returns the open period's number. The first is 1.
+pub fn Controller.period(self) -> Int { @ledger.period }
 
 // Returns every group's account, in the order of the settings' shares.
 pub fn Controller.accounts(self) -> read Map<Text, Account> { @ledger.accounts }
@@ -209,7 +232,10 @@ pub fn Controller.rank(self, items: [Item]) -> Ranking fails Problem {
       and not @accounts().has(group)
   }
 
-  claim if succeeds { identical(result.accounts, @accounts()) }
+  claim if succeeds {
+    identical(result.accounts, @accounts()) and result.period == @period()
+  }
+
   claim if succeeds {
     is_permutation(result.placements.map(placement => placement.item), items)
   }
@@ -338,7 +364,7 @@ pub fn Controller.rank(self, items: [Item]) -> Ranking fails Problem {
 
   proof adjustments.plain_is_best(plain_scores, shown_scores, @attention.first_items(items.size))
 
-  Ranking { placements, relevance_lost, accounts: @accounts() }
+  Ranking { placements, relevance_lost, accounts: @accounts(), period: @period() }
 }
 
 // Returns the items with the best first. Equal scores stay in the order supplied.
@@ -392,6 +418,7 @@ pub fn Controller.record(edit self, ranking: Ranking, seen: [Int]) fails Problem
   claim never panics
 
   spec is_valid = seen.all(position => 0 <= position < ranking.placements.size)
+    and 1 <= ranking.period <= (old self).period()
     and ranking.placements.all(placement => (old self).accounts().has(placement.item.group))
 
   spec round = seen_attention(ranking.placements.size, old @attention, seen)
@@ -405,9 +432,14 @@ pub fn Controller.record(edit self, ranking: Ranking, seen: [Int]) fails Problem
 
   claim if fails :unknown_group(group) { ranking.has_group(group) and not @accounts().has(group) }
   claim if fails :too_much_attention { not has_room }
+  claim if fails :no_such_period(period) {
+    period == ranking.period and not (1 <= period <= @period())
+  }
+
   claim never fails :unbalanced_accounts | :unbalanced_brought_forward
 
   claim if fails { identical(self, old self) }
+  claim @period() == (old self).period()
 
   // A group with nothing in the list is neither owed nor credited anything.
   claim every group: Text {
@@ -450,6 +482,8 @@ pub fn Controller.record(edit self, ranking: Ranking, seen: [Int]) fails Problem
       showings.is_counted((old @counts)[at], after, at < ranking.placements.size, seen.has(at))
     }
   }
+
+  if not (1 <= ranking.period <= @period()) { fail :no_such_period(ranking.period) }
 
   var was_seen = List.filled(ranking.placements.size, false)
   for at, position in seen {

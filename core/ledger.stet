@@ -12,6 +12,8 @@ pub type Attention = Balance where it >= 0
 pub type Weight = Decimal(6)
 pub type Share = Weight where it >= 0
 
+pub type Period = Int where it >= 1
+
 // What's due and received covers only the open period.
 pub data Account is Json { brought_forward: Balance = 0, due: Attention, received: Attention }
 
@@ -32,6 +34,7 @@ fn Account.brought_behind(self) -> Attention { max(@brought_forward, 0) }
 pub type Ledger {
   pub readonly shares: Map<Text, Share>,
   pub readonly accounts: Map<Text, Account>,
+  pub readonly period: Period,
 
   // The open period's attention, and the sum of the positive amounts brought forward. While the two
   // together fit in an Attention, so does every account and shortfall.
@@ -56,8 +59,11 @@ pub data Unbalanced {}
 pub data UnbalancedCarry {}
 
 // Opens an account for each share. A group that's in `saved` carries on from there.
-pub fn Ledger.new(take shares: Map<Text, Share>, saved: Map<Text, Account>) -> Ledger
-    fails Full | Unbalanced | UnbalancedCarry {
+pub fn Ledger.new(
+  take shares: Map<Text, Share>,
+  saved: Map<Text, Account>,
+  period: Period = 1,
+) -> Ledger fails Full | Unbalanced | UnbalancedCarry {
   require every group, _ in saved { shares.has(group) }
 
   spec received = saved.values().sum(account => account.received.units)
@@ -68,7 +74,10 @@ pub fn Ledger.new(take shares: Map<Text, Share>, saved: Map<Text, Account>) -> L
   claim (fails UnbalancedCarry) == (has_room and brought_forward != 0)
   claim succeeds == (has_room and brought_forward == 0 and due == received)
 
-  claim if succeeds { identical(result.shares, old shares) }
+  claim if succeeds {
+    identical(result.shares, old shares) and result.period == period
+  }
+
   claim if succeeds {
     every group, account in result.accounts {
       if saved.has(group) { account == saved[group] } else { account.is_zero() }
@@ -93,7 +102,7 @@ pub fn Ledger.new(take shares: Map<Text, Share>, saved: Map<Text, Account>) -> L
   }
 
   if add_up(accounts.values().map(account => account.due)) != total { fail Unbalanced {} }
-  Ledger { shares, accounts, total, carried }
+  Ledger { shares, accounts, period, total, carried }
 }
 
 // Enters one round. `earned` has the attention that each eligible group received, even if that's 0.
@@ -104,7 +113,7 @@ pub fn Ledger.settle(edit self, earned: Map<Text, Attention>) fails Full {
   claim never panics
   claim fails == (earned.values().sum(got => got.units) > (old self).room())
   claim if fails { identical(self, old self) }
-  claim identical(@shares, old @shares)
+  claim identical(@shares, old @shares) and @period == old @period
   claim every group: Text {
     earned.has(group) or @accounts.get(group) == (old @accounts).get(group)
   }
@@ -140,8 +149,9 @@ pub fn Ledger.settle(edit self, earned: Map<Text, Attention>) fails Full {
   prove every at in 0..earned.size { @shares.has(earned.key_at(at)) }
 
   // The total is the seed, since it differs in every round that counts, and survives a restart.
+  // Every period's total starts at 0, so each has a stream of its own.
   weights = List.filled_by(earned.size, at => @shares[earned.key_at(at)].units)
-  parts = rounding.split(round.units, weights, seed: @total.units)
+  parts = rounding.split(round.units, weights, seed: @total.units, stream: @period - 1)
 
   // If no eligible group was promised anything, each is due what it got, and none falls behind.
   dues = if parts is some(units) {
@@ -158,7 +168,8 @@ pub fn Ledger.settle(edit self, earned: Map<Text, Attention>) fails Full {
   prove dues.sum() == round and every due in dues { due >= 0 }
 
   for at, due in dues {
-    invariant identical(@shares, old @shares) and @total == old @total and @carried == old @carried
+    invariant identical(@shares, old @shares) and @period == old @period
+    invariant @total == old @total and @carried == old @carried
     invariant @accounts.values().sum(account => account.brought_forward.units) == 0
     invariant carried_in(@accounts) == @carried.units
     invariant every group: Text { @accounts.has(group) == (old @accounts).has(group) }

@@ -5,9 +5,9 @@
 // chance.
 import random
 
-// Returns a part for each weight, or none if the weights are all 0. The same seed gives the same
-// parts.
-pub fn split(amount: Int, weights: [Int], seed: Int) -> List<Int>? {
+// Returns a part for each weight, or none if the weights are all 0. The same seed and stream give
+// the same parts.
+pub fn split(amount: Int, weights: [Int], seed: Int, stream: Int = 0) -> List<Int>? {
   proved require amount >= 0 and every weight in weights { weight >= 0 }
 
   claim (result is none) == (weights.sum() == 0)
@@ -23,7 +23,7 @@ pub fn split(amount: Int, weights: [Int], seed: Int) -> List<Int>? {
   if whole == 0 { return none }
 
   // The weights may add up to more than one draw can cover.
-  var rng = random.new(seed)
+  var rng = random.stream(seed, stream)
   draw = i128(rng.next() >> 1) * (1 << 64) + rng.next()
   split_from(draw % whole, amount, weights, whole)
 }

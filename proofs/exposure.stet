@@ -188,12 +188,18 @@ pub proof fn attention_alone_decides(controller: Controller, at: Int, later: Int
 pub proof fn restart_changes_nothing(controller: Controller, settings: Settings) {
   require controller.has_settings(settings)
 
-  claim if Controller.resume(settings, controller.accounts(), controller.counts()) returns resumed {
+  claim if Controller.resume(
+    settings,
+    controller.accounts(),
+    controller.counts(),
+    controller.period(),
+  ) returns resumed {
     identical(resumed, controller)
   }
 
   prove every other: Ledger {
     if identical(other.shares, controller.ledger.shares)
+        and other.period == controller.period()
         and every group, account in controller.accounts() { other.accounts.get(group) == account } {
       identical(other, controller.ledger)
     }

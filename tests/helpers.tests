@@ -1,6 +1,7 @@
 import exposure {
-  Account, Attention, Balance, Controller, Item, Margin, Ranking, Score, Settings, Share,
+  Account, Attention, Balance, Controller, Counts, Item, Margin, Ranking, Score, Settings, Share,
 }
+import json
 
 pub fn settings_of(
   shares: List<(Text, Share)>,
@@ -54,4 +55,14 @@ pub fn show(edit controller: Controller, items: Str) -> Ranking {
   ranking = controller.rank(items_of(items))
   controller.record(ranking, seen: List.filled_by(ranking.placements.size, position => position))
   ranking
+}
+
+// Saves all of the controller as JSON, and resumes from that.
+pub fn restart(controller: Controller) -> Controller {
+  Controller.resume(
+    json.decode<Settings>(json.encode(controller.settings())),
+    json.decode<Map<Text, Account>>(json.encode(controller.accounts())),
+    json.decode<List<Counts>>(json.encode(controller.counts())),
+    json.decode<Int>(json.encode(controller.period())),
+  )
 }

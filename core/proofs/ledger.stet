@@ -35,9 +35,10 @@ proof fn carried_sum(
   )
 }
 
-// A ledger holds nothing that its shares and accounts don't fix, such as their order or the total.
+// A ledger holds nothing that its shares, accounts and period don't fix, such as their order or the
+// total.
 pub proof fn same_accounts_same_ledger(a: Ledger, b: Ledger) {
-  require identical(a.shares, b.shares)
+  require identical(a.shares, b.shares), a.period == b.period
   require every group, account in b.accounts { a.accounts.get(group) == account }
 
   claim identical(a, b)

@@ -1,8 +1,8 @@
 // Adjusts successive rankings, so that the attention each group accumulates tracks its promised
 // share.
 //
-// Make a Controller, ask it to `rank` each list, and `record` which positions were seen. Positions
-// count from 0. All numbers are exact decimals.
+// Make a Controller, ask it to `rank` each list, and `record` which positions were seen. When
+// a period ends, `close` it. Positions count from 0. All numbers are exact decimals.
 
 pub module
 
@@ -29,6 +29,11 @@ pub type Weight = ledger.Weight
 // What a group has `brought_forward`, and the attention that it has been `due` and has `received`
 // in the open period. `shortfall()` is the first two, less the third.
 pub type Account = ledger.Account
+
+// A closed `period`, and its `groups` in the order of the shares. Each group's line has its
+// `brought_forward`, `due` and `received`, and its shortfall as `carried` and `written_off`.
+pub type Statement = ledger.Statement
+pub type StatementLine = ledger.StatementLine
 
 // How many recorded rankings have `shown` a position, and in how many of those it was `seen`.
 // Impossible counts are refused as they're read from JSON, or made by `Counts.of(seen, shown)`.
@@ -86,6 +91,7 @@ pub type Problem =
   | unbalanced_accounts
   | unbalanced_brought_forward
   | no_such_period(Int)
+  | too_many_periods
 
 pub Problem is Shown {
   fn text(self) -> Text {
@@ -96,6 +102,7 @@ pub Problem is Shown {
       :unbalanced_accounts => "the saved accounts' shortfalls don't add up to zero"
       :unbalanced_brought_forward => "the saved amounts brought forward don't add up to zero"
       :no_such_period(period) => "there has been no period {period}"
+      :too_many_periods => "the next period's number would be too large"
     }
   }
 }
@@ -519,6 +526,13 @@ pub fn Controller.record(edit self, ranking: Ranking, seen: [Int]) fails Problem
 
   // This comes last, since a report that's refused mustn't count.
   showings.enter(edit @counts, was_seen)
+}
+
+// Closes the period, opens the next, and returns the closed one's statement. No group is left
+// further behind than `limit`, and what isn't carried is written off. The counts are kept.
+pub fn Controller.close(edit self, limit: Attention? = none) -> Statement fails Problem {
+  if @period() == Int.max_value() { fail :too_many_periods }
+  @ledger.close(limit)
 }
 
 // Returns the place of a group's account. An unknown group is refused, since a misspelled one would

@@ -2,6 +2,7 @@
 part proofs/ledger
 
 import json { Json }
+import ./carrying
 import ./rounding
 
 // An amount of attention that may be negative, in whatever unit the user measures it in.
@@ -30,6 +31,17 @@ pub fn Account.shortfall(self) -> Balance {
 
 // Returns the amount brought forward if it's positive, and otherwise 0.
 fn Account.brought_behind(self) -> Attention { max(@brought_forward, 0) }
+
+// A group's account as its period closed, and what became of its shortfall.
+pub data StatementLine is Json {
+  brought_forward: Balance,
+  due: Attention,
+  received: Attention,
+  carried: Balance,
+  written_off: Balance,
+}
+
+pub data Statement is Json { period: Int, groups: Map<Text, StatementLine> }
 
 pub type Ledger {
   pub readonly shares: Map<Text, Share>,
@@ -201,6 +213,56 @@ pub fn Ledger.settle(edit self, earned: Map<Text, Attention>) fails Full {
   }
 
   @total = total
+}
+
+// Closes the period, and opens the next with what's carried.
+pub fn Ledger.close(edit self, limit: Attention?) -> Statement {
+  proved require @period < Int.max_value()
+
+  statement = @statement(limit)
+  self = Ledger.open_after(statement, @shares)
+  statement
+}
+
+// Returns the statement that closing the period would give.
+fn Ledger.statement(self, limit: Attention?) -> Statement {
+  shortfalls = @accounts.map((_, account) => account.shortfall().units)
+
+  // No report that earned anything has drawn this lot, since each was seeded by a smaller total.
+  carried = carrying.carry(shortfalls, limit?.units, seed: @total.units, stream: @period - 1)
+
+  var groups = Map<Text, StatementLine>()
+  for at, amount in carried {
+    groups[@accounts.key_at(at)] = @accounts.value_at(at).closed(Balance.units(amount))
+  }
+
+  Statement { period: @period, groups }
+}
+
+fn Account.closed(self, carried: Balance) -> StatementLine {
+  StatementLine {
+    brought_forward: @brought_forward,
+    due: @due,
+    received: @received,
+    carried,
+    written_off: @shortfall() - carried,
+  }
+}
+
+// Opens the period after a statement's, in which each share's account brings forward what it
+// carried.
+fn Ledger.open_after(statement: Statement, take shares: Map<Text, Share>) -> Ledger {
+  var accounts = Map<Text, Account>()
+  for group, _ in shares {
+    accounts[group] = Account {
+      brought_forward: statement.groups[group].carried,
+      due: 0,
+      received: 0,
+    }
+  }
+
+  carried = accounts.values().sum(account => account.brought_behind())
+  Ledger { shares, accounts, period: statement.period + 1, total: 0, carried }
 }
 
 // Returns none if the sum is more than an Attention can hold.

@@ -1,5 +1,6 @@
 import exposure {
   Account, Attention, Balance, Controller, Counts, Item, Margin, Ranking, Score, Settings, Share,
+  Statement,
 }
 import json
 
@@ -26,6 +27,14 @@ pub fn accounts_of(amounts: [(Balance, Attention, Attention)]) -> Map<Text, Acco
   }))
 }
 
+// The shortfalls are -60, -20, 70 and 10.
+pub fn four_accounts() -> Controller {
+  Controller.resume(
+    equal_shares(4, [1]),
+    accounts_of([(0, 50, 110), (0, 30, 50), (0, 70, 0), (0, 20, 10)]),
+  )
+}
+
 // Reads items written as "a1=0.9 b1=0.8". The first letter of an item's id is its group.
 pub fn items_of(text: Str) -> List<Item> {
   text.words().map(word => {
@@ -44,6 +53,14 @@ pub fn ids(ranking: Ranking) -> Text {
 
 pub fn shortfalls(controller: Controller) -> List<Balance> {
   controller.accounts().map((_, account) => account.shortfall())
+}
+
+pub fn carried(statement: Statement) -> List<Balance> {
+  statement.groups.map((_, line) => line.carried)
+}
+
+pub fn written_off(statement: Statement) -> List<Balance> {
+  statement.groups.map((_, line) => line.written_off)
 }
 
 pub fn counts_of(controller: Controller) -> Text {

@@ -94,6 +94,7 @@ test "a problem says what was wrong" {
   expect "{Problem.unknown_group("z")}" == `the group "z" has no share in the settings`
   expect "{Problem.no_such_position(-1)}" == "the ranking has no position -1"
   expect "{Problem.no_such_period(0)}" == "there has been no period 0"
+  expect "{Problem.too_many_periods}" == "the next period's number would be too large"
   expect "{Problem.too_much_attention}" == "the attention adds up to more than an account can hold"
   expect "{Problem.unbalanced_accounts}" == "the saved accounts' shortfalls don't add up to zero"
   expect "{Problem.unbalanced_brought_forward}"

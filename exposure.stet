@@ -116,12 +116,10 @@ pub type Controller {
   claim fits(@attention)
   claim @counts.size == @attention.size
 
-  // The settings stay as they were given, whatever is called.
-  claim every method {
-    @margin == old @margin
-      and @attention == old @attention
-      and identical(@ledger.shares, old @ledger.shares)
-  }
+  // The settings stay as they were given, whatever is called, except for the shares that `close`
+  // retires.
+  claim every method { @margin == old @margin and @attention == old @attention }
+  claim every method except [close] { identical(@ledger.shares, old @ledger.shares) }
 
 // Starts with every account and count at zero.
 pub fn Controller.new(take settings: Settings) -> Controller fails Problem {
@@ -142,9 +140,9 @@ pub fn Controller.new(take settings: Settings) -> Controller fails Problem {
 
 // Carries on from another controller's `accounts()`, `counts()` and `period()`, after a restart or
 // to change the settings. New shares apply from now on, and a new group starts at zero. A group
-// can't be left out, since what it's owed, or owes, would vanish. Counts stay with their positions:
-// those past the end of the attention list are dropped, and a position that has none starts at
-// zero.
+// can't be left out, since what it's owed, or owes, would vanish, so retire it with `close` first.
+// Counts stay with their positions: those past the end of the attention list are dropped, and a
+// position that has none starts at zero.
 pub fn Controller.resume(
   take settings: Settings,
   accounts: Map<Text, Account>,
@@ -529,10 +527,13 @@ pub fn Controller.record(edit self, ranking: Ranking, seen: [Int]) fails Problem
 }
 
 // Closes the period, opens the next, and returns the closed one's statement. No group is left
-// further behind than `limit`, and what isn't carried is written off. The counts are kept.
-pub fn Controller.close(edit self, limit: Attention? = none) -> Statement fails Problem {
+// further behind than `limit`, and what isn't carried is written off. A group in `retire` carries
+// nothing, and loses its share and account. The counts are kept.
+pub fn Controller.close(edit self, limit: Attention? = none, retire: [Text] = []) -> Statement
+    fails Problem {
+  for group in retire { _ = @find_group(group) }
   if @period() == Int.max_value() { fail :too_many_periods }
-  @ledger.close(limit)
+  @ledger.close(limit, retired: Set.of(retire))
 }
 
 // Returns the place of a group's account. An unknown group is refused, since a misspelled one would

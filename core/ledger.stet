@@ -215,18 +215,21 @@ pub fn Ledger.settle(edit self, earned: Map<Text, Attention>) fails Full {
   @total = total
 }
 
-// Closes the period, and opens the next with what's carried.
-pub fn Ledger.close(edit self, limit: Attention?) -> Statement {
+// Closes the period, and opens the next with what's carried and without the retired groups.
+pub fn Ledger.close(edit self, limit: Attention?, retired: Set<Text>) -> Statement {
   proved require @period < Int.max_value()
 
-  statement = @statement(limit)
-  self = Ledger.open_after(statement, @shares)
+  statement = @statement(limit, retired)
+  self = Ledger.open_after(statement, @shares.filter((group, _) => not retired.has(group)))
   statement
 }
 
 // Returns the statement that closing the period would give.
-fn Ledger.statement(self, limit: Attention?) -> Statement {
-  shortfalls = @accounts.map((_, account) => account.shortfall().units)
+fn Ledger.statement(self, limit: Attention?, retired: Set<Text>) -> Statement {
+  // A retired group has neither a claim nor a lead.
+  shortfalls = @accounts.map((group, account) => {
+    if retired.has(group) { 0 } else { account.shortfall().units }
+  })
 
   // No report that earned anything has drawn this lot, since each was seeded by a smaller total.
   carried = carrying.carry(shortfalls, limit?.units, seed: @total.units, stream: @period - 1)

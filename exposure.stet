@@ -419,14 +419,17 @@ fn place(by_score: [Item], order: [Size]) -> List<Placement> {
 
 // Enters one showing of a ranking, of which the positions in `seen` were seen. A position that's
 // listed twice counts once. Rankings may be recorded late, in any order, and once for each viewer.
+// One from an earlier period is entered in the open one, and any of its groups that no longer has a
+// share is left out.
 pub fn Controller.record(edit self, ranking: Ranking, seen: [Int]) fails Problem {
   claim never panics
 
   spec is_valid = seen.all(position => 0 <= position < ranking.placements.size)
     and 1 <= ranking.period <= (old self).period()
-    and ranking.placements.all(placement => (old self).accounts().has(placement.item.group))
+    and (ranking.period < (old self).period()
+      or ranking.placements.all(placement => (old self).accounts().has(placement.item.group)))
 
-  spec round = seen_attention(ranking.placements.size, old @attention, seen)
+  spec round = seen_attention(ranking.placements, old @ledger.shares, old @attention, seen)
   spec has_room = round <= (old @ledger).room()
 
   // Whatever is valid is accepted, and a refusal names something that's really wrong.
@@ -435,7 +438,10 @@ pub fn Controller.record(edit self, ranking: Ranking, seen: [Int]) fails Problem
     seen.has(position) and not (0 <= position < ranking.placements.size)
   }
 
-  claim if fails :unknown_group(group) { ranking.has_group(group) and not @accounts().has(group) }
+  claim if fails :unknown_group(group) {
+    ranking.period == @period() and ranking.has_group(group) and not @accounts().has(group)
+  }
+
   claim if fails :too_much_attention { not has_room }
   claim if fails :no_such_period(period) {
     period == ranking.period and not (1 <= period <= @period())
@@ -502,19 +508,23 @@ pub fn Controller.record(edit self, ranking: Ranking, seen: [Int]) fails Problem
   var earned = Map<Text, Attention>()
   for position, placement in ranking.placements {
     invariant earned.values().sum() <= @attention.first_items(position).sum()
-    invariant earned.values().sum(got => got.units) == seen_attention(position, @attention, seen)
+    invariant earned.values().sum(got => got.units)
+      == seen_attention(ranking.placements[..position], @ledger.shares, @attention, seen)
     invariant every group, _ in earned { @ledger.shares.has(group) }
     invariant earned.keys().sum(group => @ledger.shares[group].units)
       == promised_to(ranking.placements[..position], @ledger.shares)
     invariant every group: Text {
-      earned.has(group) == ranking.placements[..position].any(done => done.item.group == group)
+      earned.has(group)
+        == (@ledger.shares.has(group)
+          and ranking.placements[..position].any(done => done.item.group == group))
     }
 
-    invariant every group: Text {
+    invariant every group, _ in @ledger.shares {
       (earned.get(group) else 0).units
         == earned_by(group, ranking.placements[..position], @attention, seen)
     }
 
+    if ranking.period < @period() and not @ledger.shares.has(placement.item.group) { continue }
     _ = @find_group(placement.item.group)
     edit sum = earned.get_or_insert(placement.item.group, 0)
     if was_seen[position] and position < @attention.size { sum += @attention[position] }
@@ -621,12 +631,18 @@ spec fn Ranking.has_group(self, group: Text) -> Bool {
   @placements.any(placement => placement.item.group == group)
 }
 
-// The attention of the positions that were seen, in a list of `size` items.
-spec fn seen_attention(size: Int, attention: [Attention], seen: [Int]) -> Int {
-  if size <= 0 { return 0 }
-  at = size - 1
-  counts = seen.has(at) and at < attention.size
-  seen_attention(at, attention, seen) + if counts { attention[at].units } else { 0 }
+// The attention of the positions that were seen and that held an item of a group with a share.
+spec fn seen_attention(
+  placements: [Placement],
+  shares: Map<Text, Share>,
+  attention: [Attention],
+  seen: [Int],
+) -> Int {
+  last = placements.last() else return 0
+  at = placements.size - 1
+  counts = shares.has(last.item.group) and seen.has(at) and at < attention.size
+  seen_attention(placements[..at], shares, attention, seen)
+    + if counts { attention[at].units } else { 0 }
 }
 
 // The attention of the positions that were seen and that held one of the group's items.

@@ -1,7 +1,7 @@
-import exposure { Controller }
+import exposure { Controller, StatementLine }
 import ./helpers {
-  accounts_of, carried, equal_shares, four_accounts, items_of, settings_of, shortfalls, show,
-  written_off,
+  accounts_of, carried, counts_of, equal_shares, four_accounts, items_of, settings_of, shortfalls,
+  show, written_off,
 }
 
 test "a retired group's lead is written off, so the others' claims shrink" {
@@ -49,4 +49,41 @@ test "a close that retires an unknown group is refused, and changes nothing" {
   expect controller.close(retire: ["a", "z"]) fails :unknown_group("z")
   expect controller.period() == 2 and controller.settings() == equal_shares(2, [1, 0.5])
   expect controller.accounts() == accounts_of([(-0.5, 0, 0), (0.5, 0, 0)])
+}
+
+test "in a late report, a retired group's position is counted but earns nothing" {
+  var controller = Controller(equal_shares(3, [1, 0.5, 0.25]))
+  ranking = controller.rank(items_of("a1=0.9 c1=0.5 b1=0.1"))
+  statement = controller.close(retire: ["c"])
+  zero = StatementLine { brought_forward: 0, due: 0, received: 0, carried: 0, written_off: 0 }
+  expect statement.groups.values() == [zero, zero, zero]
+
+  controller.record(ranking, seen: [0, 1, 2])
+  expect controller.period() == 2
+  expect controller.accounts() == accounts_of([(0, 0.625, 1), (0, 0.625, 0.25)])
+  expect counts_of(controller) == "1 of 1, 1 of 1, 1 of 1"
+
+  // Here the ranking is from the open period.
+  var fresh = Controller(equal_shares(2, [1, 0.5, 0.25]))
+  expect fresh.record(ranking, seen: [0, 1, 2]) fails :unknown_group("c")
+  expect fresh.record(controller.rank(items_of("a1=0.9 b1=0.1")), seen: [0]) fails :no_such_period(
+    2
+  )
+}
+
+test "a late report of only retired groups is just counted" {
+  var controller = Controller(equal_shares(2, [1]))
+  ranking = controller.rank(items_of("b1=0.9"))
+  _ = controller.close(retire: ["b"])
+  controller.record(ranking, seen: [0])
+  expect controller.accounts() == accounts_of([(0, 0, 0)]) and counts_of(controller) == "1 of 1"
+}
+
+test "a group that was added again is eligible in a report from before it left" {
+  var controller = Controller(equal_shares(2, [1]))
+  ranking = controller.rank(items_of("b1=0.9 a1=0.1"))
+  _ = controller.close(retire: ["b"])
+  controller = Controller.resume(equal_shares(2, [1]), controller.accounts(), period: 2)
+  controller.record(ranking, seen: [0])
+  expect controller.accounts() == accounts_of([(0, 0.5, 0), (0, 0.5, 1)])
 }

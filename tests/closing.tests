@@ -134,3 +134,12 @@ test "any statement reads back from JSON exactly" (statement: Statement) {
   read_back = json.decode<Statement>(json.encode(statement))
   expect read_back == statement and read_back.groups.keys() == statement.groups.keys()
 }
+
+test "after a close with a limit, a group that was long out of reach takes only its share" {
+  var controller = Controller(settings_of([("a", 0.5), ("b", 0.3), ("c", 0.2)], [1]))
+  for _ in 0..2000 { _ = show(edit controller, "a1=0.9 b1=0.89 c1=0.1") }
+  _ = controller.close(limit: 2)
+
+  for _ in 0..400 { _ = show(edit controller, "a1=0.9 b1=0.89 c1=0.88") }
+  for _, account in controller.accounts() { expect (account.received - account.due).abs() <= 3 }
+}

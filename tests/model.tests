@@ -1,10 +1,12 @@
 // Runs generated histories through the controller, and checks each round against a slow model that
 // follows README.md, and against the rules in NOTES.md.
 import exposure {
-  Account, Attention, Controller, Counts, Item, Margin, Ranking, Score, Settings, Share,
+  Account, Attention, Balance, Controller, Counts, Item, Margin, Ranking, Score, Settings, Share,
+  Statement, StatementLine,
 }
 import json
 import random
+import ./helpers { restart }
 
 // There are few values of each thing, so that ties and gaps of exactly the margin are common.
 type Small = Int where 0 <= it <= 5
@@ -54,6 +56,10 @@ fn seen_in(offers: [Offer]) -> List<Int> {
   List.filled_by(offers.size, at => at).filter(at => offers[at].is_seen)
 }
 
+fn model_shortfall(account: Account) -> Balance {
+  account.brought_forward + account.due - account.received
+}
+
 fn model_order(
   settings: Settings,
   reports: [Report],
@@ -61,8 +67,7 @@ fn model_order(
   items: [Item],
 ) -> List<Item> {
   var waiting = items.sorted_by(item => -item.score), shown = List<Item>()
-  var owed =
-    Map.of(accounts.entry_list(), entry => (entry.key, entry.value.due - entry.value.received))
+  var owed = Map.of(accounts.entry_list(), entry => (entry.key, model_shortfall(entry.value)))
   slots = settings.attention.first_items(items.size)
   for position, earns in slots {
     in_reach = waiting.filter(item => waiting[0].score - item.score <= settings.margin)
@@ -201,39 +206,128 @@ test "numbers of any size are ranked, or refused with nothing changed" (
   }
 }
 
-// Enters one showing as NOTES.md says. The groups' exact dues are laid end to end, in the order
-// that they were ranked, from a start that's drawn by lot. Each gets the millionths that end in it.
+fn model_lot(period: Int, accounts: Map<Text, Account>) -> i128 {
+  seed = accounts.values().sum(account => account.received.units)
+
+  // Period 1 has to round as the package did before it had periods.
+  var rng = if period == 1 { random.new(seed) } else { random.stream(seed, period - 1) }
+  i128(rng.next() / 2) * (1 << 64) + rng.next()
+}
+
+// The exact parts are laid end to end, from a start that's drawn by lot. Each gets the millionths
+// that end in it.
+fn model_part(total: Int, weights: [Int], at: Int, lot: i128) -> Attention {
+  if total == 0 { return 0 }
+  whole = weights.sum()
+  from = lot % whole + i128(total) * weights[..at].sum()
+  to = from + i128(total) * weights[at]
+  Attention.units(Int(to / whole - from / whole))
+}
+
+// Enters one showing as NOTES.md says. The dues are rounded in the order that the groups were
+// ranked.
 fn model_record(
   settings: Settings,
+  period: Int,
   ranking: Ranking,
   seen: [Int],
   edit accounts: Map<Text, Account>,
 ) {
   var groups = List<Text>(), total = 0
   for placement in ranking.placements { groups.push_unique(placement.item.group) }
+  groups.retain(group => settings.shares.has(group))
 
-  var rng = random.new(accounts.values().sum(account => account.received.units))
-  whole = groups.sum(group => settings.shares[group].units)
+  lot = model_lot(period, accounts)
+  weights = groups.map(group => settings.shares[group].units)
   for position, earns in settings.attention.first_items(ranking.placements.size) {
     if not seen.has(position) { continue }
-    edit account = accounts[ranking.placements[position].item.group]
+    edit account = accounts.get(ranking.placements[position].item.group) else continue
     account.received += earns
-    if whole == 0 { account.due += earns } else { total += earns.units }
+    if weights.sum() == 0 { account.due += earns } else { total += earns.units }
   }
 
-  if total == 0 { return }
-  start = Int((i128(rng.next() / 2) * (1 << 64) + rng.next()) % whole)
-  for at, group in groups {
-    from = start + total * groups[..at].sum(earlier => settings.shares[earlier].units)
-    to = from + total * settings.shares[group].units
-    accounts[group].due += Attention.units(to / whole - from / whole)
+  for at, group in groups { accounts[group].due += model_part(total, weights, at, lot) }
+}
+
+fn model_statement(
+  period: Int,
+  accounts: Map<Text, Account>,
+  limit: Attention?,
+  retire: [Text],
+) -> Statement {
+  var claims = List.filled(accounts.size, 0), leads = List.filled(accounts.size, 0)
+  for at, group in accounts.keys() {
+    if retire.has(group) { continue }
+    shortfall = model_shortfall(accounts[group])
+    if shortfall < 0 {
+      leads[at] = -shortfall.units
+    } else if limit is some(most) and most < shortfall {
+      claims[at] = most.units
+    } else {
+      claims[at] = shortfall.units
+    }
   }
+
+  total = min(claims.sum(), leads.sum())
+  lot = model_lot(period, accounts)
+  var groups = Map<Text, StatementLine>()
+  for at, group in accounts.keys() {
+    Account { brought_forward, due, received } = accounts[group]
+    carried = model_part(total, claims, at, lot) - model_part(total, leads, at, lot)
+    written_off = model_shortfall(accounts[group]) - carried
+    groups[group] = StatementLine { brought_forward, due, received, carried, written_off }
+  }
+
+  Statement { period, groups }
+}
+
+fn check_statement(statement: Statement, limit: Attention?) {
+  lines = statement.groups.values()
+  for line in lines {
+    shortfall = line.brought_forward + line.due - line.received
+    expect min(shortfall, 0) <= line.carried <= max(shortfall, 0)
+    expect line.carried + line.written_off == shortfall
+    if limit is some(most) { expect line.carried <= most }
+  }
+
+  expect lines.sum(line => line.carried) == 0 and lines.sum(line => line.written_off) == 0
+}
+
+// Each debt is attention that one of six groups received and another was due.
+test "a close of accounts of any size follows the model" (
+  debts: List<(Small, Small, Attention)>,
+  limit: Attention?,
+  leaving: List<Small>,
+) {
+  groups = List.filled_by(6, at => "{at}")
+  var accounts = Map.of(groups, group => (group, Account { due: 0, received: 0 }))
+  var room = Attention.units(Int.max_value())
+  for (debtor, creditor, drawn) in debts {
+    amount = min(drawn, room)
+    accounts[groups[debtor]].received += amount
+    accounts[groups[creditor]].due += amount
+    room -= amount
+  }
+
+  shares = Map.of(groups, group => (group, Share(1)))
+  var controller = Controller.resume(Settings { shares, attention: [], margin: 0 }, accounts)
+  retire = leaving.map(at => groups[at])
+  statement = controller.close(limit, retire)
+  expect statement == model_statement(1, accounts, limit, retire)
+  check_statement(statement, limit)
+  expect restart(controller).accounts() == controller.accounts()
 }
 
 // A report is about any ranking so far, counted back from the latest.
-type Step = rank(List<Offer>) | report(Small, List<Small>) | resume(Setup) | lose_counts
+type Step =
+  | rank(List<Offer>)
+  | report(Small, List<Small>)
+  | resume(Setup)
+  | lose_counts
+  | close(Small?, Group?)
+  | restart
 
-test "late reports, repeated viewers and new settings follow the model" (
+test "late reports, repeated viewers, closes and new settings follow the model" (
   setup: Setup,
   first: List<Offer>,
   steps: List<Step>,
@@ -241,11 +335,14 @@ test "late reports, repeated viewers and new settings follow the model" (
   var settings = setup.settings(), controller = Controller(settings)
   var model = Map.of(Group.all, group => (Text(group.name), Account { due: 0, received: 0 }))
   var rankings: List<Ranking> = [controller.rank(items_for(first))]
-  var reports = List<Report>()
+  var reports = List<Report>(), period = 1
   for step in steps {
     match step {
       :rank(offers) => {
-        items = items_for(offers)
+        offered = items_for(offers)
+        items = offered.filter(item => model.has(item.group))
+        if items.size < offered.size { expect controller.rank(offered) fails :unknown_group(_) }
+
         ranking = controller.rank(items)
         expect ranking.placements.map(placement => placement.item)
           == model_order(settings, reports, model, items)
@@ -265,20 +362,46 @@ test "late reports, repeated viewers and new settings follow the model" (
 
         valid = seen.filter(position => position < size)
         controller.record(ranking, valid)
-        model_record(settings, ranking, valid, edit model)
+        model_record(settings, period, ranking, valid, edit model)
         reports.push(Report { size: min(size, settings.attention.size), seen: valid })
       }
       :resume(next) => {
         settings = next.settings()
-        controller = Controller.resume(settings, controller.accounts(), controller.counts())
+        controller = Controller.resume(settings, controller.accounts(), controller.counts(), period)
+        model = Map.of(
+          settings.shares.keys(),
+          group => (group, model.get(group) else Account { due: 0, received: 0 }),
+        )
         for edit report in reports { report.size = min(report.size, settings.attention.size) }
       }
       :lose_counts => {
-        controller = Controller.resume(settings, controller.accounts())
+        controller = Controller.resume(settings, controller.accounts(), period: period)
         reports.clear()
       }
+      :close(thirds, leaving) => {
+        limit = thirds.map(count => Attention.units(count * 333_333))
+        retire: List<Text> = if leaving is some(group) { [group.name] } else { [] }
+        if retire.any(group => not model.has(group)) {
+          expect controller.close(limit, retire) fails :unknown_group(_)
+          expect controller.accounts() == model and controller.period() == period
+          continue
+        }
+
+        statement = controller.close(limit, retire)
+        expect statement == model_statement(period, model, limit, retire)
+        check_statement(statement, limit)
+
+        settings.shares.retain((group, _) => not retire.has(group))
+        model = Map.of(settings.shares.keys(), group => {
+          (group, Account { brought_forward: statement.groups[group].carried, due: 0, received: 0 })
+        })
+
+        period += 1
+      }
+      :restart => controller = restart(controller)
     }
 
+    expect controller.settings() == settings and controller.period() == period
     expect controller.accounts() == model
     expect controller.counts().map(counts => (counts.seen, counts.shown))
       == List.filled_by(settings.attention.size, position => model_counts(reports, position))

@@ -1,6 +1,6 @@
 import exposure { Account, Attention, Controller, Item, Ranking, Settings }
 import json
-import ./helpers { items_of, settings_of, shortfalls, show }
+import ./helpers { accounts_of, items_of, settings_of, shortfalls, show }
 
 fn even_shares() -> Settings { settings_of([("a", 1), ("b", 1)], [1, 0.5]) }
 
@@ -117,4 +117,19 @@ test "a ranking and accounts that were saved earlier can still be read" {
   ])
 
   expect json.decode<Ranking>(saved) == after_one_round().rank(items_of("a1=0.9 b1=0.85"))
+}
+
+test "what was saved before there were periods can be resumed and recorded" {
+  accounts = `{"a":{"due":0.750000,"received":1.000000},"b":{"due":0.750000,"received":0.500000}}`
+  ranking = concat([
+    `{"placements":[{"item":{"id":"b1","group":"b","score":0.850000000},"plain_position":0,`,
+    `"boost":0.000000000}],"relevance_lost":0.000000000,"accounts":`,
+    accounts,
+    `}`,
+  ])
+
+  var controller = Controller.resume(even_shares(), json.decode<Map<Text, Account>>(accounts))
+  controller.record(json.decode<Ranking>(ranking), seen: [0])
+  expect controller.period() == 1
+  expect controller.accounts() == accounts_of([(0, 0.75, 1), (0, 1.75, 1.5)])
 }

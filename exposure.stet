@@ -332,6 +332,7 @@ pub fn Controller.rank(self, items: [Item]) -> Ranking fails Problem {
 
   by_score = in_plain_order(items)
   contenders = by_score.map(item => Contender { group: @find_group(item.group), score: item.score })
+  proof ledger.shortfalls_fit(@ledger)
   shortfalls = @ledger.accounts.map((_, account) => account.shortfall())
   order = ordering.balance(contenders, shortfalls, @attention, @counts, @margin)
 
@@ -541,9 +542,58 @@ pub fn Controller.record(edit self, ranking: Ranking, seen: [Int]) fails Problem
 // nothing, and loses its share and account. The counts are kept.
 pub fn Controller.close(edit self, limit: Attention? = none, retire: [Text] = []) -> Statement
     fails Problem {
+  claim never panics
+
+  spec before = old @ledger
+  spec is_last = before.period == Int.max_value()
+
+  // Whatever is valid is accepted, and a refusal names something that's really wrong.
+  claim succeeds == (retire.all(group => before.shares.has(group)) and not is_last)
+  claim if fails {
+    (fails :unknown_group(group) and retire.has(group) and not before.shares.has(group))
+      or (fails :too_many_periods and is_last)
+  }
+
+  claim if fails { identical(self, old self) }
+  claim identical(@counts, old @counts)
+
+  // The statement follows the rule for what's carried, and the next period starts from it.
+  claim if succeeds {
+    before.closes_with(result, limit, retire) and @ledger.follows(result)
+  }
+
+  claim if succeeds {
+    identical(
+      @ledger.shares.entry_list(),
+      before.shares.entry_list().filter(entry => not retire.has(entry.key)),
+    )
+  }
+
+  // No group ends further behind or further ahead, changes sides, or is left past the limit.
+  claim if succeeds {
+    every group, account in @accounts() {
+      was = before.accounts[group].exact_shortfall()
+      now = account.exact_shortfall()
+      (0 <= now <= was or was <= now <= 0) and if limit is some(most) { now <= most.units }
+    }
+  }
+
+  // Nothing vanishes unrecorded.
+  claim if succeeds {
+    every group, account in before.accounts {
+      result.groups.get(group) is some(line)
+        and line.carried.units + line.written_off.units == account.exact_shortfall()
+    }
+  }
+
+  claim if succeeds { result.groups.values().sum(line => line.carried.units) == 0 }
+  claim if succeeds {
+    result.groups.values().sum(line => line.written_off.units) == 0
+  }
+
   for group in retire { _ = @find_group(group) }
   if @period() == Int.max_value() { fail :too_many_periods }
-  @ledger.close(limit, retired: Set.of(retire))
+  @ledger.close(limit, retire)
 }
 
 // Returns the place of a group's account. An unknown group is refused, since a misspelled one would

@@ -216,33 +216,78 @@ pub fn Ledger.settle(edit self, earned: Map<Text, Attention>) fails Full {
 }
 
 // Closes the period, and opens the next with what's carried and without the retired groups.
-pub fn Ledger.close(edit self, limit: Attention?, retired: Set<Text>) -> Statement {
+pub fn Ledger.close(edit self, limit: Attention?, retire: [Text]) -> Statement {
   proved require @period < Int.max_value()
 
-  statement = @statement(limit, retired)
+  claim (old self).closes_with(result, limit, retire)
+  claim @follows(result)
+  claim identical(
+    @shares.entry_list(),
+    (old @shares).entry_list().filter(entry => not retire.has(entry.key)),
+  )
+
+  statement = @statement(limit, retire)
+  retired = Set.of(retire)
   self = Ledger.open_after(statement, @shares.filter((group, _) => not retired.has(group)))
   statement
 }
 
 // Returns the statement that closing the period would give.
-fn Ledger.statement(self, limit: Attention?, retired: Set<Text>) -> Statement {
+fn Ledger.statement(self, limit: Attention?, retire: [Text]) -> Statement {
+  claim @closes_with(result, limit, retire)
+  claim result.groups.values().sum(line => max(line.carried.units, 0)) <= Int.max_value()
+
+  proof shortfalls_fit(self)
+
   // A retired group has neither a claim nor a lead.
+  retired = Set.of(retire)
   shortfalls = @accounts.map((group, account) => {
     if retired.has(group) { 0 } else { account.shortfall().units }
   })
+
+  prove identical(shortfalls, @shortfalls_without(retire))
+  proof sum_le(
+    @accounts.entry_list(),
+    entry => max(if retire.has(entry.key) { 0 } else { entry.value.exact_shortfall() }, 0),
+    entry => max(entry.value.exact_shortfall(), 0),
+  )
 
   // No report that earned anything has drawn this lot, since each was seeded by a smaller total.
   carried = carrying.carry(shortfalls, limit?.units, seed: @total.units, stream: @period - 1)
 
   var groups = Map<Text, StatementLine>()
   for at, amount in carried {
+    invariant identical(groups.keys(), @accounts.keys()[..at])
+    invariant every i in 0..at {
+      groups.value_at(i).closes(@accounts.value_at(i))
+        and groups.value_at(i).carried.units == carried[i]
+    }
+
     groups[@accounts.key_at(at)] = @accounts.value_at(at).closed(Balance.units(amount))
   }
 
+  prove identical(groups.values().map(line => line.carried.units), carried)
+  prove groups.values().sum(line => line.carried.units) == carried.sum()
+  prove identical(
+    groups.values().map(line => max(line.carried.units, 0)),
+    carried.map(part => max(part, 0)),
+  )
+  prove groups.values().sum(line => max(line.carried.units, 0)) == carried.sum(part => max(part, 0))
+  prove identical(
+    groups.values().map(line => line.carried.units + line.written_off.units),
+    @accounts.values().map(account => account.exact_shortfall()),
+  )
+  prove groups.values().sum(line => line.carried.units + line.written_off.units) == 0
+  prove every at in 0..groups.size { groups.key_at(at) == @accounts.key_at(at) }
   Statement { period: @period, groups }
 }
 
 fn Account.closed(self, carried: Balance) -> StatementLine {
+  proved require @has_shortfall_in_range()
+  proved require carrying.is_harmless(carried.units, @exact_shortfall(), none)
+
+  claim result.closes(self) and result.carried == carried
+
   StatementLine {
     brought_forward: @brought_forward,
     due: @due,
@@ -255,6 +300,16 @@ fn Account.closed(self, carried: Balance) -> StatementLine {
 // Opens the period after a statement's, in which each share's account brings forward what it
 // carried.
 fn Ledger.open_after(statement: Statement, take shares: Map<Text, Share>) -> Ledger {
+  spec lines = statement.groups.values()
+
+  proved require 1 <= statement.period < Int.max_value()
+  proved require every group, _ in shares { statement.groups.has(group) }
+  proved require every group, line in statement.groups { shares.has(group) or line.carried == 0 }
+  proved require lines.sum(line => line.carried.units) == 0
+  proved require lines.sum(line => max(line.carried.units, 0)) <= Int.max_value()
+
+  claim identical(result.shares, old shares) and result.follows(statement)
+
   var accounts = Map<Text, Account>()
   for group, _ in shares {
     accounts[group] = Account {
@@ -263,6 +318,9 @@ fn Ledger.open_after(statement: Statement, take shares: Map<Text, Share>) -> Led
       received: 0,
     }
   }
+
+  proof brought_sum(accounts, statement.groups, amount => amount)
+  proof brought_sum(accounts, statement.groups, amount => max(amount, 0))
 
   carried = accounts.values().sum(account => account.brought_behind())
   Ledger { shares, accounts, period: statement.period + 1, total: 0, carried }
@@ -295,6 +353,55 @@ pub spec fn carried_in(accounts: Map<Text, Account>) -> Int {
 
 // How much more attention the open period can take.
 pub spec fn Ledger.room(self) -> Int { Int.max_value() - @total.units - @carried.units }
+
+// Whether this is the statement of the ledger's open period.
+pub spec fn Ledger.closes_with(
+  self,
+  statement: Statement,
+  limit: Attention?,
+  retire: [Text],
+) -> Bool {
+  lines = statement.groups.values()
+  statement.period == @period
+    and identical(statement.groups.keys(), @shares.keys())
+    and lines.sum(line => line.carried.units) == 0
+    and lines.sum(line => line.written_off.units) == 0
+    and carrying.is_carried(
+      lines.map(line => line.carried.units),
+      @shortfalls_without(retire),
+      limit?.units,
+    )
+    and every group, line in statement.groups {
+      @accounts.get(group) is some(account)
+        and line.closes(account)
+        and carrying.is_harmless(line.carried.units, account.exact_shortfall(), limit?.units)
+        and (line.carried == 0 or not retire.has(group))
+    }
+}
+
+// Each group's shortfall, or 0 for one that's retired.
+pub spec fn Ledger.shortfalls_without(self, retire: [Text]) -> [Int] {
+  @accounts.entry_list()
+    .map(entry => if retire.has(entry.key) { 0 } else { entry.value.exact_shortfall() })
+}
+
+// Whether the line shows the account as it stood, and accounts for all of its shortfall.
+pub spec fn StatementLine.closes(self, account: Account) -> Bool {
+  @brought_forward == account.brought_forward
+    and @due == account.due
+    and @received == account.received
+    and @carried.units + @written_off.units == account.exact_shortfall()
+}
+
+// Whether the ledger is at the start of the period after the statement's.
+pub spec fn Ledger.follows(self, statement: Statement) -> Bool {
+  @period == statement.period + 1 and every group, account in @accounts {
+    statement.groups.get(group) is some(line)
+      and account.brought_forward == line.carried
+      and account.due == 0
+      and account.received == 0
+  }
+}
 
 // Whether `due` is a group's part of the round's attention, rounded up or down to a whole unit.
 // `promised` is the sum of the eligible groups' shares.

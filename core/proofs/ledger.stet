@@ -1,11 +1,11 @@
 // Lemmas for the ledger's claims.
 part of ledger
 
-// Looking up each key adds up the saved accounts that have one of those keys.
-proof fn sum_by_keys(keys: [Text], saved: Map<Text, Account>, amount: fn(Account) -> Int) {
+// Looking up each key adds up the saved values that have one of those keys.
+proof fn sum_by_keys<V: Copy>(keys: [Text], saved: Map<Text, V>, amount: fn(V) -> Int) {
   require keys.all_distinct(key => key)
 
-  claim keys.sum(key => if saved.get(key) is some(account) { amount(account) } else { 0 })
+  claim keys.sum(key => if saved.get(key) is some(value) { amount(value) } else { 0 })
     == saved.entry_list().sum(entry => if keys.has(entry.key) { amount(entry.value) } else { 0 })
 
   if keys.last() is some(last) {
@@ -32,6 +32,50 @@ proof fn carried_sum(
   prove identical(
     accounts.values().map(amount),
     keys.map(key => if saved.get(key) is some(account) { amount(account) } else { 0 }),
+  )
+}
+
+// Leaving out the groups that carry nothing keeps the sum of what's carried.
+proof fn brought_sum(
+  accounts: Map<Text, Account>,
+  lines: Map<Text, StatementLine>,
+  part: fn(Int) -> Int,
+) {
+  require every group, account in accounts {
+    lines.get(group) is some(line) and account.brought_forward == line.carried
+  }
+
+  require every group, line in lines { accounts.has(group) or part(line.carried.units) == 0 }
+
+  claim accounts.values().sum(account => part(account.brought_forward.units))
+    == lines.values().sum(line => part(line.carried.units))
+
+  keys = accounts.keys()
+  sum_by_keys(keys, lines, line => part(line.carried.units))
+  prove identical(
+    accounts.values().map(account => part(account.brought_forward.units)),
+    keys.map(key => if lines.get(key) is some(line) { part(line.carried.units) } else { 0 }),
+  )
+}
+
+// A ledger's shortfalls add up to zero, and the ceiling keeps each in range, so `shortfall()` is
+// exact.
+pub proof fn shortfalls_fit(ledger: Ledger) {
+  spec accounts = ledger.accounts.values()
+
+  claim every _, account in ledger.accounts { account.has_shortfall_in_range() }
+  claim accounts.sum(account => account.exact_shortfall()) == 0
+  claim accounts.sum(account => max(account.exact_shortfall(), 0)) <= Int.max_value()
+
+  prove accounts.sum(account => max(-account.brought_forward.units, 0)) == ledger.carried.units
+  prove accounts.sum(account => max(account.brought_forward.units, 0) + account.due.units)
+    <= Int.max_value()
+  prove accounts.sum(account => max(-account.brought_forward.units, 0) + account.received.units)
+    <= Int.max_value()
+  sum_le(
+    accounts,
+    account => max(account.exact_shortfall(), 0),
+    account => max(account.brought_forward.units, 0) + account.due.units,
   )
 }
 

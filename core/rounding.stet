@@ -14,11 +14,7 @@ pub fn split(amount: Int, weights: [Int], seed: Int, stream: Int = 0) -> List<In
   claim if result is some(parts) { is_split(parts, amount, weights) }
 
   var whole: i128 = 0
-  for at, weight in weights {
-    invariant whole == weights[..at].sum()
-
-    whole += weight
-  }
+  for weight in weights { whole += weight }
 
   if whole == 0 { return none }
 

@@ -266,18 +266,7 @@ fn Ledger.statement(self, limit: Attention?, retire: [Text]) -> Statement {
     groups[@accounts.key_at(at)] = @accounts.value_at(at).closed(Balance.units(amount))
   }
 
-  prove identical(groups.values().map(line => line.carried.units), carried)
-  prove groups.values().sum(line => line.carried.units) == carried.sum()
-  prove identical(
-    groups.values().map(line => max(line.carried.units, 0)),
-    carried.map(part => max(part, 0)),
-  )
-  prove groups.values().sum(line => max(line.carried.units, 0)) == carried.sum(part => max(part, 0))
-  prove identical(
-    groups.values().map(line => line.carried.units + line.written_off.units),
-    @accounts.values().map(account => account.exact_shortfall()),
-  )
-  prove groups.values().sum(line => line.carried.units + line.written_off.units) == 0
+  proof line_sums(groups.values(), @accounts.values(), carried)
   prove every at in 0..groups.size { groups.key_at(at) == @accounts.key_at(at) }
   Statement { period: @period, groups }
 }

@@ -35,6 +35,24 @@ proof fn carried_sum(
   )
 }
 
+// A statement's columns add up as the amounts that its lines were made from do.
+proof fn line_sums(lines: [StatementLine], accounts: [Account], carried: [Int]) {
+  require lines.size == accounts.size and lines.size == carried.size
+  require every at, line in lines {
+    line.closes(accounts[at]) and line.carried.units == carried[at]
+  }
+
+  claim lines.sum(line => line.carried.units) == carried.sum()
+  claim lines.sum(line => max(line.carried.units, 0)) == carried.sum(part => max(part, 0))
+  claim lines.sum(line => line.written_off.units)
+    == accounts.sum(account => account.exact_shortfall()) - carried.sum()
+
+  if lines.size > 0 {
+    last = lines.size - 1
+    line_sums(lines[..last], accounts[..last], carried[..last])
+  }
+}
+
 // Leaving out the groups that carry nothing keeps the sum of what's carried.
 proof fn brought_sum(
   accounts: Map<Text, Account>,

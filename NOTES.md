@@ -32,7 +32,7 @@
 - Ids are never read, so repeated ones are passed through.
 - A position that's reported twice in one call counts once. One past the end of the attention list earns nothing.
 - A position's counts stop once it has been shown 2^63 − 1 times. Later reports are still accepted, and entered in the accounts.
-- A round's attention is divided in whole millionths. A group's chance of being rounded up is its fraction of a millionth, in a lot that's seeded by the period's number and its attention so far. So is a close's.
+- A round's attention is divided in whole millionths. A group's chance of being rounded up is its fraction of a millionth, in a lot that's seeded by the period's number and its attention so far. A close's parts are rounded the same way.
 - A ranking that's recorded after the settings have changed is valued by the new shares and attention, and counted at the positions of the new attention list.
 - New settings can't leave out a group that has an account. Retire it in a close first.
 - A group that was retired and then added again has a share, so it's eligible in a late report of a ranking from before it left.

@@ -1,7 +1,7 @@
 # exposure
 A Stet package that adjusts successive rankings, so that the attention each group accumulates tracks its promised share. You supply scored items and report which positions were seen. It boosts the groups that have fallen behind, but never past an item whose score is higher by more than your margin.
 
-Add it to a program with `stet add PATH_TO_THIS_FOLDER local/exposure`. It uses no files, clock or network. A program that says `must only panic explicitly` can use it, but Stet refuses a call of `rank` or `record` under `must not panic`.
+Add it to a program with `stet add PATH_TO_THIS_FOLDER local/exposure`. It uses no files, clock or network. A program that says `must only panic explicitly` can use it, but Stet refuses a call of `rank`, `record` or `close` under `must not panic`.
 
 ```stet
 import local/exposure { Controller, Item, Settings }
@@ -37,21 +37,23 @@ demo/main.stet is a longer example, which `stet run demo/main.stet` builds and r
 ## Calls
 | Call | What it does |
 |-|-|
-| `Controller(settings)` | Starts with every account and count at zero. |
-| `rank(items)` | Returns a Ranking, and changes nothing. Its `placements` each have an `item`, its `boost` and its `plain_position` by score alone. It also has the list's `relevance_lost`, and every group's `accounts`. |
+| `Controller(settings)` | Starts in period 1, with every account and count at zero. |
+| `rank(items)` | Returns a Ranking, and changes nothing. Its `placements` each have an `item`, its `boost` and its `plain_position` by score alone. It also has the list's `relevance_lost`, every group's `accounts`, and the `period` that it was made in. |
 | `record(ranking, seen)` | Enters one showing of a ranking. Call it once for each viewer, as late as you like, and in any order. It can't tell a repeated report from another viewer, so drop duplicates first. |
-| `accounts()` | Returns the attention that each group has been `due` and has `received`. An account's `shortfall()` is the difference, and is negative for a group that's ahead. |
+| `close(limit, retire)` | Closes the period and opens the next, as in `close(limit: 30, retire: ["south"])`. Either argument can be left out. It returns a Statement, with the closed `period` and its `groups` in the order of the shares, retired ones included. Each has `brought_forward`, `due`, `received`, `carried` and `written_off`. |
+| `accounts()` | Returns what each group has `brought_forward`, and the attention that it has been `due` and has `received` in the open period. An account's `shortfall()` is brought forward plus due minus received, and is negative for a group that's ahead. |
 | `counts()` | Returns a `Counts` for each position in the attention list: how many recorded rankings have `shown` an item there, and in how many of those it was `seen`. |
-| `Controller.resume(settings, accounts, counts)` | Carries on from saved accounts and counts, after a restart or with new settings. Counts stay with their positions: those past the end of the attention list are dropped, and added positions start at zero. If you leave out `counts`, they all start at zero. |
+| `settings()`, `period()` | Return the current settings, and the open period's number. |
+| `Controller.resume(settings, accounts, counts, period)` | Carries on from saved accounts and counts, after a restart or with new settings. Counts stay with their positions: those past the end of the attention list are dropped, and added positions start at zero. If you leave out `counts`, they all start at zero, and if you leave out `period`, it's 1. |
 
-Settings, rankings, accounts and counts can be written and read as JSON. Counts that are negative, or have more seen than shown, are refused as they're read. If you store them another way, rebuild each with `Counts.of(seen, shown)`, which returns none for those.
+Settings, rankings, accounts, counts and statements can be written and read as JSON. What was saved before there were periods is read as period 1, with nothing brought forward. Counts that are negative, or have more seen than shown, are refused as they're read. If you store them another way, rebuild each with `Counts.of(seen, shown)`, which returns none for those.
 
-A call fails with a `Problem` if a group has no share, a seen position isn't in the ranking, saved accounts don't balance, or the total attention would pass about 9.2 trillion.
+A call fails with a `Problem` if a group has no share, a seen position isn't in the ranking, a period is below 1, a ranking is from a later period, or saved accounts don't balance. They balance if the amounts brought forward add up to zero, and the total due equals the total received. It also fails if the open period's attention plus the positive amounts brought forward would pass about 9.2 trillion, or if you close period 2^63 − 1.
 
-Numbers are exact decimals: scores have nine places and reach about ±9.2 billion, and attention and shares have six places. JSON with a score of more than nine places, such as 0.30000000000000004, is refused, so round it first. To convert a float, write `Score.from_float(x, :half_even)`, which returns none if it isn't finite or doesn't fit. Attention, shares and margins can't be negative, so convert to a `Balance`, a `Weight` or a `Score`, and check that with `Attention.of`, `Share.of` or `Margin.of`.
+Numbers are exact decimals: scores have nine places and reach about ±9.2 billion, and attention and shares have six places. JSON with a score of more than nine places, such as 0.30000000000000004, is refused, so round it first. To convert a float, write `Score.from_float(x, :half_even)`, which returns none if it isn't finite or doesn't fit. A limit is an `Attention`. Attention, shares and margins can't be negative, so convert to a `Balance`, a `Weight` or a `Score`, and check that with `Attention.of`, `Share.of` or `Margin.of`.
 
 ## How it decides
-**The account.** A group is eligible in a round if it has an item in the list, even one that's out of the margin's reach. A position that was seen earns the attention that you gave it. That's due to the eligible groups in proportion to their shares, so they divide an absent group's share, and shares needn't add up to 1. Each group's part is rounded to a millionth, up or down by lot, so that rounding favors nobody however small the parts are. The lot is seeded from the accounts, so the same calls always give the same answers. The same reports in another order can differ by that rounding.
+**The account.** A group is eligible in a round if it has an item in the list, even one that's out of the margin's reach. A position that was seen earns the attention that you gave it. That's due to the eligible groups in proportion to their shares, so they divide an absent group's share, and shares needn't add up to 1. Each group's part is rounded to a millionth, up or down by lot, so that rounding favors nobody however small the parts are. The lot is seeded from the accounts and the period, so the same calls always give the same answers. The same reports in another order can differ by that rounding.
 
 **The counts.** Every accepted report is one showing, even if nothing was seen. A ranking that's too short to have a position leaves that position's counts alone. A position's *worth* is its attention, times the count seen, over the count shown. One that has never been shown is worth its attention. Worths are compared exactly, and only decide which positions are waited for.
 
@@ -59,13 +61,19 @@ Numbers are exact decimals: scores have nine places and reach about ±9.2 billio
 
 A later position is *better* than this one if it both earns more when it's seen, and is worth strictly more. The neediest items wait for the better positions. Say that *n* items are within the margin, and that *k* of the next *n* − 1 positions are better than this one. An item waits if at most *k* of the *n*, itself included, are in groups that are owed as much as its own or more. The position goes to one of the others, by the rule above. So a group that isn't behind may pass a better item that's waiting, and that's reported as its `boost`.
 
-**What to expect.** It corrects after the fact, so a group usually trails its promise by a small, steady amount. That grows with late feedback and with the viewers of each list, since a ranking only knows what's been recorded. The margin always wins over a share: a group with too few items, or with scores out of reach, falls further behind, and is paid back when it can be. Claims have no cap and don't fade, so a new group can get nothing until it's as far behind as a rival with an old claim.
+**Closing.** A retired group carries nothing. Any other that's behind has a *claim*: its shortfall, or the limit if that's less. Any other that's ahead has a *lead*: how far ahead it is, whatever the limit. The total carried is the sum of the claims or of the leads, whichever is less. The groups behind divide it in proportion to their claims, and those ahead divide it too, as negative amounts, in proportion to their leads. Parts are rounded to a millionth by lot, and the rest of each shortfall is written off. So retiring a group that's ahead can shrink what the others carry.
+
+The next period brings forward what was carried, and keeps the counts. A retired group loses its share and account, so its items are refused, until new settings add it again at zero.
+
+**Late reports.** A report of an earlier period's ranking is entered in the open period. If one of its groups no longer has a share, that group isn't eligible and its positions earn nothing, though they still count as shown and seen.
+
+**What to expect.** It corrects after the fact, so a group usually trails its promise by a small, steady amount. That grows with late feedback and with the viewers of each list, since a ranking only knows what's been recorded. The margin always wins over a share: a group with too few items, or with scores out of reach, falls further behind, and is paid back when it can be. Within a period, shortfalls have no cap and don't fade, so a new group can get nothing until it's as far behind as a rival with an old one. To cap them, close the period with a limit.
 
 It can also miss shares that some other order would meet, in two cases:
 - **The margin keeps some items out of reach of the top.** The choice doesn't look ahead, so one group's boost can block a needier group below it. With attention `[1, 0.8]`, a margin of 0.03 and scores a 0.99, b 0.97, b 0.96 and c 0.95, shares of 35, 51 and 14 are possible, but c gets under 4%.
 - **Viewers skip a position, and see a later one that earns no more.** That one is never waited for, however often it's seen. With attention `[1, 0.5]` and viewers who only see position 1, a group that's behind is put at the top, and falls further behind. A skipped position can also catch an item that's waiting: with `[0.5, 1, 0.8]` and viewers who skip position 1, the neediest of three items gives up the top for position 2, and is then put at position 1.
 
-A round costs a sort, a copy of the accounts, and up to a pass over the list for each position with attention, or a sort if a later position is better. bench/main.stet measured 8 µs for 100 items and 10 positions, 1.5 ms for 10,000 items and 100 positions, and 0.6 s for a million items. With rising attention, those took 14 µs, 6 ms and 0.8 s. Giving attention to all of a long list makes the time grow with the square of its length: 10,000 positions took 42 ms, or 0.3 s with rising attention.
+A round costs a sort, a copy of the accounts, and up to a pass over the list for each position with attention, or a sort if a later position is better. bench/main.stet measured 8 µs for 100 items and 10 positions, 1.5 ms for 10,000 items and 100 positions, and 0.6 s for a million items. With rising attention, those took 14 µs, 6 ms and 0.8 s. Giving attention to all of a long list makes the time grow with the square of its length: 10,000 positions took 42 ms, or 0.3 s with rising attention. A close takes a few passes over the accounts: 0.2 ms for 1,000 groups, and 0.8 s for a million.
 
 ## What's proved
 These hold for every input. The proofs rely on the claims of Stet's standard library, such as those of its sorts, and on its model of Maps.
@@ -73,10 +81,10 @@ These hold for every input. The proofs rely on the claims of Stet's standard lib
 **Every call**
 - It never panics or loops forever, unless memory runs out.
 - It's accepted if it's valid, and a refusal names something that's really wrong and changes nothing. "Calls" above lists the reasons.
-- It never changes a controller's shares, attention or margin.
+- It never changes a controller's shares, attention or margin, except that `close` removes the shares that you retire.
 
 **A ranking**
-- It has exactly the items supplied, and every group's account as it stood.
+- It has exactly the items supplied, every group's account as it stood, and the open period's number.
 - An item is above a better one only if they're in different groups, their scores are within the margin, and either its own group is behind, or the better one's is and a later position in that list both earns more and is worth more, by the counts. Equal scores stay in the order supplied, except for the same reasons.
 - Every position is filled as "The order" says. So if the top position earns attention and no other is better, no group that could reach it is owed more than the group that gets it.
 - Each position's score is within the margin of what score order would put there, and the list never loses more relevance than the margin.
@@ -85,12 +93,19 @@ These hold for every input. The proofs rely on the claims of Stet's standard lib
 
 **The accounts**
 - Recording a ranking leaves the account of a group with nothing in it exactly as it was.
-- A group is credited with exactly the attention of its positions that were seen. An eligible group is due its share of what was seen, to within a millionth each time, or just what it got if all the eligible shares are 0. Both go by the settings of the controller that records it. The shortfalls add up to zero.
-- `Controller(settings)` and `resume` use the settings that they're given. Every saved account is kept as it was, and any other starts at zero.
+- A group is credited with exactly the attention of its positions that were seen. An eligible group is due its share of what was seen, leaving out the positions of groups with no share, to within a millionth each time, or just what it got if all the eligible shares are 0. Both go by the settings of the controller that records it. A report leaves what was brought forward alone. A controller's shortfalls are exact, and add up to zero.
+- `Controller(settings)` and `resume` use the settings and the period that they're given. Every saved account is kept as it was, and any other starts at zero.
+
+**A close**
+- It never makes a group further behind or further ahead, nor turns one into the other, and no group is left further behind than the limit.
+- Each shortfall is exactly what's carried plus what's written off, and each of those adds up to zero over the groups.
+- Each side carries exactly the total that "Closing" gives, and each group's part is within a millionth of its proportion. A retired group carries nothing.
+- The statement has the closed period's number, and every group's account as it stood, in the order of the shares.
+- The next period has the next number, the same counts, and all but the retired groups, in their order. Each brings forward what it carried, with nothing due or received.
 
 **The counts**
 - An accepted report adds one showing to each position that its ranking has, and one to the count seen if it listed that position. It leaves the others alone. The one exception is a position that has been shown 2^63 − 1 times, whose counts stop there.
-- `resume` keeps each position's saved counts, and any other starts at zero. With a controller's own settings, accounts and counts, it gives the very same controller, so no later answer changes. The trip through JSON is only tested.
+- `resume` keeps each position's saved counts, and any other starts at zero. With a controller's own settings, accounts, counts and period, it gives the very same controller, so no later answer or statement changes. The trip through JSON is only tested.
 - If attention never rises, or every position shown has always been seen, a later position is better just when it earns more.
 
 No proof says that the rule for the order leads to the promised shares. `record` also takes your word that a ranking was shown, and doesn't check that `rank` made it.
@@ -108,8 +123,8 @@ No proof says that the rule for the order leads to the promised shares. `record`
 
 - That any shares which a rota of up to three orders could meet are tracked to within 2 lists. There, up to six items are all within the margin and all seen, a group may have any number of them, and attention has any shape.
 - That the same holds when viewers stop early, to within 2 lists for each viewer. There, three viewers see each ranking, and each always reads to the same depth.
-- That rounding favors no group: after 900 rounds, each group's due is within 120 millionths of its exact promise. Who gets each leftover millionth is compared with a slow model, through late reports and restarts.
-- JSON, and the problems' messages.
+- That rounding favors no group: after 900 rounds, each group's due is within 120 millionths of its exact promise. Over 3,000 short periods, each of three groups gets a report's leftover millionth 850 to 1,150 times, and the same goes for a close's. Who gets each one is compared with a slow model, through late reports, closes and restarts.
+- JSON, including what was saved before there were periods, and the problems' messages.
 
 ## What's checked at run time
-A negative attention, share or margin is refused as it's converted or read from JSON, and so are impossible counts. The package's own indexes and sums are all proved, so any check that's left on them can't fail.
+A negative attention, limit, share or margin is refused as it's converted or read from JSON, and so are impossible counts. The package's own indexes and sums are all proved, so any check that's left on them can't fail.

@@ -170,7 +170,7 @@ pub fn Controller.resume(
   claim if fails :unbalanced_accounts { brought_forward == 0 and not is_balanced }
   claim if fails :unbalanced_brought_forward { brought_forward != 0 }
   claim if fails :no_such_period(given) { given == period and period < 1 }
-  claim never fails :no_such_position(_)
+  claim never fails :no_such_position(_) | :too_many_periods
 
   claim if succeeds {
     result.has_settings(old settings) and result.period() == period
@@ -448,7 +448,7 @@ pub fn Controller.record(edit self, ranking: Ranking, seen: [Int]) fails Problem
     period == ranking.period and not (1 <= period <= @period())
   }
 
-  claim never fails :unbalanced_accounts | :unbalanced_brought_forward
+  claim never fails :unbalanced_accounts | :unbalanced_brought_forward | :too_many_periods
 
   claim if fails { identical(self, old self) }
   claim @period() == (old self).period()

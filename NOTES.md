@@ -1,7 +1,7 @@
 # Notes
 
 ## Open questions about the spec
-- **May a program stop building if it takes an `Account` or a `Ranking` apart by listing every field?** Taken to be yes. Older programs are meant to build unless they list every kind of refusal, but each of those records has to gain a field, and Stet refuses a pattern such as `Account { due, received }` that leaves one out. Ending the pattern with `..` mends it.
+- **May an item pass a marked one where that would break rule 2 or 5?** Taken to be no. Filling positions "from the other items" could lift a worse item over a marked one of its own group. It could also lift one over a marked item when neither group is behind, because a third item is waiting. The position then goes to the next in line, so a marked item holds back the rest of its group. That includes an equal item that was supplied later, since a group's equal items have always kept their order.
 
 ## Rules that must always hold
 1. A ranking has exactly the items that I supplied: none lost, added or changed.
@@ -25,10 +25,15 @@
 19. Nothing vanishes unrecorded: each shortfall is exactly what's carried plus what's written off, and each of those adds up to zero over the groups.
 20. A close carries the sum of the claims or the sum of the leads, whichever is less, and each side divides that in proportion. A retired group carries nothing.
 21. A report of an earlier period's ranking is entered in the open period. A group in it that no longer has a share isn't eligible, and its positions earn nothing, though they're counted. A ranking from a later period is refused.
+22. An item that's marked as not to be boosted is never above a better one, nor above an equal one that was supplied before it. So its boost is 0, and it's never higher in the list than its plain position.
+23. If I mark nothing, marks change no answer. The accounts and the counts take no notice of them.
 
 ## Other rules
 - If every eligible group has a share of 0, each is due just what it received, so none falls behind.
 - Items with equal scores stay in the order supplied, unless they're moved for a group that's behind. So a margin of 0 still breaks ties.
+- For rule 5, a marked item whose group is behind counts as waiting if a later position is better, so a group that isn't behind may pass it.
+- An item or a ranking that was saved without marks is read as unmarked. An unmarked item is written with `"no_boost":false`.
+- A program that takes a record apart by listing every field may stop building when that record gains one. Ending the pattern with `..` mends it.
 - Ids are never read, so repeated ones are passed through.
 - A position that's reported twice in one call counts once. One past the end of the attention list earns nothing.
 - A position's counts stop once it has been shown 2^63 − 1 times. Later reports are still accepted, and entered in the accounts.

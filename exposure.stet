@@ -45,8 +45,16 @@ pub type Score = ordering.Score
 // A difference in score, which isn't negative.
 pub type Margin = ordering.Margin
 
-// The id is only carried along, so that you can tell which item is which.
-pub data Item is Json { id: Text, group: Text, score: Score }
+pub data Item is Json {
+  // This is only carried along, so that you can tell which item is which.
+  id: Text,
+
+  group: Text,
+  score: Score,
+
+  // Marks the item as not to be boosted.
+  no_boost: Bool = false,
+}
 
 pub data Settings is Json {
   shares: Map<Text, Share>,

@@ -35,14 +35,16 @@ pub fn four_accounts() -> Controller {
   )
 }
 
-// Reads items written as "a1=0.9 b1=0.8". The first letter of an item's id is its group.
+// Reads items written as "a1=0.9 b1=0.8(m)". The first letter of an item's id is its group, and
+// "(m)" marks it as not to be boosted.
 pub fn items_of(text: Str) -> List<Item> {
   text.words().map(word => {
-    (id, score) = word.cut('=')
+    (id, score) = word.trim_suffix("(m)").cut('=')
     Item {
       id,
       group: id[..1],
       score: Score.read(score else "") else panic("an item needs a score"),
+      no_boost: word.ends_with("(m)"),
     }
   })
 }

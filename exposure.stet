@@ -52,7 +52,8 @@ pub data Item is Json {
   group: Text,
   score: Score,
 
-  // Marks the item as not to be boosted.
+  // Marks the item as not to be boosted. It's then never put above a better item, nor above an
+  // equal one that was supplied before it.
   no_boost: Bool = false,
 }
 
@@ -339,7 +340,10 @@ pub fn Controller.rank(self, items: [Item]) -> Ranking fails Problem {
   claim if succeeds and adjustments.never_rises(@attention) { result.relevance_lost >= 0 }
 
   by_score = in_plain_order(items)
-  contenders = by_score.map(item => Contender { group: @find_group(item.group), score: item.score })
+  contenders = by_score.map(item => {
+    Contender { group: @find_group(item.group), score: item.score, no_boost: item.no_boost }
+  })
+
   proof ledger.shortfalls_fit(@ledger)
   shortfalls = @ledger.accounts.map((_, account) => account.shortfall())
   order = ordering.balance(contenders, shortfalls, @attention, @counts, @margin)

@@ -5,6 +5,9 @@
 // it's owed, so its boost ends as soon as this list would pay it back. Where later positions are
 // better, the neediest items are kept for those, and this one goes to the next in line. A better
 // position earns more when it's seen, and is worth more given how often that is.
+//
+// An item that's marked `no_boost` is out of reach until it's the first that's left. Others pass it
+// only as they could pass any item: from another group, and if one of the two groups is behind.
 part proofs/ordering
 
 import ./ledger { Attention, Balance }
@@ -14,7 +17,7 @@ pub type Score = Decimal(9)
 pub type Margin = Score where it >= 0
 
 // An item, as far as ordering cares. `group` is an index into the shortfalls.
-pub data Contender { group: Size, score: Score }
+pub data Contender { group: Size, score: Score, no_boost: Bool }
 
 // Returns the indexes of `by_score`, which has the best first, in the order to show them. `counts`
 // has an entry for each position in `attention`.
@@ -59,6 +62,7 @@ pub fn balance(
 
   var order = List.filled_by(by_score.size, index => Size(index))
   var owed = shortfalls.map(shortfall => max(shortfall, 0))
+  barriers = find_barriers(by_score, shortfalls)
 
   slots = attention.first_items(order.size)
   for position, earns in slots {
@@ -91,11 +95,7 @@ pub fn balance(
 
     waiting = order[position..]
     in_reach = waiting[..count_in_reach(waiting, by_score, margin)]
-    chosen = choose(
-      in_reach.map(index => owed[by_score[index].group]),
-      slots[position..],
-      counts[position..],
-    )
+    chosen = choose(in_reach, by_score, barriers, owed, slots[position..], counts[position..])
 
     proof choice_in_reach(
       chosen,
@@ -136,6 +136,29 @@ pub fn balance(
   order
 }
 
+// Returns, for each item, the index of the last marked item that it can't pass, or 0 if there's
+// none. A marked item is its own barrier. An item is held back while any item before its barrier is
+// left.
+fn find_barriers(by_score: [Contender], shortfalls: [Balance]) -> List<Size> {
+  proved require every contender in by_score { contender.group < shortfalls.size }
+
+  var barriers = List.filled(by_score.size, Size(0))
+
+  // A group that's behind is only held back by its own marks. The others share theirs.
+  var own_mark = List.filled(shortfalls.size, Size(0)), shared_mark: Size = 0
+  for index, contender in by_score {
+    if shortfalls[contender.group] > 0 {
+      if contender.no_boost { own_mark[contender.group] = index }
+      barriers[index] = own_mark[contender.group]
+    } else {
+      if contender.no_boost { shared_mark = index }
+      barriers[index] = shared_mark
+    }
+  }
+
+  barriers
+}
+
 // Returns how many of the waiting items are within the margin of the first.
 fn count_in_reach(waiting: [Size], by_score: [Contender], margin: Margin) -> Size {
   proved require waiting.size > 0 and every index in waiting { index < by_score.size }
@@ -152,35 +175,51 @@ fn count_in_reach(waiting: [Size], by_score: [Contender], margin: Margin) -> Siz
   waiting.partition_point(index => is_within(margin, best, by_score[index].score))
 }
 
-// Returns which of the items in reach gets the first of `slots`, given what each one's group is
-// owed. The earliest wins a tie, which is what keeps each group in score order.
-fn choose(owed: [Balance], slots: [Attention], counts: [Counts]) -> Size {
-  proved require owed.size > 0 and 0 < slots.size <= counts.size
-  proved require every amount in owed { amount >= 0 }
+// Returns which of the items in reach gets the first of `slots`, given what each group is owed. The
+// earliest wins a tie, which is what keeps each group in score order.
+fn choose(
+  in_reach: [Size],
+  by_score: [Contender],
+  barriers: [Size],
+  owed: [Balance],
+  slots: [Attention],
+  counts: [Counts],
+) -> Size {
+  cutoff = find_cutoff(in_reach, by_score, owed, slots, counts)
 
-  claim is_pick(result, owed, slots, counts)
-  claim every at in 0..result { owed[at] != owed[result] }
-  claim if not improves_after(0, slots, counts) {
-    (every at in 0..result { owed[at] < owed[result] })
-      and if slots[0] > 0 {
-        every amount in owed { amount <= owed[result] }
-      }
+  var chosen: Size = 0, best: Balance = -1
+  for at, index in in_reach {
+    amount = owed[by_score[index].group]
+    if amount <= best or amount > cutoff or barriers[index] > in_reach[0] { continue }
+    if slots[0] == 0 or amount == cutoff { return at }
+    chosen = at
+    best = amount
+  }
+
+  chosen
+}
+
+// Returns the most that an item's group can be owed without its being kept for a better position.
+fn find_cutoff(
+  in_reach: [Size],
+  by_score: [Contender],
+  owed: [Balance],
+  slots: [Attention],
+  counts: [Counts],
+) -> Balance {
+  // Attention seldom rises, and this pass is quicker than comparing worths.
+  if slots.first_items(in_reach.size).count(earns => earns > slots[0]) == 0 {
+    return Balance.units(Int.max_value())
+  }
+
+  var amounts = List<Balance>()
+  amounts.reserve(in_reach.size)
+  for at, index in in_reach {
+    if at == 0 or not by_score[index].no_boost { amounts.push(owed[by_score[index].group]) }
   }
 
   // An item is only sure to stay in reach for as long as the others can be put ahead of it.
-  better = count_better(min(owed.size, slots.size), slots, counts)
-
-  // The items that are owed more than this are kept for the better positions.
-  cutoff = nth_largest(owed, better)
-
-  spec amounts = owed.map(amount => amount.units)
-  prove every own in owed {
-    priority(own.units, amounts, slots, counts)
-      == if own > cutoff { -1 } else if slots[0] > 0 { own.units } else { 0 }
-  }
-
-  owed.find_where(amount => if slots[0] > 0 { amount == cutoff } else { amount <= cutoff })
-    else panic("the cutoff is one of the amounts")
+  nth_largest(amounts, count_better(min(amounts.size, slots.size), slots, counts))
 }
 
 // Returns how many of the first `size` slots are better than the first.
@@ -190,9 +229,6 @@ fn count_better(size: Size, slots: [Attention], counts: [Counts]) -> Size {
   claim never panics
   claim result == better_than_first(size, slots, counts)
   claim result < size and (result == 0 or improves_after(0, slots, counts))
-
-  // Attention seldom rises, and this pass is quicker than comparing worths.
-  if slots[1..size].count(earns => earns > slots[0]) == 0 { return 0 }
 
   var better: Size = 0
   for later in 1..size {
@@ -211,7 +247,7 @@ fn nth_largest(amounts: [Balance], n: Size) -> Balance {
     (amount > result) == (amounts.count(other => other >= amount) <= n)
   }
 
-  // This is the only case where attention never rises, so it's spared the sort.
+  // Where no position is better, there's no need to sort.
   if n == 0 { return amounts.max() else panic("there's an amount") }
 
   var ascending = copy amounts

@@ -1,7 +1,7 @@
 // An item that's marked as not to be boosted never passes another.
-import exposure { Attention, Controller, Item, Ranking }
+import exposure { Account, Attention, Controller, Item, Margin, Ranking }
 import json
-import ./helpers { accounts_of, equal_shares, ids, items_of, shortfalls }
+import ./helpers { accounts_of, counts_of, equal_shares, ids, items_of, shortfalls, show }
 
 // Returns a controller in which b and c are this far behind, and a is ahead by their sum.
 fn behind(b: Attention, c: Attention = 0, attention: [Attention] = [1, 0.5, 0.25]) -> Controller {
@@ -12,6 +12,80 @@ fn marked_in(ranking: Ranking) -> List<Text> {
   ranking.placements
     .filter(placement => placement.item.no_boost)
     .map(placement => placement.item.id)
+}
+
+fn boosts(ranking: Ranking) -> List<Margin> { ranking.placements.map(placement => placement.boost) }
+
+fn order_of(controller: Controller, items: Str) -> Text { ids(controller.rank(items_of(items))) }
+
+test "a marked item isn't lifted for its group" {
+  marked = behind(b: 2).rank(items_of("a1=0.9 b1=0.88(m)"))
+  expect ids(marked) == "a1 b1" and boosts(marked) == [0, 0] and marked.relevance_lost == 0
+
+  unmarked = behind(b: 2).rank(items_of("a1=0.9 b1=0.88"))
+  expect ids(unmarked) == "b1 a1" and boosts(unmarked) == [0.02, 0]
+}
+
+test "another group's item may pass a marked one" {
+  ranking = behind(b: 2, c: 1).rank(items_of("a1=0.9 b1=0.89(m) c1=0.88"))
+  expect ids(ranking) == "c1 a1 b1" and boosts(ranking) == [0.02, 0, 0]
+  expect ranking.relevance_lost == 0.007142857
+}
+
+test "a better item of the same group is still lifted" {
+  expect order_of(behind(b: 2), "a1=0.9 b1=0.89 b2=0.88(m)") == "b1 a1 b2"
+  expect order_of(behind(b: 2), "a1=0.9 b1=0.89 b2=0.88") == "b1 b2 a1"
+}
+
+test "a marked item competes once it's the first that's left" {
+  expect order_of(behind(b: 2, c: 1), "a1=0.99 b1=0.89(m) c1=0.88") == "a1 b1 c1"
+  expect order_of(behind(b: 1, c: 2), "a1=0.99 b1=0.89(m) c1=0.88") == "a1 c1 b1"
+  expect order_of(behind(b: 2, attention: [0.5, 1]), "b1=0.9(m) a1=0.88") == "a1 b1"
+}
+
+test "a marked item stays below an equal one that was supplied before it" {
+  expect order_of(behind(b: 2), "a1=0.9 b1=0.9(m)") == "a1 b1"
+  expect order_of(behind(b: 2), "b1=0.9(m) a1=0.9") == "b1 a1"
+}
+
+test "a marked item doesn't pass one that's waiting" {
+  expect order_of(behind(b: 2, attention: [0.5, 1]), "b1=0.9 a1=0.88(m)") == "b1 a1"
+  expect order_of(behind(b: 2, attention: [0.5, 1]), "b1=0.9 a1=0.88") == "a1 b1"
+}
+
+test "a marked item isn't counted among those that could wait" {
+  // If b1 counted, it would be the one to wait, and c1 would take the top.
+  controller = behind(b: 2, c: 1, attention: [0.5, 1, 0.25])
+  expect order_of(controller, "c1=0.9 a1=0.89 b1=0.88(m)") == "a1 c1 b1"
+}
+
+test "a marked item holds back the rest of its group, and no other that's behind" {
+  expect order_of(behind(b: 2), "a1=0.9 b1=0.89(m) b2=0.88") == "a1 b1 b2"
+  expect order_of(behind(b: 2), "a1=0.9 b1=0.89(m) b2=0.89") == "a1 b1 b2"
+  expect order_of(behind(b: 2, c: 1), "a1=0.9 b1=0.89(m) b2=0.88 c1=0.87") == "c1 a1 b1 b2"
+  expect order_of(behind(b: 2), "a1=0.9 b1=0.89(m) a2=0.88 b2=0.87") == "a1 b1 b2 a2"
+}
+
+test "a marked item is only passed if one of the two groups is behind" {
+  items = "b1=0.9 c1=0.89(m) a1=0.88"
+  expect order_of(behind(b: 2, attention: [0.5, 1, 1]), items) == "b1 c1 a1"
+  expect order_of(behind(b: 2, c: 1, attention: [0.5, 1, 1]), items) == "a1 b1 c1"
+}
+
+test "an item that's held back still counts among those that could wait" {
+  controller = behind(b: 2, c: 1, attention: [0.5, 1, 0.25, 0.25])
+  expect order_of(controller, "c1=0.9 b1=0.89(m) b2=0.88 a1=0.87") == "c1 b1 b2 a1"
+}
+
+test "the accounts and the counts take no notice of a mark" {
+  var controller = Controller(equal_shares(3, [1, 0.5, 0.25]))
+  for _ in 0..4 {
+    expect ids(show(edit controller, "a1=0.9 b1=0.88(m)")) == "a1 b1"
+  }
+
+  expect controller.accounts()["b"] == Account { due: 3, received: 2 }
+  expect counts_of(controller) == "4 of 4, 4 of 4, 0 of 0"
+  expect order_of(controller, "a1=0.9 b1=0.88") == "b1 a1"
 }
 
 test "a ranking gives each item back with its mark, which survives JSON" {

@@ -13,7 +13,7 @@ type Small = Int where 0 <= it <= 5
 type Group = a | b | c
 
 data Setup { shares: [Small; 3], attention: List<Small>, margin: Small }
-data Offer { group: Group, score: Small, is_seen: Bool }
+data Offer { group: Group, score: Small, is_seen: Bool, no_boost: Bool }
 
 fn Setup.settings(self) -> Settings {
   Settings {
@@ -48,7 +48,8 @@ fn model_worth(settings: Settings, reports: [Report], position: Int) -> (Int, In
 
 fn items_for(offers: [Offer]) -> List<Item> {
   List.filled_by(offers.size, at => {
-    Item { id: "{at}", group: offers[at].group.name, score: Score(offers[at].score - 2) }
+    Offer { group, score, no_boost, .. } = offers[at]
+    Item { id: "{at}", group: group.name, score: Score(score - 2), no_boost }
   })
 }
 
@@ -70,15 +71,24 @@ fn model_order(
   var owed = Map.of(accounts.entry_list(), entry => (entry.key, model_shortfall(entry.value)))
   slots = settings.attention.first_items(items.size)
   for position, earns in slots {
-    in_reach = waiting.filter(item => waiting[0].score - item.score <= settings.margin)
-    amounts = in_reach.map(item => max(owed[item.group], 0))
+    in_reach = List.filled_by(waiting.size, at => at).filter(at => {
+      waiting[0].score - waiting[at].score <= settings.margin
+        and (at == 0 or not waiting[at].no_boost)
+    })
+
+    amounts = waiting.map(item => max(owed[item.group], 0))
     next = List.filled_by(slots.size, at => at)[position + 1..].first_items(in_reach.size - 1)
     better_slots = next.count(later => model_is_better(settings, reports, later, position))
-    free = List
-      .filled_by(in_reach.size, at => at)
-      .filter(at => amounts.count(amount => amount >= amounts[at]) > better_slots)
+    free = in_reach
+      .filter(at => in_reach.count(other => amounts[other] >= amounts[at]) > better_slots)
+      .filter(at => {
+        waiting[..at].all(passed => {
+          not passed.no_boost
+            or may_pass(settings, reports, accounts, position, slots.size, waiting[at], passed)
+        })
+      })
 
-    var pick = free[0]
+    var pick = free.first() else 0
     for at in free {
       if earns > 0 and amounts[at] > amounts[pick] { pick = at }
     }
@@ -88,6 +98,25 @@ fn model_order(
   }
 
   shown + waiting
+}
+
+// Whether rules 2 and 5 let `upper` take this position from `lower`, in a list with this many
+// slots.
+fn may_pass(
+  settings: Settings,
+  reports: [Report],
+  accounts: Map<Text, Account>,
+  position: Int,
+  slots: Int,
+  upper: Item,
+  lower: Item,
+) -> Bool {
+  if upper.group == lower.group { return false }
+  if model_shortfall(accounts[upper.group]) > 0 { return true }
+  model_shortfall(accounts[lower.group]) > 0
+    and List
+      .filled_by(slots - position, ahead => position + ahead)
+      .any(later => model_is_better(settings, reports, later, position))
 }
 
 fn check_rules(settings: Settings, reports: [Report], items: [Item], ranking: Ranking) {
@@ -104,6 +133,14 @@ fn check_rules(settings: Settings, reports: [Report], items: [Item], ranking: Ra
       expect ranking.accounts[lower.group].shortfall() > 0
       expect slots[position..].any(later => model_is_better(settings, reports, later, position))
     }
+  }
+}
+
+fn check_marks(ranking: Ranking) {
+  for position, upper in ranking.placements {
+    if not upper.item.no_boost { continue }
+    expect upper.boost == 0 and position >= upper.plain_position
+    expect ranking.placements[position..].all(lower => lower.plain_position >= upper.plain_position)
   }
 }
 
@@ -150,6 +187,28 @@ fn check_accounts(settings: Settings, ranking: Ranking, seen: [Int], after: Map<
   expect after.values().sum(account => account.shortfall()) == 0
 }
 
+// Checks the ranking of these items, and of the same ones with only the first few marks, or none.
+fn check_ranking(
+  controller: Controller,
+  settings: Settings,
+  reports: [Report],
+  accounts: Map<Text, Account>,
+  items: [Item],
+) {
+  for marks in [0, 2, items.size] {
+    var offered = copy items
+    for edit item in offered[min(marks, items.size)..] { item.no_boost = false }
+
+    ranking = controller.rank(offered)
+    expect ranking.placements.map(placement => placement.item)
+      == model_order(settings, reports, accounts, offered)
+
+    check_rules(settings, reports, offered, ranking)
+    check_marks(ranking)
+    check_adjustments(settings, offered, ranking)
+  }
+}
+
 test "every round follows the model and keeps the rules" (setup: Setup, rounds: List<List<Offer>>) {
   check_rounds(setup, rounds)
 }
@@ -164,6 +223,15 @@ test "so does every round of a short list" (
   check_rounds(Setup { shares, attention, margin }, rounds.map(offers => copy offers[..]))
 }
 
+// With every item in the margin, it's mostly the marks that hold items back.
+test "so does every round of close rivals" (
+  shares: [Small; 3],
+  attention: [Small; 6],
+  rounds: [[Offer; 6]; 8],
+) {
+  check_rounds(Setup { shares, attention, margin: 5 }, rounds.map(offers => copy offers[..]))
+}
+
 fn check_rounds(setup: Setup, rounds: [List<Offer>]) {
   settings = setup.settings()
   var controller = Controller(settings), reports = List<Report>()
@@ -171,11 +239,8 @@ fn check_rounds(setup: Setup, rounds: [List<Offer>]) {
     items = items_for(offers)
     ranking = controller.rank(items)
     expect ranking.accounts == controller.accounts()
-    expect ranking.placements.map(placement => placement.item)
-      == model_order(settings, reports, ranking.accounts, items)
+    check_ranking(controller, settings, reports, ranking.accounts, items)
 
-    check_rules(settings, reports, items, ranking)
-    check_adjustments(settings, items, ranking)
     controller.record(ranking, seen_in(offers))
     reports.push(Report { size: items.size, seen: seen_in(offers) })
     check_accounts(settings, ranking, seen_in(offers), controller.accounts())
@@ -343,13 +408,8 @@ test "late reports, repeated viewers, closes and new settings follow the model" 
         items = offered.filter(item => model.has(item.group))
         if items.size < offered.size { expect controller.rank(offered) fails :unknown_group(_) }
 
-        ranking = controller.rank(items)
-        expect ranking.placements.map(placement => placement.item)
-          == model_order(settings, reports, model, items)
-
-        check_rules(settings, reports, items, ranking)
-        check_adjustments(settings, items, ranking)
-        rankings.insert(0, ranking)
+        check_ranking(controller, settings, reports, model, items)
+        rankings.insert(0, controller.rank(items))
       }
       :report(age, positions) => {
         ranking = rankings[age % rankings.size]

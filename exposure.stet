@@ -280,10 +280,28 @@ pub fn Controller.rank(self, items: [Item]) -> Ranking fails Problem {
     }
   }
 
+  // A marked item passes nothing, so it has no boost and never rises.
+  claim if succeeds {
+    every j, lower in result.placements {
+      every upper in result.placements[..j] {
+        if upper.item.no_boost {
+          upper.item.score >= lower.item.score and upper.plain_position < lower.plain_position
+        }
+      }
+    }
+  }
+
+  claim if succeeds {
+    every at, placement in result.placements {
+      if placement.item.no_boost { placement.boost == 0 and at >= placement.plain_position }
+    }
+  }
+
   // Boosts do happen: the top goes to the group that's furthest behind, of those that can reach it.
   claim if succeeds and ordering.top_is_best(@attention.first_items(items.size), @counts) {
     every item in items {
-      if items.all(other => other.score - item.score <= @margin) {
+      if items.all(other => other.score - item.score <= @margin)
+          and not is_under_mark(item, items) {
         @shortfall_of(item) <= max(@shortfall_of(result.placements[0].item), 0)
       }
     }
@@ -351,10 +369,12 @@ pub fn Controller.rank(self, items: [Item]) -> Ranking fails Problem {
   // These steps carry what `balance` claims of the contenders back to the items.
   prove every at, item in by_score {
     contenders[at].score == item.score
+      and contenders[at].no_boost == item.no_boost
       and shortfalls[contenders[at].group].units == @shortfall_of(item)
   }
 
   prove if by_score.size > 0 { items.has(by_score[0]) }
+  proof held_by_own_group(self, items, by_score, contenders, shortfalls)
 
   placements = place(by_score, order)
   proof rule_carries_over(self, placements, order, contenders, shortfalls)
@@ -362,6 +382,12 @@ pub fn Controller.rank(self, items: [Item]) -> Ranking fails Problem {
   plain_scores = by_score.map(item => item.score)
   shown_scores = order.map(index => by_score[index].score)
   prove identical(shown_scores, scores_of(placements))
+  prove every at, placement in placements {
+    if placement.item.no_boost {
+      adjustments.is_best_from(at, placement.item.score.units, shown_scores)
+    }
+  }
+
   prove is_permutation(shown_scores, plain_scores) by {
     permutation_map(placements.map(placement => placement.item), by_score, item => item.score)
     prove identical(
@@ -642,8 +668,15 @@ spec fn Controller.has_reason_to_pass(self, at: Int, size: Int, upper: Item, low
       and ordering.improves_after(at, @attention.first_items(size), @counts))
 }
 
-// Whether position `at` went to the item in reach that has the highest priority, or on a tie to the
-// first in plain order.
+// Whether an item of the same group that's at least as good is marked. It may be the item itself.
+spec fn is_under_mark(item: Item, items: [Item]) -> Bool {
+  any other in items {
+    other.no_boost and other.group == item.group and other.score >= item.score
+  }
+}
+
+// Whether position `at` went to the item that has the highest priority, of those in reach that
+// aren't held back, or on a tie to the first in plain order.
 spec fn Controller.is_rightly_filled(self, at: Int, placements: [Placement]) -> Bool {
   waiting = placements[at..]
   slots = @attention.first_items(placements.size)[min(at, @attention.size)..]
@@ -652,20 +685,22 @@ spec fn Controller.is_rightly_filled(self, at: Int, placements: [Placement]) -> 
     if every other in waiting { first.plain_position <= other.plain_position } {
       chosen = placements[at]
       amounts = @owed_in_reach(first, placements[..at], waiting)
-      @is_in_reach(chosen, first) and every other in waiting {
-        if @is_in_reach(other, first) {
-          best =
-            ordering.priority(@still_owed(chosen.item, placements[..at]), amounts, slots, counts)
-          rival =
-            ordering.priority(@still_owed(other.item, placements[..at]), amounts, slots, counts)
-          rival < best or (rival == best and chosen.plain_position <= other.plain_position)
+      @is_in_reach(chosen, first)
+        and not @is_held(chosen, first, placements)
+        and every other in waiting {
+          if @is_in_reach(other, first) and not @is_held(other, first, placements) {
+            best =
+              ordering.priority(@still_owed(chosen.item, placements[..at]), amounts, slots, counts)
+            rival =
+              ordering.priority(@still_owed(other.item, placements[..at]), amounts, slots, counts)
+            rival < best or (rival == best and chosen.plain_position <= other.plain_position)
+          }
         }
-      }
     }
   }
 }
 
-// What's still owed to the group of each item that's waiting within the margin of `first`.
+// What's still owed to the group of each item that's waiting in reach of `first`.
 spec fn Controller.owed_in_reach(
   self,
   first: Placement,
@@ -677,6 +712,23 @@ spec fn Controller.owed_in_reach(
 
 spec fn Controller.is_in_reach(self, placement: Placement, first: Placement) -> Bool {
   first.item.score - placement.item.score <= @margin
+    and (placement.plain_position == first.plain_position or not placement.item.no_boost)
+}
+
+// Whether the item would have to pass a marked one that's out of reach, when they're in the same
+// group or neither's group is behind.
+spec fn Controller.is_held(
+  self,
+  placement: Placement,
+  first: Placement,
+  placements: [Placement],
+) -> Bool {
+  any marked in placements {
+    marked.item.no_boost
+      and first.plain_position < marked.plain_position < placement.plain_position
+      and (marked.item.group == placement.item.group
+        or (@shortfall_of(marked.item) <= 0 and @shortfall_of(placement.item) <= 0))
+  }
 }
 
 // What the item's group would still be owed, if all the positions above were seen.

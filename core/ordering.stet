@@ -47,6 +47,10 @@ pub fn balance(
     }
   }
 
+  claim every at, index in result {
+    if by_score[index].no_boost { index <= at }
+  }
+
   claim if result.size > 0 and top_is_best(filled, counts) {
     is_neediest(result[0], by_score, shortfalls, margin)
   }
@@ -69,6 +73,12 @@ pub fn balance(
     // The items from `position` on are still waiting for a place, and stay in score order.
     invariant every j in position..order.size {
       every i in position..j { order[i] < order[j] }
+    }
+
+    // An item only rises when it's chosen, and a marked one is only chosen as the first that's
+    // left.
+    invariant every at, index in order {
+      if at >= position or by_score[index].no_boost { index <= at }
     }
 
     invariant every group, amount in owed { 0 <= amount <= max(shortfalls[group], 0) }
@@ -102,12 +112,25 @@ pub fn balance(
       waiting,
       in_reach.size,
       by_score,
+      shortfalls,
+      barriers,
       owed,
       amounts,
       slots[position..],
       counts[position..],
       margin,
     )
+
+    prove every at in 0..chosen {
+      may_precede(
+        waiting[chosen],
+        waiting[at],
+        improves_after(position, slots, counts),
+        by_score,
+        shortfalls,
+        margin,
+      )
+    }
 
     group = by_score[waiting[chosen]].group
     owed[group] = max(owed[group] - earns, 0)
@@ -124,6 +147,7 @@ pub fn balance(
       before[position..],
       order[position..],
       by_score,
+      shortfalls,
       amounts,
       slots[position..],
       counts[position..],
@@ -142,11 +166,29 @@ pub fn balance(
 fn find_barriers(by_score: [Contender], shortfalls: [Balance]) -> List<Size> {
   proved require every contender in by_score { contender.group < shortfalls.size }
 
+  claim are_barriers(result, by_score, shortfalls)
+
   var barriers = List.filled(by_score.size, Size(0))
 
   // A group that's behind is only held back by its own marks. The others share theirs.
   var own_mark = List.filled(shortfalls.size, Size(0)), shared_mark: Size = 0
   for index, contender in by_score {
+    invariant every done in 0..index { is_barrier(barriers[done], done, by_score, shortfalls) }
+    invariant every group, mark in own_mark {
+      mark == 0 or (mark < index and by_score[mark].no_boost and by_score[mark].group == group)
+    }
+
+    invariant shared_mark == 0
+      or (shared_mark < index
+        and by_score[shared_mark].no_boost
+        and shortfalls[by_score[shared_mark].group] <= 0)
+
+    invariant every done, earlier in by_score[..index] {
+      if earlier.no_boost {
+        done <= if shortfalls[earlier.group] > 0 { own_mark[earlier.group] } else { shared_mark }
+      }
+    }
+
     if shortfalls[contender.group] > 0 {
       if contender.no_boost { own_mark[contender.group] = index }
       barriers[index] = own_mark[contender.group]
@@ -185,10 +227,52 @@ fn choose(
   slots: [Attention],
   counts: [Counts],
 ) -> Size {
+  proved require can_choose(in_reach, by_score, owed, slots, counts)
+  proved require barriers.size == by_score.size and barriers[in_reach[0]] <= in_reach[0]
+  proved require every index in in_reach {
+    if by_score[index].no_boost { barriers[index] >= index }
+  }
+
+  proved require every index in in_reach { index >= in_reach[0] }
+
+  claim is_pick(result, in_reach, by_score, barriers, owed, slots, counts)
+
+  spec won = owed[by_score[in_reach[result]].group]
+  claim every index in in_reach[..result] {
+    barriers[index] > in_reach[0] or owed[by_score[index].group] != won
+  }
+
+  claim if not improves_after(0, slots, counts) {
+    (result == 0 or won > 0)
+      and if slots[0] > 0 {
+        every index in in_reach {
+          barriers[index] > in_reach[0] or owed[by_score[index].group] <= won
+        }
+      }
+  }
+
   cutoff = find_cutoff(in_reach, by_score, owed, slots, counts)
 
   var chosen: Size = 0, best: Balance = -1
   for at, index in in_reach {
+    invariant if best < 0 {
+      chosen == 0 and best == -1
+    } else {
+      chosen < at
+        and slots[0] > 0
+        and best < cutoff
+        and best == owed[by_score[in_reach[chosen]].group]
+        and barriers[in_reach[chosen]] <= in_reach[0]
+    }
+
+    invariant every done, other in in_reach[..at] {
+      bid = owed[by_score[other].group]
+      barriers[other] > in_reach[0]
+        or bid > cutoff
+        or bid < best
+        or (bid == best and chosen <= done)
+    }
+
     amount = owed[by_score[index].group]
     if amount <= best or amount > cutoff or barriers[index] > in_reach[0] { continue }
     if slots[0] == 0 or amount == cutoff { return at }
@@ -207,6 +291,23 @@ fn find_cutoff(
   slots: [Attention],
   counts: [Counts],
 ) -> Balance {
+  proved require can_choose(in_reach, by_score, owed, slots, counts)
+
+  spec rivals = owed_to_rivals(in_reach, by_score, owed)
+  claim every index in in_reach {
+    own = owed[by_score[index].group]
+    if is_rival(index, in_reach[0], by_score) {
+      priority(own.units, rivals, slots, counts)
+        == if own > result { -1 } else if slots[0] > 0 { own.units } else { 0 }
+    }
+  }
+
+  claim every index in in_reach {
+    if is_rival(index, in_reach[0], by_score) and not improves_after(0, slots, counts) {
+      owed[by_score[index].group] <= result
+    }
+  }
+
   // Attention seldom rises, and this pass is quicker than comparing worths.
   if slots.first_items(in_reach.size).count(earns => earns > slots[0]) == 0 {
     return Balance.units(Int.max_value())
@@ -215,8 +316,19 @@ fn find_cutoff(
   var amounts = List<Balance>()
   amounts.reserve(in_reach.size)
   for at, index in in_reach {
-    if at == 0 or not by_score[index].no_boost { amounts.push(owed[by_score[index].group]) }
+    invariant identical(
+      amounts,
+      in_reach[..at]
+        .filter(other => is_rival(other, in_reach[0], by_score))
+        .map(other => owed[by_score[other].group]),
+    )
+
+    if index == in_reach[0] or not by_score[index].no_boost {
+      amounts.push(owed[by_score[index].group])
+    }
   }
+
+  prove identical(amounts.map(amount => amount.units), rivals)
 
   // An item is only sure to stay in reach for as long as the others can be put ahead of it.
   nth_largest(amounts, count_better(min(amounts.size, slots.size), slots, counts))
@@ -277,10 +389,41 @@ pub spec fn may_precede(
   margin: Margin,
 ) -> Bool {
   upper < lower
-    or (by_score[upper].group != by_score[lower].group
+    or (not by_score[upper].no_boost
+      and by_score[upper].group != by_score[lower].group
       and by_score[lower].score - by_score[upper].score <= margin
       and (shortfalls[by_score[upper].group] > 0
         or (may_wait and shortfalls[by_score[lower].group] > 0)))
+}
+
+// Whether the item at `index` counts as one of those in reach, if it's within the margin of
+// `first`.
+pub spec fn is_rival(index: Int, first: Int, by_score: [Contender]) -> Bool {
+  index == first or not by_score[index].no_boost
+}
+
+// Whether the item at `mark` is marked, and the one at `index` has no right to pass it. That's so
+// if they're the same item.
+pub spec fn bars(mark: Int, index: Int, by_score: [Contender], shortfalls: [Balance]) -> Bool {
+  by_score[mark].no_boost
+    and (by_score[mark].group == by_score[index].group
+      or (shortfalls[by_score[mark].group] <= 0 and shortfalls[by_score[index].group] <= 0))
+}
+
+// Whether a mark holds the item at `index` back, while `first` is the first that's left.
+pub spec fn is_held(index: Int, first: Int, by_score: [Contender], shortfalls: [Balance]) -> Bool {
+  any mark in first + 1..index + 1 { bars(mark, index, by_score, shortfalls) }
+}
+
+spec fn is_barrier(barrier: Int, index: Int, by_score: [Contender], shortfalls: [Balance]) -> Bool {
+  0 <= barrier <= index
+    and (barrier == 0 or bars(barrier, index, by_score, shortfalls))
+    and not is_held(index, barrier, by_score, shortfalls)
+}
+
+spec fn are_barriers(barriers: [Size], by_score: [Contender], shortfalls: [Balance]) -> Bool {
+  barriers.size == by_score.size
+    and every index, barrier in barriers { is_barrier(barrier, index, by_score, shortfalls) }
 }
 
 // Whether some position after `at` is better than it is.
@@ -301,7 +444,7 @@ pub spec fn top_is_best(slots: [Attention], counts: [Counts]) -> Bool {
   slots.size > 0 and slots[0] > 0 and not improves_after(0, slots, counts)
 }
 
-// Whether no group with an item in reach of the top is owed more than the group of the item at
+// Whether no group with an item that can reach the top is owed more than the group of the item at
 // `top`.
 pub spec fn is_neediest(
   top: Int,
@@ -309,8 +452,8 @@ pub spec fn is_neediest(
   shortfalls: [Balance],
   margin: Margin,
 ) -> Bool {
-  every rival in by_score {
-    if by_score[0].score - rival.score <= margin {
+  every index, rival in by_score {
+    if by_score[0].score - rival.score <= margin and not is_held(index, 0, by_score, shortfalls) {
       shortfalls[rival.group] <= max(shortfalls[by_score[top].group], 0)
     }
   }
@@ -328,7 +471,7 @@ pub spec fn is_rightly_filled(
 ) -> Bool {
   opaque
   owed = owed_after(order[..at], by_score, shortfalls, slots)
-  is_choice(order[at], order[at..], by_score, owed, slots[at..], counts[at..], margin)
+  is_choice(order[at], order[at..], by_score, shortfalls, owed, slots[at..], counts[at..], margin)
 }
 
 // Whether `chosen` is the waiting item that should get the first of `slots`.
@@ -336,6 +479,7 @@ pub spec fn is_choice(
   chosen: Int,
   waiting: [Size],
   by_score: [Contender],
+  shortfalls: [Balance],
   owed: [Int],
   slots: [Attention],
   counts: [Counts],
@@ -347,8 +491,10 @@ pub spec fn is_choice(
       amounts = owed_in_reach(first, waiting, by_score, owed, margin)
       waiting.has(chosen)
         and by_score[first].score - by_score[chosen].score <= margin
+        and not is_held(chosen, first, by_score, shortfalls)
         and every other in waiting {
-          if by_score[first].score - by_score[other].score <= margin {
+          if by_score[first].score - by_score[other].score <= margin
+              and not is_held(other, first, by_score, shortfalls) {
             best = priority(owed[by_score[chosen].group], amounts, slots, counts)
             rival = priority(owed[by_score[other].group], amounts, slots, counts)
             rival < best or (rival == best and chosen <= other)
@@ -358,7 +504,7 @@ pub spec fn is_choice(
   }
 }
 
-// What's owed to the group of each item that's waiting within the margin of `first`.
+// What's owed to the group of each rival that's waiting within the margin of `first`.
 pub spec fn owed_in_reach(
   first: Int,
   waiting: [Size],
@@ -368,6 +514,7 @@ pub spec fn owed_in_reach(
 ) -> [Int] {
   waiting
     .filter(other => by_score[first].score - by_score[other].score <= margin)
+    .filter(other => is_rival(other, first, by_score))
     .map(other => owed[by_score[other].group])
 }
 
@@ -400,12 +547,44 @@ pub spec fn given_to(group: Int, above: [Size], by_score: [Contender], slots: [A
     + if is_own and at < slots.size { slots[at].units } else { 0 }
 }
 
-// Whether `chosen` is the first of the items in reach that have the highest priority.
-spec fn is_pick(chosen: Int, owed: [Balance], slots: [Attention], counts: [Counts]) -> Bool {
-  amounts = owed.map(amount => amount.units)
-  0 <= chosen < owed.size and every at, amount in amounts {
-    rival = priority(amount, amounts, slots, counts)
-    best = priority(amounts[chosen], amounts, slots, counts)
-    rival < best or (rival == best and chosen <= at)
-  }
+// Whether there's a slot to fill and an item for it, and every item's group has an amount owed.
+spec fn can_choose(
+  in_reach: [Size],
+  by_score: [Contender],
+  owed: [Balance],
+  slots: [Attention],
+  counts: [Counts],
+) -> Bool {
+  in_reach.size > 0
+    and 0 < slots.size <= counts.size
+    and (every index in in_reach { index < by_score.size })
+    and (every contender in by_score { contender.group < owed.size })
+    and every amount in owed { amount >= 0 }
+}
+
+spec fn owed_to_rivals(in_reach: [Size], by_score: [Contender], owed: [Balance]) -> [Int] {
+  in_reach
+    .filter(other => is_rival(other, in_reach[0], by_score))
+    .map(other => owed[by_score[other].group].units)
+}
+
+// Whether `chosen` is the first that has the highest priority, of the items in reach that aren't
+// held back.
+spec fn is_pick(
+  chosen: Int,
+  in_reach: [Size],
+  by_score: [Contender],
+  barriers: [Size],
+  owed: [Balance],
+  slots: [Attention],
+  counts: [Counts],
+) -> Bool {
+  amounts = owed_to_rivals(in_reach, by_score, owed)
+  0 <= chosen < in_reach.size
+    and barriers[in_reach[chosen]] <= in_reach[0]
+    and every at, index in in_reach {
+      rival = priority(owed[by_score[index].group].units, amounts, slots, counts)
+      best = priority(owed[by_score[in_reach[chosen]].group].units, amounts, slots, counts)
+      barriers[index] > in_reach[0] or rival < best or (rival == best and chosen <= at)
+    }
 }

@@ -17,6 +17,7 @@ spec fn describes(
       order[at] < contenders.size
         and placement.plain_position == order[at]
         and placement.item.score == contenders[order[at]].score
+        and placement.item.no_boost == contenders[order[at]].no_boost
         and controller.accounts().position(placement.item.group) == contenders[order[at]].group
         and controller.shortfall_of(placement.item) == shortfalls[contenders[order[at]].group].units
     }
@@ -33,6 +34,7 @@ proof fn rule_carries_over(
   spec slots = controller.attention.first_items(placements.size)
 
   require describes(controller, placements, order, contenders, shortfalls)
+  require every index in 0..order.size { order.has(index) }
   require every at in 0..slots.size {
     ordering.is_rightly_filled(
       at, order, contenders, shortfalls, slots, controller.counts, controller.margin,
@@ -62,6 +64,7 @@ proof fn slot_carries_over(
   spec slots = controller.attention.first_items(placements.size)
 
   require describes(controller, placements, order, contenders, shortfalls), 0 <= at < slots.size
+  require every index in 0..order.size { order.has(index) }
   require ordering.is_rightly_filled(
     at, order, contenders, shortfalls, slots, controller.counts, controller.margin,
   )
@@ -96,10 +99,21 @@ proof fn slot_carries_over(
     )
   }
 
+  prove every f in at..placements.size {
+    every j in at..placements.size {
+      if order[f] <= order[j] {
+        ordering.is_held(order[j], order[f], contenders, shortfalls)
+          == (controller.is_held(placements[j], placements[f], placements)
+            or (order[j] != order[f] and placements[j].item.no_boost))
+      }
+    }
+  }
+
   prove ordering.is_choice(
     order[at],
     order[at..],
     contenders,
+    shortfalls,
     owed,
     slots[at..],
     controller.counts[at..],
@@ -168,6 +182,30 @@ proof fn reach_carries_over(
       at,
       end - 1,
     )
+  }
+}
+
+// Only a mark in its own group keeps an item from the top, if that group is behind.
+proof fn held_by_own_group(
+  controller: Controller,
+  items: [Item],
+  by_score: [Item],
+  contenders: [Contender],
+  shortfalls: [Balance],
+) {
+  require is_permutation(by_score, items), contenders.size == by_score.size
+  require ordering.is_best_first(contenders)
+  require every at, item in by_score {
+    contenders[at].score == item.score
+      and contenders[at].no_boost == item.no_boost
+      and contenders[at].group < shortfalls.size
+      and controller.accounts().position(item.group) == contenders[at].group
+  }
+
+  claim every at, item in by_score {
+    if shortfalls[contenders[at].group] > 0 and ordering.is_held(at, 0, contenders, shortfalls) {
+      is_under_mark(item, items)
+    }
   }
 }
 

@@ -7,17 +7,18 @@ proof fn choice_ignores_order(
   before: [Size],
   after: [Size],
   by_score: [Contender],
+  shortfalls: [Balance],
   owed: [Int],
   slots: [Attention],
   counts: [Counts],
   margin: Margin,
 ) {
-  require is_permutation(after, before), 0 < slots.size <= counts.size
+  require is_permutation(after, before), 0 < slots.size <= counts.size, shortfalls.size == owed.size
   require every index in before { index < by_score.size }
   require every contender in by_score { contender.group < owed.size }
-  require is_choice(chosen, before, by_score, owed, slots, counts, margin)
+  require is_choice(chosen, before, by_score, shortfalls, owed, slots, counts, margin)
 
-  claim is_choice(chosen, after, by_score, owed, slots, counts, margin)
+  claim is_choice(chosen, after, by_score, shortfalls, owed, slots, counts, margin)
 
   prove every first in after {
     every own in owed {
@@ -29,6 +30,11 @@ proof fn choice_ignores_order(
       after,
       before,
       other => by_score[first].score - by_score[other].score <= margin,
+    )
+    permutation_filter(
+      after.filter(other => by_score[first].score - by_score[other].score <= margin),
+      before.filter(other => by_score[first].score - by_score[other].score <= margin),
+      other => is_rival(other, first, by_score),
     )
   }
 }
@@ -64,6 +70,7 @@ proof fn earlier_choices_stand(
       before[at..],
       after[at..],
       by_score,
+      shortfalls,
       owed_after(before[..at], by_score, shortfalls, slots),
       slots[at..],
       counts[at..],
@@ -78,6 +85,8 @@ proof fn choice_in_reach(
   waiting: [Size],
   reach: Int,
   by_score: [Contender],
+  shortfalls: [Balance],
+  barriers: [Size],
   owed: [Balance],
   amounts: [Int],
   slots: [Attention],
@@ -86,7 +95,8 @@ proof fn choice_in_reach(
 ) {
   require 0 <= chosen < reach <= waiting.size,
     0 < slots.size <= counts.size,
-    amounts.size == owed.size
+    amounts.size == owed.size,
+    shortfalls.size == owed.size
   require every index in waiting { index < by_score.size }
   require every contender in by_score { contender.group < owed.size }
   require every group, amount in owed { amounts[group] == amount.units }
@@ -98,9 +108,10 @@ proof fn choice_in_reach(
     (at < reach) == (by_score[waiting[0]].score - by_score[index].score <= margin)
   }
 
-  require is_pick(chosen, waiting[..reach].map(index => owed[by_score[index].group]), slots, counts)
+  require are_barriers(barriers, by_score, shortfalls)
+  require is_pick(chosen, waiting[..reach], by_score, barriers, owed, slots, counts)
 
-  claim is_choice(waiting[chosen], waiting, by_score, amounts, slots, counts, margin)
+  claim is_choice(waiting[chosen], waiting, by_score, shortfalls, amounts, slots, counts, margin)
 
   filter_all(
     waiting[..reach],
@@ -118,6 +129,10 @@ proof fn choice_in_reach(
   prove identical(waiting[..reach] + waiting[reach..], waiting)
   prove identical(
     owed_in_reach(waiting[0], waiting, by_score, amounts, margin),
-    waiting[..reach].map(index => owed[by_score[index].group]).map(amount => amount.units),
+    owed_to_rivals(waiting[..reach], by_score, owed),
   )
+
+  prove every index in waiting {
+    is_held(index, waiting[0], by_score, shortfalls) == (barriers[index] > waiting[0])
+  }
 }

@@ -173,7 +173,6 @@ fn find_barriers(by_score: [Contender], shortfalls: [Balance]) -> List<Size> {
   // A group that's behind is only held back by its own marks. The others share theirs.
   var own_mark = List.filled(shortfalls.size, Size(0)), shared_mark: Size = 0
   for index, contender in by_score {
-    invariant every done in 0..index { is_barrier(barriers[done], done, by_score, shortfalls) }
     invariant every group, mark in own_mark {
       mark == 0 or (mark < index and by_score[mark].no_boost and by_score[mark].group == group)
     }

@@ -1,9 +1,17 @@
 // Times a round of ranking and recording at several sizes. Every item is within the margin of every
-// other, which is the slowest case. Then it times closing a period.
+// other, which is the slowest case. The largest list is timed with marks too. Then it times closing
+// a period.
 import exposure { Account, Attention, Controller, Item, Score, Settings, Share }
 import random
 
-fn time_rounds(items: Size, groups: Size, positions: Size, rounds: Size, rises: Bool = false) {
+fn time_rounds(
+  items: Size,
+  groups: Size,
+  positions: Size,
+  rounds: Size,
+  rises: Bool = false,
+  marked: Size = 0,
+) {
   require groups > 0, rounds > 0
 
   var attention = List.filled_by(positions, position => Attention.units(1_000_000 / (position + 1)))
@@ -21,6 +29,7 @@ fn time_rounds(items: Size, groups: Size, positions: Size, rounds: Size, rises: 
       id: "item {at}",
       group: "group {rng.below(groups)}",
       score: Score.units(rng.below(1_000_000_000)),
+      no_boost: at < marked,
     }
   })
 
@@ -29,9 +38,8 @@ fn time_rounds(items: Size, groups: Size, positions: Size, rounds: Size, rises: 
   for _ in 0..rounds { controller.record(controller.rank(list), seen) }
   each_round = (Clock.monotonic() - start) / rounds
   shape = if rises { "rising" } else { "falling" }
-  Console.print(
-    "{items} items, {groups} groups, {positions} {shape} positions: {each_round} a round"
-  )
+  size = "{items} items, {marked} marked, {groups} groups"
+  Console.print("{size}, {positions} {shape} positions: {each_round} a round")
 }
 
 // Half of the groups are behind, and a tenth are retired.
@@ -57,6 +65,14 @@ fn main() {
     time_rounds(items: 10_000, groups: 1000, positions: 100, rounds: 100, rises)
     time_rounds(items: 10_000, groups: 1000, positions: 10_000, rounds: 5, rises)
     time_rounds(items: 1_000_000, groups: 100_000, positions: 100, rounds: 3, rises)
+    time_rounds(
+      items: 1_000_000,
+      groups: 100_000,
+      positions: 100,
+      rounds: 3,
+      rises,
+      marked: 100_000,
+    )
   }
 
   time_close(groups: 1000)

@@ -34,6 +34,8 @@ south is 0 behind: kettle leads, boosted by 0
 ```
 demo/main.stet is a longer example, which `stet run demo/main.stet` builds and runs.
 
+To keep an item in the list without promoting it, mark it as not to be boosted: `Item { id: "teapot", group: "south", score: 0.9, no_boost: true }`. An item is unmarked unless you say so, and a ranking gives it back with its mark.
+
 ## Calls
 | Call | What it does |
 |-|-|
@@ -46,7 +48,7 @@ demo/main.stet is a longer example, which `stet run demo/main.stet` builds and r
 | `settings()`, `period()` | Return the current settings, and the open period's number. |
 | `Controller.resume(settings, accounts, counts, period)` | Carries on from saved accounts and counts, after a restart or with new settings. Counts stay with their positions: those past the end of the attention list are dropped, and added positions start at zero. If you leave out `counts`, they all start at zero, and if you leave out `period`, it's 1. |
 
-Settings, rankings, accounts, counts and statements can be written and read as JSON. What was saved before there were periods is read as period 1, with nothing brought forward. Counts that are negative, or have more seen than shown, are refused as they're read. If you store them another way, rebuild each with `Counts.of(seen, shown)`, which returns none for those.
+Settings, rankings, accounts, counts and statements can be written and read as JSON. What was saved before there were periods is read as period 1, with nothing brought forward, and items that were saved before there were marks are unmarked. Counts that are negative, or have more seen than shown, are refused as they're read. If you store them another way, rebuild each with `Counts.of(seen, shown)`, which returns none for those.
 
 A call fails with a `Problem` if a group has no share, a seen position isn't in the ranking, a period is below 1, a ranking is from a later period, or saved accounts don't balance. They balance if the amounts brought forward add up to zero, and the total due equals the total received. It also fails if the open period's attention plus the positive amounts brought forward would pass about 9.2 trillion, or if you close period 2^63 − 1.
 
@@ -61,13 +63,17 @@ Numbers are exact decimals: scores have nine places and reach about ±9.2 billio
 
 A later position is *better* than this one if it both earns more when it's seen, and is worth strictly more. The neediest items wait for the better positions. Say that *n* items are within the margin, and that *k* of the next *n* − 1 positions are better than this one. An item waits if at most *k* of the *n*, itself included, are in groups that are owed as much as its own or more. The position goes to one of the others, by the rule above. So a group that isn't behind may pass a better item that's waiting, and that's reported as its `boost`.
 
+**Marks.** A marked item is treated as out of the margin's reach until it's the first item left in plain order, so it can't be chosen and isn't one of the *n*. From then on it competes like any item, and may wait. The accounts and the counts take no notice of marks.
+
+Another item may pass a marked one, but only if they're in different groups and one of the two groups is behind. Otherwise it's *held back* for as long as the marked one is out of reach: it's still one of the *n*, but can't be chosen. If every item is either waiting or held back, the position goes to the first in plain order. So **marking a group's best item also stops the rest of that group from being lifted** until that item is the first that's left. The group still builds its claim, and is paid back when it can be.
+
 **Closing.** A retired group carries nothing. Any other that's behind has a *claim*: its shortfall, or the limit if that's less. Any other that's ahead has a *lead*: how far ahead it is, whatever the limit. The total carried is the sum of the claims or of the leads, whichever is less. The groups behind divide it in proportion to their claims, and those ahead divide it too, as negative amounts, in proportion to their leads. Parts are rounded to a millionth by lot, and the rest of each shortfall is written off. So retiring a group that's ahead can shrink what the others carry.
 
 The next period brings forward what was carried, and keeps the counts. A retired group loses its share and account, so its items are refused, until new settings add it again at zero.
 
 **Late reports.** A report of an earlier period's ranking is entered in the open period. If one of its groups no longer has a share, that group isn't eligible and its positions earn nothing, though they still count as shown and seen.
 
-**What to expect.** It corrects after the fact, so a group usually trails its promise by a small, steady amount. That grows with late feedback and with the viewers of each list, since a ranking only knows what's been recorded. The margin always wins over a share: a group with too few items, or with scores out of reach, falls further behind, and is paid back when it can be. Within a period, shortfalls have no cap and don't fade, so a new group can get nothing until it's as far behind as a rival with an old one. To cap them, close the period with a limit.
+**What to expect.** It corrects after the fact, so a group usually trails its promise by a small, steady amount. That grows with late feedback and with the viewers of each list, since a ranking only knows what's been recorded. The margin always wins over a share: a group with too few items, or with items that are marked or out of reach, falls further behind, and is paid back when it can be. Within a period, shortfalls have no cap and don't fade, so a new group can get nothing until it's as far behind as a rival with an old one. To cap them, close the period with a limit.
 
 It can also miss shares that some other order would meet, in two cases:
 - **The margin keeps some items out of reach of the top.** The choice doesn't look ahead, so one group's boost can block a needier group below it. With attention `[1, 0.8]`, a margin of 0.03 and scores a 0.99, b 0.97, b 0.96 and c 0.95, shares of 35, 51 and 14 are possible, but c gets under 4%.
@@ -84,9 +90,10 @@ These hold for every input. The proofs rely on the claims of Stet's standard lib
 - It never changes a controller's shares, attention or margin, except that `close` removes the shares that you retire.
 
 **A ranking**
-- It has exactly the items supplied, every group's account as it stood, and the open period's number.
+- It has exactly the items supplied, with their marks, every group's account as it stood, and the open period's number.
 - An item is above a better one only if they're in different groups, their scores are within the margin, and either its own group is behind, or the better one's is and a later position in that list both earns more and is worth more, by the counts. Equal scores stay in the order supplied, except for the same reasons.
-- Every position is filled as "The order" says. So if the top position earns attention and no other is better, no group that could reach it is owed more than the group that gets it.
+- Every position is filled as "The order" says. So if the top position earns attention and no other is better, no group that could reach it is owed more than the group that gets it, unless a mark holds it back.
+- A marked item is never above a better one, nor above an equal one that was supplied before it. Its boost is 0, and it's never higher than its plain position.
 - Each position's score is within the margin of what score order would put there, and the list never loses more relevance than the margin.
 - `relevance_lost` is the mean loss in score, weighted by attention, to the nearest billionth. It's only negative if attention rises further down.
 - An item's `plain_position` is its place in score order, with equal scores as they were supplied. Its `boost` is the gap up to the best score below it, or 0, and is never more than the margin.
@@ -111,7 +118,7 @@ These hold for every input. The proofs rely on the claims of Stet's standard lib
 No proof says that the rule for the order leads to the promised shares. `record` also takes your word that a ranking was shown, and doesn't check that `rank` made it.
 
 ## What's only tested
-- That attention tracks the shares over many rounds. In these tests, up to four groups have enough items within the margin to fill the list, and viewers read from the top. A *list* is all the positions' attention.
+- That attention tracks the shares over many rounds. In these tests, nothing is marked, up to four groups have enough items within the margin to fill the list, and viewers read from the top. A *list* is all the positions' attention.
 
   | Traffic | No group falls this far behind |
   |-|-|
@@ -124,7 +131,7 @@ No proof says that the rule for the order leads to the promised shares. `record`
 - That any shares which a rota of up to three orders could meet are tracked to within 2 lists. There, up to six items are all within the margin and all seen, a group may have any number of them, and attention has any shape.
 - That the same holds when viewers stop early, to within 2 lists for each viewer. There, three viewers see each ranking, and each always reads to the same depth.
 - That rounding favors no group: after 900 rounds, each group's due is within 120 millionths of its exact promise. Over 3,000 short periods, each of three groups gets a report's leftover millionth 850 to 1,150 times, and the same goes for a close's. Who gets each one is compared with a slow model, through late reports, closes and restarts.
-- JSON, including what was saved before there were periods, and the problems' messages.
+- JSON, including what was saved before there were periods or marks, and the problems' messages.
 
 ## What's checked at run time
 A negative attention, limit, share or margin is refused as it's converted or read from JSON, and so are impossible counts. The package's own indexes and sums are all proved, so any check that's left on them can't fail.

@@ -75,9 +75,10 @@ The next period brings forward what was carried, and keeps the counts. A retired
 
 **What to expect.** It corrects after the fact, so a group usually trails its promise by a small, steady amount. That grows with late feedback and with the viewers of each list, since a ranking only knows what's been recorded. The margin always wins over a share: a group with too few items, or with items that are marked or out of reach, falls further behind, and is paid back when it can be. Within a period, shortfalls have no cap and don't fade, so a new group can get nothing until it's as far behind as a rival with an old one. To cap them, close the period with a limit.
 
-It can also miss shares that some other order would meet, in two cases:
+It can also miss shares that some other order would meet, in three cases:
 - **The margin keeps some items out of reach of the top.** The choice doesn't look ahead, so one group's boost can block a needier group below it. With attention `[1, 0.8]`, a margin of 0.03 and scores a 0.99, b 0.97, b 0.96 and c 0.95, shares of 35, 51 and 14 are possible, but c gets under 4%.
 - **Viewers skip a position, and see a later one that earns no more.** That one is never waited for, however often it's seen. With attention `[1, 0.5]` and viewers who only see position 1, a group that's behind is put at the top, and falls further behind. A skipped position can also catch an item that's waiting: with `[0.5, 1, 0.8]` and viewers who skip position 1, the neediest of three items gives up the top for position 2, and is then put at position 1.
+- **Something is marked.** That can cost any group, even one with no marked item. If attention rises anywhere down the list, a group that's behind can get less than plain order would give it, round after round. REVIEWS.md has examples.
 
 A round costs a sort, a copy of the accounts, and up to a pass over the list for each position with attention, or a sort if a later position is better. bench/main.stet measured 8 µs for 100 items and 10 positions, 1.5 ms for 10,000 items and 100 positions, and 0.6 s for a million items. With rising attention, those took 14 µs, 6 ms and 0.8 s. Giving attention to all of a long list makes the time grow with the square of its length: 10,000 positions took 42 ms, or 0.3 s with rising attention. A close takes a few passes over the accounts: 0.2 ms for 1,000 groups, and 0.8 s for a million.
 
@@ -91,7 +92,7 @@ These hold for every input. The proofs rely on the claims of Stet's standard lib
 
 **A ranking**
 - It has exactly the items supplied, with their marks, every group's account as it stood, and the open period's number.
-- An item is above a better one only if they're in different groups, their scores are within the margin, and either its own group is behind, or the better one's is and a later position in that list both earns more and is worth more, by the counts. Equal scores stay in the order supplied, except for the same reasons.
+- An item is above a better one only if they're in different groups, their scores are within the margin, and one of the two groups is behind. If that's only the better item's group, the list also has a better position further down. Equal scores stay in the order supplied, except for the same reasons.
 - Every position is filled as "The order" says. So if the top position earns attention and no other is better, no group that could reach it is owed more than the group that gets it, unless a mark holds it back.
 - A marked item is never above a better one, nor above an equal one that was supplied before it. Its boost is 0, and it's never higher than its plain position.
 - Each position's score is within the margin of what score order would put there, and the list never loses more relevance than the margin.
@@ -115,7 +116,9 @@ These hold for every input. The proofs rely on the claims of Stet's standard lib
 - `resume` keeps each position's saved counts, and any other starts at zero. With a controller's own settings, accounts, counts and period, it gives the very same controller, so no later answer or statement changes. The trip through JSON is only tested.
 - If attention never rises, or every position shown has always been seen, a later position is better just when it earns more.
 
-No proof says that the rule for the order leads to the promised shares. `record` also takes your word that a ranking was shown, and doesn't check that `rank` made it.
+**What the proofs leave out**
+- They don't say that the order leads to the promised shares, or that moving an item helps the group that's behind. An item that waits for a better position may not get it, and can end up in a worse one than it gave up. "What to expect" lists the known cases.
+- `record` takes your word that a ranking was shown, and doesn't check that `rank` made it.
 
 ## What's only tested
 - That attention tracks the shares over many rounds. In these tests, nothing is marked, up to four groups have enough items within the margin to fill the list, and viewers read from the top. A *list* is all the positions' attention.

@@ -1,0 +1,87 @@
+// A list with a marked item gets plain order, or the one in which no item waits, if that serves the
+// groups that are behind better.
+import exposure { Account, Attention, Balance, Controller, Counts, Settings }
+import ./helpers { accounts_of, equal_shares, ids, items_of, settings_of, show }
+
+// Returns a controller in which b and c are this far behind, and a is ahead by their sum.
+fn behind(attention: [Attention], b: Balance, c: Balance = 0, counts: [Counts] = []) -> Controller {
+  accounts = accounts_of([(-b - c, 0, 0), (b, 0, 0), (c, 0, 0)])
+  Controller.resume(equal_shares(3, attention), accounts, counts)
+}
+
+fn order_of(controller: Controller, items: Str) -> Text { ids(controller.rank(items_of(items))) }
+
+fn b_after_1000_rounds(take controller: Controller, items: Str) -> Account {
+  for _ in 0..1000 { _ = show(edit controller, items) }
+  controller.accounts()["b"]
+}
+
+fn out_of(shown: Int, seen: [Int]) -> List<Counts> {
+  seen.map(count => Counts.of(count, shown) else panic("more were seen than shown"))
+}
+
+test "an item doesn't give up the top for a position that a mark keeps it from" {
+  controller = behind([0.5, 0.1, 1, 0.1], b: 2)
+  items = "b1=0.9 a1=0.89 a2=0.88(m) a3=0.87"
+  ranking = controller.rank(items_of(items))
+  expect ids(ranking) == "b1 a1 a2 a3" and ranking.relevance_lost == 0
+  expect ranking.placements.all(placement => placement.boost == 0)
+  expect b_after_1000_rounds(controller, items)
+    == Account { brought_forward: 2, due: 850, received: 500 }
+
+  expect order_of(controller, "b1=0.9 a1=0.89 c1=0.88(m) a2=0.87") == "b1 a1 c1 a2"
+}
+
+test "an item is lifted to the top, if a mark keeps it from a better position" {
+  ranking = behind([0.5, 0.1, 1, 0.1], b: 2).rank(items_of("a1=0.9 b1=0.89 a2=0.88(m) a3=0.87"))
+  expect ids(ranking) == "b1 a1 a2 a3" and ranking.relevance_lost == 0.002352941
+  expect ranking.placements.map(placement => placement.boost) == [0.01, 0, 0, 0]
+  expect ranking.placements.map(placement => placement.plain_position) == [1, 0, 2, 3]
+}
+
+test "an item isn't lifted out of a better position" {
+  controller = behind([0.6, 0.3, 1], b: 2)
+  items = "a1=0.9 a2=0.89(m) b1=0.88"
+  expect order_of(controller, items) == "a1 a2 b1"
+  expect b_after_1000_rounds(controller, items)
+    == Account { brought_forward: 2, due: 950, received: 952.4 }
+}
+
+test "an item doesn't wait, if that costs the rest of its group more" {
+  settings = settings_of([("a", 1), ("b", 3)], [0.5, 1, 0.2], margin: 0.05)
+  controller = Controller.resume(settings, accounts_of([(-2, 0, 0), (2, 0, 0)]))
+  items = "b1=0.9 b2=0.89(m) a1=0.88"
+  expect order_of(controller, items) == "b1 b2 a1"
+  expect b_after_1000_rounds(controller, items)
+    == Account { brought_forward: 2, due: 1275, received: 1276.8 }
+}
+
+test "another order has to be worth more, as well as earn more" {
+  items = "a1=0.9 a2=0.89(m) b1=0.88"
+  expect order_of(behind([0.6, 0.3, 1], b: 2, counts: out_of(10, [10, 10, 7])), items) == "a1 a2 b1"
+  expect order_of(behind([0.6, 0.3, 1], b: 2, counts: out_of(10, [10, 10, 6])), items) == "b1 a1 a2"
+}
+
+test "a worth is rounded down to a millionth, however large its counts" {
+  items = "a1=0.9 a2=0.89(m) b1=0.88"
+  all = 9_000_000_000_000_000_000
+  enough = all / 1_000_000 * 600_001
+  for (seen, order) in [(enough, "a1 a2 b1"), (enough - 1, "b1 a1 a2")] {
+    expect order_of(behind([0.6, 0.3, 1], b: 2, counts: out_of(all, [all, all, seen])), items)
+      == order
+  }
+}
+
+test "another order isn't taken if it gives any group that's behind less" {
+  controller = behind([0.6, 0.3, 1, 0.1], b: 1, c: 2)
+  expect order_of(controller, "a1=0.9 a2=0.89(m) b1=0.88 c1=0.87") == "b1 a1 c1 a2"
+}
+
+test "an item still waits where that pays, and a mark still holds others back" {
+  expect order_of(behind([0.5, 1, 0.2], b: 2), "b1=0.9 a1=0.89 a2=0.88(m)") == "a1 b1 a2"
+  expect order_of(behind([0.3, 0.7, 0.7], b: 2), "b1=0.9 c1=0.89(m) a1=0.88") == "b1 c1 a1"
+}
+
+test "a list with no mark keeps its order, even where a boost costs its group for a round" {
+  expect order_of(behind([0.1, 1], b: 0.05), "a1=0.9 b1=0.89 b2=0.88") == "b1 a1 b2"
+}

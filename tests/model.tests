@@ -6,7 +6,7 @@ import exposure {
 }
 import json
 import random
-import ./helpers { restart }
+import ./helpers { accounts_of, equal_shares, restart }
 
 // There are few values of each thing, so that ties and gaps of exactly the margin are common.
 type Small = Int where 0 <= it <= 5
@@ -66,6 +66,7 @@ fn model_order(
   reports: [Report],
   accounts: Map<Text, Account>,
   items: [Item],
+  may_wait: Bool = true,
 ) -> List<Item> {
   var waiting = items.sorted_by(item => -item.score), shown = List<Item>()
   var owed = Map.of(accounts.entry_list(), entry => (entry.key, model_shortfall(entry.value)))
@@ -78,7 +79,8 @@ fn model_order(
 
     amounts = waiting.map(item => max(owed[item.group], 0))
     next = List.filled_by(slots.size, at => at)[position + 1..].first_items(in_reach.size - 1)
-    better_slots = next.count(later => model_is_better(settings, reports, later, position))
+    better_slots =
+      next.count(later => may_wait and model_is_better(settings, reports, later, position))
     free = in_reach
       .filter(at => in_reach.count(other => amounts[other] >= amounts[at]) > better_slots)
       .filter(at => {
@@ -117,6 +119,47 @@ fn may_pass(
     and List
       .filled_by(slots - position, ahead => position + ahead)
       .any(later => model_is_better(settings, reports, later, position))
+}
+
+// Returns what a group's positions earn together, and what they're worth, in whole millionths.
+fn model_takings(settings: Settings, reports: [Report], order: [Item], group: Text) -> (Int, Int) {
+  var earned = 0, worth = 0
+  for position, earns in settings.attention.first_items(order.size) {
+    if order[position].group != group { continue }
+    (exact, over) = model_worth(settings, reports, position)
+    earned += earns.units
+    worth += exact / over
+  }
+
+  (earned, worth)
+}
+
+fn model_serves_better(
+  settings: Settings,
+  reports: [Report],
+  accounts: Map<Text, Account>,
+  order: [Item],
+  other: [Item],
+) -> Bool {
+  gains = accounts.keys().filter(group => model_shortfall(accounts[group]) > 0).map(group => {
+    (earned, worth) = model_takings(settings, reports, order, group)
+    (other_earned, other_worth) = model_takings(settings, reports, other, group)
+    (earned - other_earned, worth - other_worth)
+  })
+
+  gains.any(((earned, worth)) => earned > 0 and worth > 0)
+    and gains.all(((earned, worth)) => earned >= 0 and worth >= 0)
+}
+
+// However a list with a mark was ordered, neither simpler order may serve better.
+fn check_service(settings: Settings, reports: [Report], items: [Item], ranking: Ranking) {
+  if not items.any(item => item.no_boost) { return }
+
+  shown = ranking.placements.map(placement => placement.item)
+  plain = items.sorted_by(item => -item.score)
+  without_waiting = model_order(settings, reports, ranking.accounts, items, may_wait: false)
+  expect not model_serves_better(settings, reports, ranking.accounts, plain, shown)
+  expect not model_serves_better(settings, reports, ranking.accounts, without_waiting, shown)
 }
 
 fn check_rules(settings: Settings, reports: [Report], items: [Item], ranking: Ranking) {
@@ -205,6 +248,7 @@ fn check_ranking(
 
     check_rules(settings, reports, offered, ranking)
     check_marks(ranking)
+    check_service(settings, reports, offered, ranking)
     check_adjustments(settings, offered, ranking)
   }
 }
@@ -230,6 +274,39 @@ test "so does every round of close rivals" (
   rounds: [[Offer; 6]; 8],
 ) {
   check_rounds(Setup { shares, attention, margin: 5 }, rounds.map(offers => copy offers[..]))
+}
+
+// A mark seldom does harm, so this tries many lists, with the mark on each item in turn. Amounts
+// are a few millionths, so that it matters how worths are rounded.
+test "no simpler order serves better, wherever the mark is" (seed: Int) {
+  var rng = random.new(seed)
+  for _ in 0..20 {
+    size = 3 + rng.below(4)
+    attention = List.filled_by(size - rng.below(2), _ => Attention.units(rng.below(6)))
+    settings = Settings { ..equal_shares(3, attention), margin: Margin(1 + rng.below(3)) }
+    reports = List.filled_by(rng.below(4), _ => {
+      Report { size, seen: List.filled_by(size, at => at).filter(_ => rng.below(4) > 0) }
+    })
+
+    counts = List.filled_by(size, position => {
+      (seen, shown) = model_counts(reports, position)
+      Counts.of(seen, shown) else panic("a position is only seen when it's shown")
+    })
+
+    b = Balance.units(rng.below(12))
+    c = Balance.units(rng.below(12) - 6)
+    accounts = accounts_of([(-b - c, 0, 0), (b, 0, 0), (c, 0, 0)])
+    controller = Controller.resume(settings, accounts, counts)
+    unmarked = List.filled_by(size, at => {
+      Item { id: "{at}", group: Group.all[rng.below(3)].name, score: Score(rng.below(4)) }
+    })
+
+    for marked in 0..size {
+      var items = copy unmarked
+      items[marked].no_boost = true
+      check_ranking(controller, settings, reports, accounts, items)
+    }
+  }
 }
 
 fn check_rounds(setup: Setup, rounds: [List<Offer>]) {

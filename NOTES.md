@@ -1,7 +1,7 @@
 # Notes
 
 ## Open questions about the spec
-- **May an item pass a marked one where that would break rule 2 or 5?** Taken to be no. Filling positions "from the other items" could lift a worse item over a marked one of its own group. It could also lift one over a marked item when neither group is behind, because a third item is waiting. The position then goes to the next in line, so a marked item holds back the rest of its group. That includes an equal item that was supplied later, since a group's equal items have always kept their order.
+None.
 
 ## Rules that must always hold
 1. A ranking has exactly the items that I supplied: none lost, added or changed.
@@ -15,7 +15,7 @@
 9. Valid settings, saved accounts, counts and periods, items, feedback and closes are accepted, and a refusal names something that's really wrong.
 10. No list gives up more relevance than my margin, at any one position or as a mean weighted by attention.
 11. A ranking's `boost`, `plain_position` and `relevance_lost` are true of that ranking.
-12. Every position is filled as README.md's "The order" says, so a group that's behind does get its boost.
+12. Every position is filled as README.md's "The order" says, so a group that's behind does get its boost. The one exception is a list with a marked item, which starts with that order. It takes plain order instead if that serves better, and then the order in which no item waits, if that serves better than the one in hand. Every other rule holds of the order that I get.
 13. No input makes a call panic.
 14. Neither a report's rounding nor a close's favors any group, however many groups there are, however small their parts and however short the periods.
 15. Each accepted report counts as one showing of the positions that its ranking has. Nothing else counts, and closing keeps the counts.
@@ -27,6 +27,10 @@
 21. A report of an earlier period's ranking is entered in the open period. A group in it that no longer has a share isn't eligible, and its positions earn nothing, though they're counted. A ranking from a later period is refused.
 22. An item that's marked as not to be boosted is never above a better one, nor above an equal one that was supplied before it. So its boost is 0, and it's never higher in the list than its plain position.
 23. If I mark nothing, marks change no answer. The accounts and the counts take no notice of them.
+24. Rules 2 and 5 win around a mark: a marked item holds back the rest of its group, equal items included, and nothing passes it for a third group's sake.
+25. In a list with a marked item, neither plain order nor the order in which no item waits serves better than the one that I get. One order *serves better* than another if some group that's behind has positions that together both earn more and are worth more, and no group that's behind gets less of either. Here, each position's worth is rounded down to a millionth.
+26. If I mark nothing, or attention never rises down the list, no other order is tried, so rule 25 changes no answer and costs no time. An unmarked list keeps its order even where a boost costs its group for a round.
+27. A late report is valued by the current shares and attention, and counted at the positions of the current attention list, even if the settings have changed since its ranking was made.
 
 ## Other rules
 - If every eligible group has a share of 0, each is due just what it received, so none falls behind.
@@ -38,7 +42,6 @@
 - A position that's reported twice in one call counts once. One past the end of the attention list earns nothing.
 - A position's counts stop once it has been shown 2^63 − 1 times. Later reports are still accepted, and entered in the accounts.
 - A round's attention is divided in whole millionths. A group's chance of being rounded up is its fraction of a millionth, in a lot that's seeded by the period's number and its attention so far. A close's parts are rounded the same way.
-- A ranking that's recorded after the settings have changed is valued by the new shares and attention, and counted at the positions of the new attention list.
 - New settings can't leave out a group that has an account. Retire it in a close first.
 - A group that was retired and then added again has a share, so it's eligible in a late report of a ranking from before it left.
 - A ranking that says it's from a period below 1 is refused.

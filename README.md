@@ -57,15 +57,17 @@ Numbers are exact decimals: scores have nine places and reach about ±9.2 billio
 ## How it decides
 **The account.** A group is eligible in a round if it has an item in the list, even one that's out of the margin's reach. A position that was seen earns the attention that you gave it. That's due to the eligible groups in proportion to their shares, so they divide an absent group's share, and shares needn't add up to 1. Each group's part is rounded to a millionth, up or down by lot, so that rounding favors nobody however small the parts are. The lot is seeded from the accounts and the period, so the same calls always give the same answers. The same reports in another order can differ by that rounding.
 
-**The counts.** Every accepted report is one showing, even if nothing was seen. A ranking that's too short to have a position leaves that position's counts alone. A position's *worth* is its attention, times the count seen, over the count shown. One that has never been shown is worth its attention. Worths are compared exactly, and only decide which positions are waited for.
+**The counts.** Every accepted report is one showing, even if nothing was seen. A ranking that's too short to have a position leaves that position's counts alone. A position's *worth* is its attention, times the count seen, over the count shown. One that has never been shown is worth its attention. Worths only decide which positions are waited for, and which order a list with a mark gets.
 
 **The order.** Positions are filled from the top. Each goes to the group that's owed the most, among those with an item within the margin of the best item that's left. If none of them is owed anything, or there's a tie, it goes by score. The position's attention comes off what its group is owed, so a boost ends once this list would pay the group back. A position that earns nothing goes by score.
 
-A later position is *better* than this one if it both earns more when it's seen, and is worth strictly more. The neediest items wait for the better positions. Say that *n* items are within the margin, and that *k* of the next *n* − 1 positions are better than this one. An item waits if at most *k* of the *n*, itself included, are in groups that are owed as much as its own or more. The position goes to one of the others, by the rule above. So a group that isn't behind may pass a better item that's waiting, and that's reported as its `boost`.
+A later position is *better* than this one if it both earns more when it's seen, and is worth strictly more, with worths compared exactly. The neediest items wait for the better positions. Say that *n* items are within the margin, and that *k* of the next *n* − 1 positions are better than this one. An item waits if at most *k* of the *n*, itself included, are in groups that are owed as much as its own or more. The position goes to one of the others, by the rule above. So a group that isn't behind may pass a better item that's waiting, and that's reported as its `boost`.
 
 **Marks.** A marked item is treated as out of the margin's reach until it's the first item left in plain order, so it can't be chosen and isn't one of the *n*. From then on it competes like any item, and may wait. The accounts and the counts take no notice of marks.
 
 Another item may pass a marked one, but only if they're in different groups and one of the two groups is behind. Otherwise it's *held back* for as long as the marked one is out of reach: it's still one of the *n*, but can't be chosen. If every item is either waiting or held back, the position goes to the first in plain order. So **marking a group's best item also stops the rest of that group from being lifted** until that item is the first that's left. The group still builds its claim, and is paid back when it can be.
+
+If a list has a marked item, the order above is only where it starts. Plain order is taken instead if it serves better. Then the order in which no item waits is taken, if that serves better than the one in hand. That order follows the rules above as if no later position were better. One order *serves better* than another if some group that's behind has positions that together both earn more and are worth more, and no group that's behind gets less of either. Here, each position's worth is rounded down to a millionth. The boosts and the relevance lost describe the order that you get. If attention never rises down the list, neither of the two can serve better, so they aren't tried.
 
 **Closing.** A retired group carries nothing. Any other that's behind has a *claim*: its shortfall, or the limit if that's less. Any other that's ahead has a *lead*: how far ahead it is, whatever the limit. The total carried is the sum of the claims or of the leads, whichever is less. The groups behind divide it in proportion to their claims, and those ahead divide it too, as negative amounts, in proportion to their leads. Parts are rounded to a millionth by lot, and the rest of each shortfall is written off. So retiring a group that's ahead can shrink what the others carry.
 
@@ -78,7 +80,7 @@ The next period brings forward what was carried, and keeps the counts. A retired
 It can also miss shares that some other order would meet, in three cases:
 - **The margin keeps some items out of reach of the top.** The choice doesn't look ahead, so one group's boost can block a needier group below it. With attention `[1, 0.8]`, a margin of 0.03 and scores a 0.99, b 0.97, b 0.96 and c 0.95, shares of 35, 51 and 14 are possible, but c gets under 4%.
 - **Viewers skip a position, and see a later one that earns no more.** That one is never waited for, however often it's seen. With attention `[1, 0.5]` and viewers who only see position 1, a group that's behind is put at the top, and falls further behind. A skipped position can also catch an item that's waiting: with `[0.5, 1, 0.8]` and viewers who skip position 1, the neediest of three items gives up the top for position 2, and is then put at position 1.
-- **Something is marked.** That can cost any group, even one with no marked item. If attention rises anywhere down the list, a group that's behind can get less than plain order would give it, round after round. REVIEWS.md has examples.
+- **Something is marked.** Marks can still cost a group its share, even one with no marked item, since only three orders are compared. With attention `[0.3, 0.7, 0.7]`, shares of 3, 7 and 7, a margin of 0.05 and scores b 0.9, c 0.89 (marked) and a 0.88, b is due 700 after 1,000 rounds, and has 300.
 
 A round costs a sort, a copy of the accounts, and up to a pass over the list for each position with attention, or a sort if a later position is better. bench/main.stet measured 8 µs for 100 items and 10 positions, 1.5 ms for 10,000 items and 100 positions, and 0.6 s for a million items. With rising attention, those took 14 µs, 6 ms and 0.8 s. Giving attention to all of a long list makes the time grow with the square of its length: 10,000 positions took 42 ms, or 0.3 s with rising attention. A close takes a few passes over the accounts: 0.2 ms for 1,000 groups, and 0.8 s for a million.
 

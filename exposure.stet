@@ -15,6 +15,7 @@ import json { Json }
 import ./core/adjustments
 import ./core/ledger { Ledger }
 import ./core/ordering { Contender }
+import ./core/serving
 import ./core/showings
 
 // An amount of attention, to six places, in any unit. A Balance is one that may be negative.
@@ -364,7 +365,7 @@ pub fn Controller.rank(self, items: [Item]) -> Ranking fails Problem {
 
   proof ledger.shortfalls_fit(@ledger)
   shortfalls = @ledger.accounts.map((_, account) => account.shortfall())
-  order = ordering.balance(contenders, shortfalls, @attention, @counts, @margin)
+  order = serving.choose_order(contenders, shortfalls, @attention, @counts, @margin)
 
   // These steps carry what `balance` claims of the contenders back to the items.
   prove every at, item in by_score {

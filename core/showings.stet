@@ -22,6 +22,7 @@ pub fn Counts.of(seen: Int, shown: Int) -> Counts? {
 }
 
 pub const never_shown = Counts { seen: 0, shown: 0 }
+pub const never_seen = Counts { seen: 0, shown: 1 }
 
 // Enters one showing of a list, which has an entry in `was_seen` for each of its positions.
 pub fn enter(edit counts: [Counts], was_seen: [Bool]) {
@@ -53,6 +54,12 @@ pub fn beats(earns: Attention, counts: Counts, other_earns: Attention, other: Co
   other_rate = i128(other_seen) * shown
   if rate >= other_rate { return seen > 0 }
   product(rate, earns.units) > product(other_rate, other_earns.units)
+}
+
+// Returns what a position is worth, rounded down to a millionth.
+pub fn worth(earns: Attention, counts: Counts) -> Attention {
+  (seen, shown) = counts.rate()
+  Attention.units(Int(i128(earns.units) * seen / shown))
 }
 
 // Returns how often the position is seen, as a fraction.

@@ -151,6 +151,23 @@ fn model_serves_better(
     and gains.all(((earned, worth)) => earned >= 0 and worth >= 0)
 }
 
+fn model_ranking(
+  settings: Settings,
+  reports: [Report],
+  accounts: Map<Text, Account>,
+  items: [Item],
+) -> List<Item> {
+  var in_hand = model_order(settings, reports, accounts, items)
+  if not items.any(item => item.no_boost) { return in_hand }
+
+  plain = items.sorted_by(item => -item.score)
+  for other in [plain, model_order(settings, reports, accounts, items, may_wait: false)] {
+    if model_serves_better(settings, reports, accounts, other, in_hand) { in_hand = other }
+  }
+
+  in_hand
+}
+
 // However a list with a mark was ordered, neither simpler order may serve better.
 fn check_service(settings: Settings, reports: [Report], items: [Item], ranking: Ranking) {
   if not items.any(item => item.no_boost) { return }
@@ -244,7 +261,7 @@ fn check_ranking(
 
     ranking = controller.rank(offered)
     expect ranking.placements.map(placement => placement.item)
-      == model_order(settings, reports, accounts, offered)
+      == model_ranking(settings, reports, accounts, offered)
 
     check_rules(settings, reports, offered, ranking)
     check_marks(ranking)

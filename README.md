@@ -95,7 +95,9 @@ These hold for every input. The proofs rely on the claims of Stet's standard lib
 **A ranking**
 - It has exactly the items supplied, with their marks, every group's account as it stood, and the open period's number.
 - An item is above a better one only if they're in different groups, their scores are within the margin, and one of the two groups is behind. If that's only the better item's group, the list also has a better position further down. Equal scores stay in the order supplied, except for the same reasons.
-- Every position is filled as "The order" says. So if the top position earns attention and no other is better, no group that could reach it is owed more than the group that gets it, unless a mark holds it back.
+- If nothing is marked, or attention never rises down the list, every position is filled as "The order" says. So if the top position earns attention and no other is better, no group that could reach it is owed more than the group that gets it, unless a mark holds it back.
+- Any other list gets that order, plain order or the order in which no item waits, chosen as "Marks" says. Neither of the last two serves better than the one that you get.
+- Where attention never rises, plain order doesn't serve a list with a mark better either, and there's no better position to wait for.
 - A marked item is never above a better one, nor above an equal one that was supplied before it. Its boost is 0, and it's never higher than its plain position.
 - Each position's score is within the margin of what score order would put there, and the list never loses more relevance than the margin.
 - `relevance_lost` is the mean loss in score, weighted by attention, to the nearest billionth. It's only negative if attention rises further down.
@@ -116,10 +118,10 @@ These hold for every input. The proofs rely on the claims of Stet's standard lib
 **The counts**
 - An accepted report adds one showing to each position that its ranking has, and one to the count seen if it listed that position. It leaves the others alone. The one exception is a position that has been shown 2^63 − 1 times, whose counts stop there.
 - `resume` keeps each position's saved counts, and any other starts at zero. With a controller's own settings, accounts, counts and period, it gives the very same controller, so no later answer or statement changes. The trip through JSON is only tested.
-- If attention never rises, or every position shown has always been seen, a later position is better just when it earns more.
+- If attention never rises, or every position shown has always been seen, a later position is better just when it earns more. In the second case, each position is worth just its attention.
 
 **What the proofs leave out**
-- They don't say that the order leads to the promised shares, or that moving an item helps the group that's behind. An item that waits for a better position may not get it, and can end up in a worse one than it gave up. "What to expect" lists the known cases.
+- They don't say that the order leads to the promised shares, or that moving an item helps the group that's behind. An item that waits for a better position may not get it, and can end up in a worse one than it gave up. A list with a mark is only compared with two other orders, and an unmarked list with none. "What to expect" lists the known cases.
 - `record` takes your word that a ranking was shown, and doesn't check that `rank` made it.
 
 ## What's only tested

@@ -299,18 +299,25 @@ pub fn Controller.rank(self, items: [Item]) -> Ranking fails Problem {
   }
 
   // Boosts do happen: the top goes to the group that's furthest behind, of those that can reach it.
-  claim if succeeds and ordering.top_is_best(@attention.first_items(items.size), @counts) {
-    every item in items {
-      if items.all(other => other.score - item.score <= @margin)
-          and not is_under_mark(item, items) {
-        @shortfall_of(item) <= max(@shortfall_of(result.placements[0].item), 0)
-      }
+  claim if succeeds and not @tries_other_orders(items) {
+    if ordering.top_is_best(@attention.first_items(items.size), @counts) {
+      @is_neediest(result.placements[0].item, items)
     }
   }
 
   // Every position goes to the item that README.md says it should.
-  claim if succeeds {
-    every at in 0..items.size { @is_rightly_filled(at, result.placements) }
+  claim if succeeds and not @tries_other_orders(items) {
+    every at in 0..items.size { @is_rightly_filled(at, result.placements, @counts) }
+  }
+
+  // Where a simpler order may serve better, the right one is taken.
+  claim if succeeds and @tries_other_orders(items) {
+    @is_best_served(items_of(result.placements), in_plain_order(items))
+  }
+
+  // Whatever the attention, plain order never serves a list with a mark better.
+  claim if succeeds and items.any(item => item.no_boost) {
+    not @serves_better(in_plain_order(items), items_of(result.placements))
   }
 
   // Each item's plain position is its own place in score order.
@@ -367,18 +374,15 @@ pub fn Controller.rank(self, items: [Item]) -> Ranking fails Problem {
   shortfalls = @ledger.accounts.map((_, account) => account.shortfall())
   order = serving.choose_order(contenders, shortfalls, @attention, @counts, @margin)
 
-  // These steps carry what `balance` claims of the contenders back to the items.
+  // These steps carry what `choose_order` claims of the contenders back to the items.
   prove every at, item in by_score {
     contenders[at].score == item.score
       and contenders[at].no_boost == item.no_boost
       and shortfalls[contenders[at].group].units == @shortfall_of(item)
   }
 
-  prove if by_score.size > 0 { items.has(by_score[0]) }
-  proof held_by_own_group(self, items, by_score, contenders, shortfalls)
-
   placements = place(by_score, order)
-  proof rule_carries_over(self, placements, order, contenders, shortfalls)
+  proof order_carries_over(self, items, by_score, placements, order, contenders, shortfalls)
 
   plain_scores = by_score.map(item => item.score)
   shown_scores = order.map(index => by_score[index].score)
@@ -669,6 +673,15 @@ spec fn Controller.has_reason_to_pass(self, at: Int, size: Int, upper: Item, low
       and ordering.improves_after(at, @attention.first_items(size), @counts))
 }
 
+// Whether no group with an item that can reach the top is further behind than that of `top`.
+spec fn Controller.is_neediest(self, top: Item, items: [Item]) -> Bool {
+  every item in items {
+    if items.all(other => other.score - item.score <= @margin) and not is_under_mark(item, items) {
+      @shortfall_of(item) <= max(@shortfall_of(top), 0)
+    }
+  }
+}
+
 // Whether an item of the same group that's at least as good is marked. It may be the item itself.
 spec fn is_under_mark(item: Item, items: [Item]) -> Bool {
   any other in items {
@@ -676,12 +689,86 @@ spec fn is_under_mark(item: Item, items: [Item]) -> Bool {
   }
 }
 
+// Whether an item is marked, and attention rises somewhere down the list.
+spec fn Controller.tries_other_orders(self, items: [Item]) -> Bool {
+  items.any(item => item.no_boost)
+    and not adjustments.never_rises(@attention.first_items(items.size))
+}
+
+// Whether `shown` is the order to keep, of the usual one, plain order and the one in which no item
+// waits, and that last one serves no better.
+spec fn Controller.is_best_served(self, shown: [Item], plain: [Item]) -> Bool {
+  opaque
+  any usual: [Placement] {
+    any no_wait: [Placement] {
+      @is_rightly_ordered(usual, plain, @counts)
+        and @is_rightly_ordered(no_wait, plain, @counts.map(_ => showings.never_seen))
+        and identical(shown, @better_of(@better_of(items_of(usual), plain), items_of(no_wait)))
+        and not @serves_better(items_of(no_wait), shown)
+    }
+  }
+}
+
+spec fn Controller.better_of(self, in_hand: [Item], other: [Item]) -> [Item] {
+  if @serves_better(other, in_hand) { other } else { in_hand }
+}
+
+// Whether some group that's behind both earns more and has more worth in `order` than in `other`,
+// and no such group has less of either.
+spec fn Controller.serves_better(self, order: [Item], other: [Item]) -> Bool {
+  opaque
+  slots = @attention.first_items(order.size)
+  worths = serving.worths_of(slots, @counts)
+  (any group, account in @accounts() {
+    account.exact_shortfall() > 0
+      and total_for(group, order, slots) > total_for(group, other, slots)
+      and total_for(group, order, worths) > total_for(group, other, worths)
+  })
+    and every group, account in @accounts() {
+      if account.exact_shortfall() > 0 {
+        total_for(group, order, slots) >= total_for(group, other, slots)
+          and total_for(group, order, worths) >= total_for(group, other, worths)
+      }
+    }
+}
+
+// The sum of the amounts at the positions that the group's items have.
+spec fn total_for(group: Text, order: [Item], amounts: [Attention]) -> Int {
+  last = amounts.last() else return 0
+  at = amounts.size - 1
+  is_own = order.get(at) is some(item) and item.group == group
+  total_for(group, order, amounts[..at]) + if is_own { last.units } else { 0 }
+}
+
+// Whether the placements have each item of `plain` once, and every position is rightly filled.
+spec fn Controller.is_rightly_ordered(
+  self,
+  placements: [Placement],
+  plain: [Item],
+  counts: [Counts],
+) -> Bool {
+  opaque
+
+  require counts.size == @attention.size
+
+  serving.is_order(placements.map(placement => placement.plain_position), plain.size)
+    and (every placement in placements {
+      identical(plain.get(placement.plain_position), placement.item)
+    })
+    and every at in 0..placements.size { @is_rightly_filled(at, placements, counts) }
+}
+
 // Whether position `at` went to the item that has the highest priority, of those in reach that
 // aren't held back, or on a tie to the first in plain order.
-spec fn Controller.is_rightly_filled(self, at: Int, placements: [Placement]) -> Bool {
+spec fn Controller.is_rightly_filled(
+  self,
+  at: Int,
+  placements: [Placement],
+  all_counts: [Counts],
+) -> Bool {
   waiting = placements[at..]
   slots = @attention.first_items(placements.size)[min(at, @attention.size)..]
-  counts = @counts[min(at, @counts.size)..]
+  counts = all_counts[min(at, all_counts.size)..]
   every first in waiting {
     if every other in waiting { first.plain_position <= other.plain_position } {
       chosen = placements[at]
@@ -737,6 +824,8 @@ spec fn Controller.still_owed(self, item: Item, above: [Placement]) -> Int {
   all_seen = range_list(0, above.size)
   max(@shortfall_of(item) - earned_by(item.group, above, @attention, all_seen), 0)
 }
+
+spec fn items_of(placements: [Placement]) -> [Item] { placements.map(placement => placement.item) }
 
 spec fn scores_of(placements: [Placement]) -> [Score] {
   placements.map(placement => placement.item.score)

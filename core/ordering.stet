@@ -55,14 +55,7 @@ pub fn balance(
     is_neediest(result[0], by_score, shortfalls, margin)
   }
 
-  // The positions that have attention are filled by the rule, and the rest by score.
-  claim every at in 0..filled.size {
-    is_rightly_filled(at, result, by_score, shortfalls, filled, counts, margin)
-  }
-
-  claim every j in filled.size..result.size {
-    every i in filled.size..j { result[i] < result[j] }
-  }
+  claim follows_rule(result, by_score, shortfalls, filled, counts, margin)
 
   var order = List.filled_by(by_score.size, index => Size(index))
   var owed = shortfalls.map(shortfall => max(shortfall, 0))
@@ -456,6 +449,27 @@ pub spec fn is_neediest(
       shortfalls[rival.group] <= max(shortfalls[by_score[top].group], 0)
     }
   }
+}
+
+// Whether the positions that have attention are filled by the rule, and the rest by score.
+pub spec fn follows_rule(
+  order: [Size],
+  by_score: [Contender],
+  shortfalls: [Balance],
+  slots: [Attention],
+  counts: [Counts],
+  margin: Margin,
+) -> Bool {
+  require slots.size <= order.size, slots.size <= counts.size
+  require every index in order { index < by_score.size }
+  require every contender in by_score { contender.group < shortfalls.size }
+
+  (every at in 0..slots.size {
+    is_rightly_filled(at, order, by_score, shortfalls, slots, counts, margin)
+  })
+    and every j in slots.size..order.size {
+      every i in slots.size..j { order[i] < order[j] }
+    }
 }
 
 // Whether position `at` went to the right item, given the items above it and those that were left.

@@ -24,6 +24,11 @@ pub fn Counts.of(seen: Int, shown: Int) -> Counts? {
 pub const never_shown = Counts { seen: 0, shown: 0 }
 pub const never_seen = Counts { seen: 0, shown: 1 }
 
+// Among positions that are never seen, none is better than another.
+claim every earns: Attention {
+  every other_earns: Attention { not is_better(earns, never_seen, other_earns, never_seen) }
+}
+
 // Enters one showing of a list, which has an entry in `was_seen` for each of its positions.
 pub fn enter(edit counts: [Counts], was_seen: [Bool]) {
   claim every at, after in counts {
@@ -58,6 +63,11 @@ pub fn beats(earns: Attention, counts: Counts, other_earns: Attention, other: Co
 
 // Returns what a position is worth, rounded down to a millionth.
 pub fn worth(earns: Attention, counts: Counts) -> Attention {
+  claim never panics
+  claim result <= earns
+  claim result.units
+    == if counts.shown == 0 { earns.units } else { earns.units * counts.seen / counts.shown }
+
   (seen, shown) = counts.rate()
   Attention.units(Int(i128(earns.units) * seen / shown))
 }

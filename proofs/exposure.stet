@@ -23,32 +23,295 @@ spec fn describes(
     }
 }
 
-// If the indexes are in the right order, so are the placements.
+// Whether `contenders` and `shortfalls` describe these items and the controller's accounts.
+spec fn stands_for(
+  controller: Controller,
+  by_score: [Item],
+  contenders: [Contender],
+  shortfalls: [Balance],
+) -> Bool {
+  accounts = controller.accounts()
+  contenders.size == by_score.size
+    and by_score.size <= 1 << 56
+    and shortfalls.size == accounts.size
+    and (every at, account in accounts.values() {
+      shortfalls[at].units == account.exact_shortfall()
+    })
+    and every at, item in by_score {
+      contenders[at].score == item.score
+        and contenders[at].no_boost == item.no_boost
+        and contenders[at].group < shortfalls.size
+        and accounts.position(item.group) == contenders[at].group
+        and controller.shortfall_of(item) == shortfalls[contenders[at].group].units
+    }
+}
+
+spec fn in_order(order: [Size], by_score: [Item]) -> [Item] {
+  require every index in order { index < by_score.size }
+
+  order.map(index => by_score[index])
+}
+
+// If the indexes are in the order that the list should get, so are the placements.
+proof fn order_carries_over(
+  controller: Controller,
+  items: [Item],
+  by_score: [Item],
+  placements: [Placement],
+  order: [Size],
+  contenders: [Contender],
+  shortfalls: [Balance],
+) {
+  spec slots = controller.attention.first_items(items.size)
+  spec counts = controller.counts
+  spec margin = controller.margin
+
+  require is_permutation(by_score, items), by_score.size == items.size
+  require stands_for(controller, by_score, contenders, shortfalls),
+    ordering.is_best_first(contenders)
+  require serving.is_order(order, items.size),
+    identical(items_of(placements), in_order(order, by_score))
+  require identical(placements.map(placement => placement.plain_position), order)
+  require serving.is_right_order(order, contenders, shortfalls, slots, counts, margin)
+  require if adjustments.never_rises(slots) {
+    serving.lifts_only_behind(order, contenders, shortfalls)
+  }
+
+  claim if not controller.tries_other_orders(items) and ordering.top_is_best(slots, counts) {
+    controller.is_neediest(placements[0].item, items)
+  }
+
+  claim if not controller.tries_other_orders(items) {
+    every at in 0..items.size { controller.is_rightly_filled(at, placements, counts) }
+  }
+
+  claim if controller.tries_other_orders(items) {
+    controller.is_best_served(items_of(placements), by_score)
+  }
+
+  claim if items.any(item => item.no_boost) {
+    not controller.serves_better(by_score, items_of(placements))
+  }
+
+  prove contenders.any(contender => contender.no_boost) == by_score.any(item => item.no_boost)
+  prove by_score.any(item => item.no_boost) == items.any(item => item.no_boost)
+  if controller.tries_other_orders(items) {
+    prove every usual: [Size] {
+      every no_wait: [Size] {
+        if serving.is_best_of(
+          order, usual, no_wait, contenders, shortfalls, slots, counts, margin,
+        ) {
+          controller.is_best_served(items_of(placements), by_score)
+            and not controller.serves_better(by_score, items_of(placements))
+        }
+      }
+    } by {
+      best_carries_over(controller, by_score, order, usual, no_wait, contenders, shortfalls)
+    }
+  } else {
+    prove every at, placement in placements {
+      identical(placement.item, by_score[order[at]]) and placement.plain_position == order[at]
+    }
+
+    prove ordering.follows_rule(order, contenders, shortfalls, slots, counts, margin)
+    rule_carries_over(controller, placements, order, contenders, shortfalls, counts)
+    if ordering.top_is_best(slots, counts) {
+      top_carries_over(controller, items, by_score, order[0], contenders, shortfalls)
+    }
+
+    if adjustments.never_rises(slots) {
+      plain = serving.plain_order(items.size)
+      serving.plain_is_no_better(
+        order,
+        contenders,
+        shortfalls,
+        slots,
+        serving.worths_of(slots, counts),
+      )
+      service_carries_over(controller, by_score, plain, order, contenders, shortfalls)
+      prove identical(in_order(plain, by_score), by_score)
+    }
+  }
+}
+
+// The same, for a list that gets one of three orders. Neither simpler one then serves better, since
+// serving better is transitive.
+proof fn best_carries_over(
+  controller: Controller,
+  by_score: [Item],
+  order: [Size],
+  usual: [Size],
+  no_wait: [Size],
+  contenders: [Contender],
+  shortfalls: [Balance],
+) {
+  spec slots = controller.attention.first_items(by_score.size)
+  spec counts = controller.counts
+
+  require stands_for(controller, by_score, contenders, shortfalls),
+    serving.is_order(order, by_score.size)
+  require serving.is_best_of(
+    order, usual, no_wait, contenders, shortfalls, slots, counts, controller.margin,
+  )
+
+  spec shown = in_order(order, by_score)
+  claim controller.is_best_served(shown, by_score) and not controller.serves_better(by_score, shown)
+
+  plain = serving.plain_order(by_score.size)
+  prove serving.is_order(usual, by_score.size) and serving.is_order(no_wait, by_score.size)
+  prove identical(in_order(plain, by_score), by_score)
+  service_carries_over(controller, by_score, plain, usual, contenders, shortfalls)
+  service_carries_over(controller, by_score, no_wait, usual, contenders, shortfalls)
+  service_carries_over(controller, by_score, no_wait, plain, contenders, shortfalls)
+  laid_out_rightly(controller, by_score, usual, contenders, shortfalls, counts)
+  laid_out_rightly(
+    controller,
+    by_score,
+    no_wait,
+    contenders,
+    shortfalls,
+    counts.map(_ => showings.never_seen),
+  )
+
+  usual_items = items_of(laid_out(usual, by_score))
+  no_wait_items = items_of(laid_out(no_wait, by_score))
+  prove identical(
+    shown,
+    controller.better_of(controller.better_of(usual_items, by_score), no_wait_items),
+  )
+  neither_serves_better(controller, usual_items, by_score, no_wait_items)
+}
+
+proof fn neither_serves_better(
+  controller: Controller,
+  usual: [Item],
+  plain: [Item],
+  no_wait: [Item],
+) {
+  require usual.size == plain.size, no_wait.size == plain.size
+
+  spec kept = controller.better_of(controller.better_of(usual, plain), no_wait)
+  claim not controller.serves_better(plain, kept) and not controller.serves_better(no_wait, kept)
+}
+
+// The items in this order, with no boosts worked out.
+spec fn laid_out(order: [Size], by_score: [Item]) -> [Placement] {
+  require every index in order { index < by_score.size }
+
+  order.map(index => Placement { item: by_score[index], plain_position: index, boost: 0 })
+}
+
+proof fn laid_out_rightly(
+  controller: Controller,
+  by_score: [Item],
+  order: [Size],
+  contenders: [Contender],
+  shortfalls: [Balance],
+  counts: [Counts],
+) {
+  spec slots = controller.attention.first_items(by_score.size)
+
+  require stands_for(controller, by_score, contenders, shortfalls),
+    serving.is_order(order, by_score.size)
+  require counts.size == controller.attention.size
+  require ordering.follows_rule(order, contenders, shortfalls, slots, counts, controller.margin)
+
+  spec placements = laid_out(order, by_score)
+  claim controller.is_rightly_ordered(placements, by_score, counts)
+  claim identical(items_of(placements), in_order(order, by_score))
+
+  prove identical(placements.map(placement => placement.plain_position), order)
+  rule_carries_over(controller, placements, order, contenders, shortfalls, counts)
+}
+
+// One order serves better than another, whether groups are known by their names or by their
+// indexes.
+proof fn service_carries_over(
+  controller: Controller,
+  by_score: [Item],
+  order: [Size],
+  other: [Size],
+  contenders: [Contender],
+  shortfalls: [Balance],
+) {
+  spec slots = controller.attention.first_items(by_score.size)
+  spec worths = serving.worths_of(slots, controller.counts)
+
+  require stands_for(controller, by_score, contenders, shortfalls)
+  require order.size == by_score.size, every index in order { index < by_score.size }
+  require other.size == by_score.size, every index in other { index < by_score.size }
+
+  spec one = in_order(order, by_score)
+  spec two = in_order(other, by_score)
+  claim controller.serves_better(one, two)
+    == serving.is_better_service(order, other, contenders, shortfalls, slots, worths)
+
+  groups = controller.accounts().keys()
+  prove every at in 0..shortfalls.size {
+    controller.accounts()[groups[at]].exact_shortfall() == shortfalls[at].units
+      and serving.gain(at, order, other, contenders, slots)
+        == total_for(groups[at], one, slots) - total_for(groups[at], two, slots)
+      and serving.gain(at, order, other, contenders, worths)
+        == total_for(groups[at], one, worths) - total_for(groups[at], two, worths)
+  } by {
+    total_carries_over(controller, by_score, order, contenders, shortfalls, at, slots, slots.size)
+    total_carries_over(controller, by_score, other, contenders, shortfalls, at, slots, slots.size)
+    total_carries_over(controller, by_score, order, contenders, shortfalls, at, worths, slots.size)
+    total_carries_over(controller, by_score, other, contenders, shortfalls, at, worths, slots.size)
+  }
+}
+
+// So does a group have the same total of the first `size` amounts.
+proof fn total_carries_over(
+  controller: Controller,
+  by_score: [Item],
+  order: [Size],
+  contenders: [Contender],
+  shortfalls: [Balance],
+  group: Int,
+  amounts: [Attention],
+  size: Int,
+) {
+  require stands_for(controller, by_score, contenders, shortfalls), 0 <= group < shortfalls.size
+  require 0 <= size <= amounts.size <= order.size, every index in order { index < by_score.size }
+
+  claim total_for(controller.accounts().keys()[group], in_order(order, by_score), amounts[..size])
+    == ordering.given_to(group, order[..size], contenders, amounts)
+
+  if size > 0 {
+    total_carries_over(
+      controller,
+      by_score,
+      order,
+      contenders,
+      shortfalls,
+      group,
+      amounts,
+      size - 1,
+    )
+  }
+}
+
+// If the indexes follow the rule for each position, so do the placements.
 proof fn rule_carries_over(
   controller: Controller,
   placements: [Placement],
   order: [Size],
   contenders: [Contender],
   shortfalls: [Balance],
+  counts: [Counts],
 ) {
   spec slots = controller.attention.first_items(placements.size)
 
   require describes(controller, placements, order, contenders, shortfalls)
-  require every index in 0..order.size { order.has(index) }
-  require every at in 0..slots.size {
-    ordering.is_rightly_filled(
-      at, order, contenders, shortfalls, slots, controller.counts, controller.margin,
-    )
-  }
+  require counts.size == controller.attention.size,
+    every index in 0..order.size { order.has(index) }
+  require ordering.follows_rule(order, contenders, shortfalls, slots, counts, controller.margin)
 
-  require every j in slots.size..order.size {
-    every i in slots.size..j { order[i] < order[j] }
-  }
+  claim every at in 0..placements.size { controller.is_rightly_filled(at, placements, counts) }
 
-  claim every at in 0..placements.size { controller.is_rightly_filled(at, placements) }
-
-  prove every at in 0..slots.size { controller.is_rightly_filled(at, placements) } by {
-    slot_carries_over(controller, placements, order, contenders, shortfalls, at)
+  prove every at in 0..slots.size { controller.is_rightly_filled(at, placements, counts) } by {
+    slot_carries_over(controller, placements, order, contenders, shortfalls, counts, at)
   }
 }
 
@@ -59,17 +322,19 @@ proof fn slot_carries_over(
   order: [Size],
   contenders: [Contender],
   shortfalls: [Balance],
+  counts: [Counts],
   at: Int,
 ) {
   spec slots = controller.attention.first_items(placements.size)
 
   require describes(controller, placements, order, contenders, shortfalls), 0 <= at < slots.size
-  require every index in 0..order.size { order.has(index) }
+  require counts.size == controller.attention.size,
+    every index in 0..order.size { order.has(index) }
   require ordering.is_rightly_filled(
-    at, order, contenders, shortfalls, slots, controller.counts, controller.margin,
+    at, order, contenders, shortfalls, slots, counts, controller.margin,
   )
 
-  claim controller.is_rightly_filled(at, placements)
+  claim controller.is_rightly_filled(at, placements, counts)
 
   owed = ordering.owed_after(order[..at], contenders, shortfalls, slots)
   margin = controller.margin
@@ -116,7 +381,7 @@ proof fn slot_carries_over(
     shortfalls,
     owed,
     slots[at..],
-    controller.counts[at..],
+    counts[at..],
     margin,
   )
 }
@@ -185,24 +450,26 @@ proof fn reach_carries_over(
   }
 }
 
-// Only a mark in its own group keeps an item from the top, if that group is behind.
-proof fn held_by_own_group(
+// If the index at the top is the neediest, so is its item.
+proof fn top_carries_over(
   controller: Controller,
   items: [Item],
   by_score: [Item],
+  top: Int,
   contenders: [Contender],
   shortfalls: [Balance],
 ) {
-  require is_permutation(by_score, items), contenders.size == by_score.size
-  require ordering.is_best_first(contenders)
-  require every at, item in by_score {
-    contenders[at].score == item.score
-      and contenders[at].no_boost == item.no_boost
-      and contenders[at].group < shortfalls.size
-      and controller.accounts().position(item.group) == contenders[at].group
-  }
+  require is_permutation(by_score, items), 0 <= top < by_score.size
+  require stands_for(controller, by_score, contenders, shortfalls),
+    ordering.is_best_first(contenders)
+  require ordering.is_neediest(top, contenders, shortfalls, controller.margin)
 
-  claim every at, item in by_score {
+  claim controller.is_neediest(by_score[top], items)
+
+  prove items.has(by_score[0])
+
+  // Only a mark in its own group keeps an item from the top, if that group is behind.
+  prove every at, item in by_score {
     if shortfalls[contenders[at].group] > 0 and ordering.is_held(at, 0, contenders, shortfalls) {
       is_under_mark(item, items)
     }
@@ -210,7 +477,8 @@ proof fn held_by_own_group(
 }
 
 // If attention never rises, or whatever was shown was seen, attention alone says which positions
-// are better. That's all that the order reads from the counts.
+// are better. In the second case each is worth its attention, and in the first no other order is
+// tried. That's all that the order reads from the counts.
 pub proof fn attention_alone_decides(controller: Controller, at: Int, later: Int) {
   spec attention = controller.attention
   spec counts = controller.counts
@@ -220,6 +488,10 @@ pub proof fn attention_alone_decides(controller: Controller, at: Int, later: Int
 
   claim showings.is_better(attention[later], counts[later], attention[at], counts[at])
     == (attention[later] > attention[at])
+
+  claim if every own in counts { own.seen == own.shown } {
+    every position, earns in attention { showings.worth(earns, counts[position]) == earns }
+  }
 }
 
 // A restart with the same settings gives the very same controller, so no later answer changes.

@@ -158,7 +158,6 @@ proof fn best_carries_over(
   claim controller.is_best_served(shown, by_score) and not controller.serves_better(by_score, shown)
 
   plain = serving.plain_order(by_score.size)
-  prove serving.is_order(usual, by_score.size) and serving.is_order(no_wait, by_score.size)
   prove identical(in_order(plain, by_score), by_score)
   service_carries_over(controller, by_score, plain, usual, contenders, shortfalls)
   service_carries_over(controller, by_score, no_wait, usual, contenders, shortfalls)
@@ -220,7 +219,6 @@ proof fn laid_out_rightly(
   claim controller.is_rightly_ordered(placements, by_score, counts)
   claim identical(items_of(placements), in_order(order, by_score))
 
-  prove identical(placements.map(placement => placement.plain_position), order)
   rule_carries_over(controller, placements, order, contenders, shortfalls, counts)
 }
 

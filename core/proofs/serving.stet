@@ -34,12 +34,6 @@ pub proof fn plain_is_no_better(
     if shortfalls[by_score[index].group] <= 0 { never_lifted(order, at) }
   }
 
-  prove every later in 0..order.size {
-    every at in 0..=later { earns_at(later, slots) <= earns_at(at, slots) }
-  } by {
-    falls_between(at, later, slots)
-  }
-
   // The others earn no more than they would at their plain positions.
   sum_le(
     places,
@@ -52,7 +46,6 @@ pub proof fn plain_is_no_better(
     earns_at(index, slots)
   })
 
-  prove identical(places.map(at => order[at]), order)
   prove earned_by_others(order, order.size, by_score, shortfalls, slots)
     <= earned_by_others(plain, order.size, by_score, shortfalls, slots)
 
@@ -74,14 +67,6 @@ proof fn never_lifted(order: [Size], at: Int) {
   prove range_list(0, order.size)[..bar].count(index => index < bar) == bar
   prove order[at..].count(index => index < bar) == 0
   prove order.count(index => index < bar) >= bar
-}
-
-proof fn falls_between(at: Int, later: Int, slots: [Attention]) {
-  require adjustments.never_rises(slots), 0 <= at <= later
-
-  claim earns_at(later, slots) <= earns_at(at, slots)
-
-  if at < later { falls_between(at, later - 1, slots) }
 }
 
 // What the first `size` positions earn goes either to a group that's behind, or to another.

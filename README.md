@@ -77,10 +77,14 @@ The next period brings forward what was carried, and keeps the counts. A retired
 
 **What to expect.** It corrects after the fact, so a group usually trails its promise by a small, steady amount. That grows with late feedback and with the viewers of each list, since a ranking only knows what's been recorded. The margin always wins over a share: a group with too few items, or with items that are marked or out of reach, falls further behind, and is paid back when it can be. Within a period, shortfalls have no cap and don't fade, so a new group can get nothing until it's as far behind as a rival with an old one. To cap them, close the period with a limit.
 
-It can also miss shares that some other order would meet, in three cases:
-- **The margin keeps some items out of reach of the top.** The choice doesn't look ahead, so one group's boost can block a needier group below it. With attention `[1, 0.8]`, a margin of 0.03 and scores a 0.99, b 0.97, b 0.96 and c 0.95, shares of 35, 51 and 14 are possible, but c gets under 4%.
-- **Viewers skip a position, and see a later one that earns no more.** That one is never waited for, however often it's seen. With attention `[1, 0.5]` and viewers who only see position 1, a group that's behind is put at the top, and falls further behind. A skipped position can also catch an item that's waiting: with `[0.5, 1, 0.8]` and viewers who skip position 1, the neediest of three items gives up the top for position 2, and is then put at position 1.
-- **Something is marked.** Marks can still cost a group its share, even one with no marked item, since only three orders are compared. With attention `[0.3, 0.7, 0.7]`, shares of 3, 7 and 7, a margin of 0.05 and scores b 0.9, c 0.89 (marked) and a 0.88, b is due 700 after 1,000 rounds, and has 300.
+It can also miss shares that some other order would meet. These are the known cases, and there may be others, so watch for a shortfall that keeps growing.
+- **The margin keeps some items out of reach of the top.** The choice doesn't look ahead, so one group's boost can block a needier group below it. With attention `[1, 0.8]`, a margin of 0.03 and scores a 0.99, b 0.97, b 0.96 and c 0.95, shares of 35, 51 and 14 are possible, but c gets under 4%. Widen the margin if you can: 0.04 is enough there.
+- **Viewers skip a position, and see a later one that earns no more.** That one is never waited for, however often it's seen. With attention `[1, 0.5]` and viewers who only see position 1, a group that's behind is put at the top, and falls further behind. A skipped position can also catch an item that's waiting: with `[0.5, 1, 0.8]` and viewers who skip position 1, the neediest of three items gives up the top for position 2, and is then put at position 1. Give a position that's always skipped an attention of 0.
+- **Something is marked.** Marks can still cost a group its share, even one with no marked item, since only three orders are compared. With attention `[0.3, 0.7, 0.7]`, shares of 3, 7 and 7, a margin of 0.05 and scores b 0.9, c 0.89 (marked) and a 0.88, b is due 700 after 1,000 rounds, and has 300. Take a mark off once it isn't needed. Until then, closing with a limit caps the claim that builds up.
+- **Lists whose viewers read to different depths share a controller.** They share its counts too, so where attention rises, an item can wait for a position that only another list's viewers reach. Say that attention is `[0.5, 1]`, and that each round shows a 0.9 and b 0.89 once with only position 0 seen, and c 0.9 and d 0.89 twice with both seen. After 1,000 rounds b is due 250, and has nothing. Give each such list a controller of its own, and b gets all 250.
+- **Viewers change their habits.** Counts never fade, and closing keeps them, so where attention rises, an item can go on waiting for a position that's no longer seen. Say that attention is `[0.9, 1]`, and that both positions have been seen in 100,000 showings. If viewers then see only position 0, b 0.89 gets nothing beside a 0.9 for 11,000 rounds. Resume without the counts, as in `Controller.resume(controller.settings(), controller.accounts(), period: controller.period())`, and the next report mends it.
+
+In a list with no mark, a boost can also cost its own group for a round. With attention `[0.1, 1]`, scores a 0.9, b 0.89 and b 0.88, and b 0.05 behind, b's better item is lifted to the top, where it earns 0.1 in place of 1. The group catches up in later rounds.
 
 A round costs a sort, a copy of the accounts, and up to a pass over the list for each position with attention, or a sort if a later position is better. bench/main.stet measured 8 µs for 100 items and 10 positions, 1.5 ms for 10,000 items and 100 positions, and 0.6 s for a million items. With rising attention, those took 14 µs, 6 ms and 0.8 s. Giving attention to all of a long list makes the time grow with the square of its length: 10,000 positions took 42 ms, or 0.3 s with rising attention. A close takes a few passes over the accounts: 0.2 ms for 1,000 groups, and 0.8 s for a million.
 
@@ -138,6 +142,7 @@ These hold for every input. The proofs rely on the claims of Stet's standard lib
 - That any shares which a rota of up to three orders could meet are tracked to within 2 lists. There, up to six items are all within the margin and all seen, a group may have any number of them, and attention has any shape.
 - That the same holds when viewers stop early, to within 2 lists for each viewer. There, three viewers see each ranking, and each always reads to the same depth.
 - That rounding favors no group: after 900 rounds, each group's due is within 120 millionths of its exact promise. Over 3,000 short periods, each of three groups gets a report's leftover millionth 850 to 1,150 times, and the same goes for a close's. Who gets each one is compared with a slow model, through late reports, closes and restarts.
+- The known ways of missing shares in "What to expect", and what to do about them, on the examples there.
 - JSON, including what was saved before there were periods or marks, and the problems' messages.
 
 ## What's checked at run time

@@ -36,6 +36,17 @@ demo/main.stet is a longer example, which `stet run demo/main.stet` builds and r
 
 To keep an item in the list without promoting it, mark it as not to be boosted: `Item { id: "teapot", group: "south", score: 0.9, no_boost: true }`. An item is unmarked unless you say so, and a ranking gives it back with its mark.
 
+**A misspelled mark in JSON is lost without a word.** `json.decode` skips fields that it doesn't know, so an item with `"noBoost":true` is read as unmarked, and may be boosted. Read items with `json.decode_strict`, which refuses any field that an Item doesn't have:
+
+```stet
+import json
+import local/exposure { Item }
+
+fn read_item(text: Str) -> Item { json.decode_strict<Item>(text) }
+fn read_items(text: Str) -> List<Item> { json.decode_strict<List<Item>>(text) }
+```
+The mark is spelled `"no_boost":true`, and an item without that field is still read as unmarked.
+
 ## Calls
 | Call | What it does |
 |-|-|
@@ -143,7 +154,7 @@ These hold for every input. The proofs rely on the claims of Stet's standard lib
 - That the same holds when viewers stop early, to within 2 lists for each viewer. There, three viewers see each ranking, and each always reads to the same depth.
 - That rounding favors no group: after 900 rounds, each group's due is within 120 millionths of its exact promise. Over 3,000 short periods, each of three groups gets a report's leftover millionth 850 to 1,150 times, and the same goes for a close's. Who gets each one is compared with a slow model, through late reports, closes and restarts.
 - The known ways of missing shares in "What to expect", and what to do about them, on the examples there.
-- JSON, including what was saved before there were periods or marks, and the problems' messages.
+- JSON, including strict reading and what was saved before there were periods or marks, and the problems' messages.
 
 ## What's checked at run time
 A negative attention, limit, share or margin is refused as it's converted or read from JSON, and so are impossible counts. The package's own indexes and sums are all proved, so any check that's left on them can't fail.

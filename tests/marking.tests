@@ -97,6 +97,19 @@ test "a ranking gives each item back with its mark, which survives JSON" {
   expect json.encode(json.decode<Item>(saved)) == saved
 }
 
+test "strict reading refuses a misspelled mark, which ordinary reading skips" {
+  misspelled = `{"id":"b1","group":"b","score":0.89,"noBoost":true}`
+  expect json.decode_strict<Item>(misspelled) fails json.Error { .. }
+  expect json.decode_strict<List<Item>>("[{misspelled}]") fails json.Error { .. }
+  expect not json.decode<Item>(misspelled).no_boost
+
+  marked = `{"id":"b1","group":"b","score":0.89,"no_boost":true}`
+  unmarked = `{"id":"b1","group":"b","score":0.89}`
+  expect json.decode_strict<Item>(marked).no_boost
+  expect not json.decode_strict<Item>(unmarked).no_boost
+  expect json.decode_strict<List<Item>>("[{marked},{unmarked}]") == items_of("b1=0.89(m) b1=0.89")
+}
+
 test "an item and a ranking that were saved before there were marks are unmarked" {
   item = json.decode<Item>(`{"id":"b1","group":"b","score":0.880000000}`)
   ranking = json.decode<Ranking>(concat([

@@ -97,7 +97,7 @@ It can also miss shares that some other order would meet. These are the known ca
 
 In a list with no mark, a boost can also cost its own group for a round. With attention `[0.1, 1]`, scores a 0.9, b 0.89 and b 0.88, and b 0.05 behind, b's better item is lifted to the top, where it earns 0.1 in place of 1. The group catches up in later rounds.
 
-A round costs a sort, a copy of the accounts, and up to a pass over the list for each position with attention, or a sort if a later position is better. bench/main.stet measured 8 µs for 100 items and 10 positions, 1.5 ms for 10,000 items and 100 positions, and 0.6 s for a million items. With rising attention, those took 14 µs, 6 ms and 0.8 s. Giving attention to all of a long list makes the time grow with the square of its length: 10,000 positions took 42 ms, or 0.3 s with rising attention. A close takes a few passes over the accounts: 0.2 ms for 1,000 groups, and 0.8 s for a million.
+A round costs a sort, a copy of the accounts, and up to a pass over the list for each position with attention, or a sort if a later position is better. bench/main.stet measured 8 µs for 100 items and 10 positions, 1.5 ms for 10,000 items and 100 positions, and 0.6 s for a million items. With rising attention, those took 14 µs, 6 ms and 0.8 s. Giving attention to all of a long list makes the time grow with the square of its length: 10,000 positions took 42 ms, or 0.3 s with rising attention. A list that has both a mark and rising attention is ordered twice, so it takes up to about twice as long. A close takes a few passes over the accounts: 0.2 ms for 1,000 groups, and 0.8 s for a million.
 
 ## What's proved
 These hold for every input. The proofs rely on the claims of Stet's standard library, such as those of its sorts, and on its model of Maps.

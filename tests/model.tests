@@ -102,8 +102,8 @@ fn model_order(
   shown + waiting
 }
 
-// Whether rules 2 and 5 let `upper` take this position from `lower`, in a list with this many
-// slots.
+// Whether rules 2 and 4 in NOTES.md let `upper` take this position from `lower`, in a list with
+// this many slots.
 fn may_pass(
   settings: Settings,
   reports: [Report],

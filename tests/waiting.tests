@@ -94,7 +94,7 @@ test "a position that earns less isn't waited for, however often it's seen" {
   expect close_order(controller) == "b1 a1"
 }
 
-// This pins a limit that README.md gives, and that NOTES.md asks about.
+// This pins a limit that README.md gives.
 test "a waiting item stops at a skipped position, if no later one earns more" {
   var controller = Controller(even_pair([0.5, 1, 0.8]))
   report(edit controller, "a1=9 b1=5 a2=1", seen: [0, 2])

@@ -32,6 +32,16 @@ test "with a limit of 0, everything is written off" {
   expect carried(statement) == [0, 0, 0, 0] and written_off(statement) == [-60, -20, 70, 10]
 }
 
+test "a second close at once applies its own limit to what was brought forward" {
+  var controller = four_accounts()
+  _ = controller.close(limit: 30)
+  statement = controller.close(limit: 5)
+  expect statement.period == 2
+  expect statement.groups.map((_, line) => line.brought_forward) == [-30, -10, 30, 10]
+  expect carried(statement) == [-7.5, -2.5, 5, 5]
+  expect written_off(statement) == [-22.5, -7.5, 25, 5]
+}
+
 test "a group is boosted for just what it carried, with or without a restart" {
   var controller = Controller(equal_shares(2, [1, 0.5]))
   for _ in 0..8 { _ = show(edit controller, "a1=0.9 b1=0.1") }

@@ -1,5 +1,5 @@
 import exposure { Account, Attention, Controller, Item, Problem, Share }
-import ./helpers { ids, items_of, settings_of, shortfalls }
+import ./helpers { equal_shares, ids, items_of, settings_of, shortfalls }
 
 fn even_pair() -> Controller {
   Controller(settings_of([("a", 0.5), ("b", 0.5)], [1, 0.5, 0.25]))
@@ -71,6 +71,22 @@ test "a position outside the ranking is refused" {
   ranking = controller.rank(items_of("a1=2 b1=1"))
   expect controller.record(ranking, seen: [0, position]) fails :no_such_position(position)
   expect controller.accounts() == even_pair().accounts()
+}
+
+test "a report is refused for its period, then its first bad position, then its first bad group" {
+  var controller = Controller(equal_shares(2, [1]))
+  other = settings_of([("a", 1), ("y", 1), ("z", 1)], [1])
+  items = items_of("a1=0.9 z1=0.8 y1=0.7")
+  later = Controller.resume(other, Map(), period: 2).rank(items)
+  expect controller.record(later, seen: [5, -1]) fails :no_such_period(2)
+
+  current = Controller(other).rank(items)
+  expect controller.record(current, seen: [5, -1]) fails :no_such_position(5)
+  expect controller.record(current, seen: []) fails :unknown_group("z")
+}
+
+test "a list is refused for the first unknown group in plain order" {
+  expect Controller(equal_shares(2, [1])).rank(items_of("y1=0.7 z1=0.8")) fails :unknown_group("z")
 }
 
 test "more attention than an account can hold is refused" {

@@ -1,6 +1,6 @@
 import exposure { Account, Attention, Controller, Item, Ranking, Settings }
 import json
-import ./helpers { accounts_of, items_of, settings_of, shortfalls, show }
+import ./helpers { accounts_of, equal_shares, items_of, settings_of, shortfalls, show }
 
 fn even_shares() -> Settings { settings_of([("a", 1), ("b", 1)], [1, 0.5]) }
 
@@ -45,6 +45,16 @@ test "accounts that no controller could have kept are refused" {
 
   accounts["b"].received = Attention.units(Int.max_value())
   expect Controller.resume(even_shares(), accounts) fails :too_much_attention
+}
+
+test "resuming is refused for the period, then an unknown group, then what's brought forward" {
+  settings = equal_shares(2, [1])
+  account = Account { brought_forward: 1, due: 1, received: 0 }
+  of_z: Map<Text, Account> = Map.of_pairs([("z", account)])
+  of_a: Map<Text, Account> = Map.of_pairs([("a", account)])
+  expect Controller.resume(settings, of_z, period: 0) fails :no_such_period(0)
+  expect Controller.resume(settings, of_z, period: 1) fails :unknown_group("z")
+  expect Controller.resume(settings, of_a, period: 1) fails :unbalanced_brought_forward
 }
 
 test "JSON with a negative or missing number is refused" {

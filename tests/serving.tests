@@ -56,6 +56,16 @@ test "an item doesn't wait, if that costs the rest of its group more" {
     == Account { brought_forward: 2, due: 1275, received: 1276.8 }
 }
 
+test "the order in which no item waits has to serve better than the one in hand" {
+  items = "a1=0.9 b1=0.89 b2=0.88(m) c1=0.87"
+
+  // Plain order gives b 0.7 in place of 0.6, and not waiting gives it no more.
+  expect order_of(behind([0.2, 0.2, 0.5, 0.1], b: 2), items) == "a1 b1 b2 c1"
+
+  // Plain order gives b 1.2 in place of 1.1, and not waiting gives it 1.5.
+  expect order_of(behind([0.5, 0.2, 1, 0.1], b: 2), items) == "b1 a1 b2 c1"
+}
+
 test "another order has to be worth more, as well as earn more" {
   items = "a1=0.9 a2=0.89(m) b1=0.88"
   expect order_of(behind([0.6, 0.3, 1], b: 2, counts: out_of(10, [10, 10, 7])), items) == "a1 a2 b1"
@@ -90,4 +100,10 @@ test "a mark can still cost another group its share" {
 
 test "a list with no mark keeps its order, even where a boost costs its group for a round" {
   expect order_of(behind([0.1, 1], b: 0.05), "a1=0.9 b1=0.89 b2=0.88") == "b1 a1 b2"
+}
+
+test "any mark gets the orders compared, even one that's outside the margin and earns nothing" {
+  controller = behind([0.1, 1], b: 0.05)
+  expect order_of(controller, "a1=0.9 b1=0.89 b2=0.88 a2=0.1") == "b1 a1 b2 a2"
+  expect order_of(controller, "a1=0.9 b1=0.89 b2=0.88 a2=0.1(m)") == "a1 b1 b2 a2"
 }

@@ -9,6 +9,8 @@ pub module
 must not panic
 must terminate
 
+// The terms that the claims use are in definitions/, and the lemmas that prove them are in proofs/.
+part definitions/accounts, definitions/marks, definitions/order
 part proofs/exposure
 
 import json { Json }
@@ -643,230 +645,4 @@ pub fn Controller.close(edit self, limit: Attention? = none, retire: [Text] = []
 // otherwise take attention that appears in no account.
 fn Controller.find_group(self, group: Str) -> Size fails Problem {
   @ledger.accounts.position(group) else fail :unknown_group(group)
-}
-
-// The claims above are written in terms of these definitions.
-
-// Whether the controller uses these settings, and has an account for each share and no other.
-spec fn Controller.has_settings(self, settings: Settings) -> Bool {
-  @margin == settings.margin
-    and @attention == settings.attention
-    and identical(@ledger.shares, settings.shares)
-    and identical(@accounts().keys(), settings.shares.keys())
-}
-
-// Whether an account could hold all of this attention.
-spec fn fits(attention: [Attention]) -> Bool {
-  attention.sum(earns => earns.units) <= Int.max_value()
-}
-
-spec fn Controller.shortfall_of(self, item: Item) -> Int {
-  account = @accounts().get(item.group) else return 0
-  account.exact_shortfall()
-}
-
-// Whether `upper`, at position `at` in a list of `size` items, is in a group that's behind, or else
-// `lower` is and the list has a better position further down.
-spec fn Controller.has_reason_to_pass(self, at: Int, size: Int, upper: Item, lower: Item) -> Bool {
-  @shortfall_of(upper) > 0
-    or (@shortfall_of(lower) > 0
-      and ordering.improves_after(at, @attention.first_items(size), @counts))
-}
-
-// Whether no group with an item that can reach the top is further behind than that of `top`.
-spec fn Controller.is_neediest(self, top: Item, items: [Item]) -> Bool {
-  every item in items {
-    if items.all(other => other.score - item.score <= @margin) and not is_under_mark(item, items) {
-      @shortfall_of(item) <= max(@shortfall_of(top), 0)
-    }
-  }
-}
-
-// Whether an item of the same group that's at least as good is marked. It may be the item itself.
-spec fn is_under_mark(item: Item, items: [Item]) -> Bool {
-  any other in items {
-    other.no_boost and other.group == item.group and other.score >= item.score
-  }
-}
-
-// Whether an item is marked, and attention rises somewhere down the list.
-spec fn Controller.tries_other_orders(self, items: [Item]) -> Bool {
-  items.any(item => item.no_boost)
-    and not adjustments.never_rises(@attention.first_items(items.size))
-}
-
-// Whether `shown` is the order to keep, of the usual one, plain order and the one in which no item
-// waits, and that last one serves no better.
-spec fn Controller.is_best_served(self, shown: [Item], plain: [Item]) -> Bool {
-  opaque
-  any usual: [Placement] {
-    any no_wait: [Placement] {
-      @is_rightly_ordered(usual, plain, @counts)
-        and @is_rightly_ordered(no_wait, plain, @counts.map(_ => showings.never_seen))
-        and identical(shown, @better_of(@better_of(items_of(usual), plain), items_of(no_wait)))
-        and not @serves_better(items_of(no_wait), shown)
-    }
-  }
-}
-
-spec fn Controller.better_of(self, in_hand: [Item], other: [Item]) -> [Item] {
-  if @serves_better(other, in_hand) { other } else { in_hand }
-}
-
-// Whether some group that's behind both earns more and has more worth in `order` than in `other`,
-// and no such group has less of either.
-spec fn Controller.serves_better(self, order: [Item], other: [Item]) -> Bool {
-  opaque
-  slots = @attention.first_items(order.size)
-  worths = serving.worths_of(slots, @counts)
-  (any group, account in @accounts() {
-    account.exact_shortfall() > 0
-      and total_for(group, order, slots) > total_for(group, other, slots)
-      and total_for(group, order, worths) > total_for(group, other, worths)
-  })
-    and every group, account in @accounts() {
-      if account.exact_shortfall() > 0 {
-        total_for(group, order, slots) >= total_for(group, other, slots)
-          and total_for(group, order, worths) >= total_for(group, other, worths)
-      }
-    }
-}
-
-// The sum of the amounts at the positions that the group's items have.
-spec fn total_for(group: Text, order: [Item], amounts: [Attention]) -> Int {
-  last = amounts.last() else return 0
-  at = amounts.size - 1
-  is_own = order.get(at) is some(item) and item.group == group
-  total_for(group, order, amounts[..at]) + if is_own { last.units } else { 0 }
-}
-
-// Whether the placements have each item of `plain` once, and every position is rightly filled.
-spec fn Controller.is_rightly_ordered(
-  self,
-  placements: [Placement],
-  plain: [Item],
-  counts: [Counts],
-) -> Bool {
-  opaque
-
-  require counts.size == @attention.size
-
-  serving.is_order(placements.map(placement => placement.plain_position), plain.size)
-    and (every placement in placements {
-      identical(plain.get(placement.plain_position), placement.item)
-    })
-    and every at in 0..placements.size { @is_rightly_filled(at, placements, counts) }
-}
-
-// Whether position `at` went to the item that has the highest priority, of those in reach that
-// aren't held back, or on a tie to the first in plain order.
-spec fn Controller.is_rightly_filled(
-  self,
-  at: Int,
-  placements: [Placement],
-  all_counts: [Counts],
-) -> Bool {
-  waiting = placements[at..]
-  slots = @attention.first_items(placements.size)[min(at, @attention.size)..]
-  counts = all_counts[min(at, all_counts.size)..]
-  every first in waiting {
-    if every other in waiting { first.plain_position <= other.plain_position } {
-      chosen = placements[at]
-      amounts = @owed_in_reach(first, placements[..at], waiting)
-      @is_in_reach(chosen, first)
-        and not @is_held(chosen, first, placements)
-        and every other in waiting {
-          if @is_in_reach(other, first) and not @is_held(other, first, placements) {
-            best =
-              ordering.priority(@still_owed(chosen.item, placements[..at]), amounts, slots, counts)
-            rival =
-              ordering.priority(@still_owed(other.item, placements[..at]), amounts, slots, counts)
-            rival < best or (rival == best and chosen.plain_position <= other.plain_position)
-          }
-        }
-    }
-  }
-}
-
-// What's still owed to the group of each item that's waiting in reach of `first`.
-spec fn Controller.owed_in_reach(
-  self,
-  first: Placement,
-  above: [Placement],
-  waiting: [Placement],
-) -> [Int] {
-  waiting.filter(other => @is_in_reach(other, first)).map(other => @still_owed(other.item, above))
-}
-
-spec fn Controller.is_in_reach(self, placement: Placement, first: Placement) -> Bool {
-  first.item.score - placement.item.score <= @margin
-    and (placement.plain_position == first.plain_position or not placement.item.no_boost)
-}
-
-// Whether the item would have to pass a marked one that's out of reach, when they're in the same
-// group or neither's group is behind.
-spec fn Controller.is_held(
-  self,
-  placement: Placement,
-  first: Placement,
-  placements: [Placement],
-) -> Bool {
-  any marked in placements {
-    marked.item.no_boost
-      and first.plain_position < marked.plain_position < placement.plain_position
-      and (marked.item.group == placement.item.group
-        or (@shortfall_of(marked.item) <= 0 and @shortfall_of(placement.item) <= 0))
-  }
-}
-
-// What the item's group would still be owed, if all the positions above were seen.
-spec fn Controller.still_owed(self, item: Item, above: [Placement]) -> Int {
-  all_seen = range_list(0, above.size)
-  max(@shortfall_of(item) - earned_by(item.group, above, @attention, all_seen), 0)
-}
-
-spec fn items_of(placements: [Placement]) -> [Item] { placements.map(placement => placement.item) }
-
-spec fn scores_of(placements: [Placement]) -> [Score] {
-  placements.map(placement => placement.item.score)
-}
-
-spec fn Ranking.has_group(self, group: Text) -> Bool {
-  @placements.any(placement => placement.item.group == group)
-}
-
-// The attention of the positions that were seen and that held an item of a group with a share.
-spec fn seen_attention(
-  placements: [Placement],
-  shares: Map<Text, Share>,
-  attention: [Attention],
-  seen: [Int],
-) -> Int {
-  last = placements.last() else return 0
-  at = placements.size - 1
-  counts = shares.has(last.item.group) and seen.has(at) and at < attention.size
-  seen_attention(placements[..at], shares, attention, seen)
-    + if counts { attention[at].units } else { 0 }
-}
-
-// The attention of the positions that were seen and that held one of the group's items.
-spec fn earned_by(
-  group: Text,
-  placements: [Placement],
-  attention: [Attention],
-  seen: [Int],
-) -> Int {
-  last = placements.last() else return 0
-  at = placements.size - 1
-  counts = last.item.group == group and seen.has(at) and at < attention.size
-  earned_by(group, placements[..at], attention, seen) + if counts { attention[at].units } else { 0 }
-}
-
-// The sum of the shares of the groups that have an item in the list.
-spec fn promised_to(placements: [Placement], shares: Map<Text, Share>) -> Int {
-  last = placements.last() else return 0
-  above = placements[..placements.size - 1]
-  is_new = not above.any(placement => placement.item.group == last.item.group)
-  promised_to(above, shares)
-    + if is_new and shares.get(last.item.group) is some(share) { share.units } else { 0 }
 }

@@ -1,0 +1,97 @@
+// The terms that the claims in exposure.stet use for the order of a ranking.
+//
+// This states README.md's "The order" in terms of items, and core/ordering.stet states it in terms
+// of indexes. They're kept apart, so that one slip can't change both.
+part of exposure
+
+// Whether `upper`, at position `at` in a list of `size` items, is in a group that's behind, or else
+// `lower` is and the list has a better position further down.
+spec fn Controller.has_reason_to_pass(self, at: Int, size: Int, upper: Item, lower: Item) -> Bool {
+  @shortfall_of(upper) > 0
+    or (@shortfall_of(lower) > 0
+      and ordering.improves_after(at, @attention.first_items(size), @counts))
+}
+
+// Whether no group with an item that can reach the top is further behind than that of `top`.
+spec fn Controller.is_neediest(self, top: Item, items: [Item]) -> Bool {
+  every item in items {
+    if items.all(other => other.score - item.score <= @margin) and not is_under_mark(item, items) {
+      @shortfall_of(item) <= max(@shortfall_of(top), 0)
+    }
+  }
+}
+
+// Whether the placements have each item of `plain` once, and every position is rightly filled.
+spec fn Controller.is_rightly_ordered(
+  self,
+  placements: [Placement],
+  plain: [Item],
+  counts: [Counts],
+) -> Bool {
+  opaque
+
+  require counts.size == @attention.size
+
+  serving.is_order(placements.map(placement => placement.plain_position), plain.size)
+    and (every placement in placements {
+      identical(plain.get(placement.plain_position), placement.item)
+    })
+    and every at in 0..placements.size { @is_rightly_filled(at, placements, counts) }
+}
+
+// Whether position `at` went to the item that has the highest priority, of those in reach that
+// aren't held back, or on a tie to the first in plain order.
+spec fn Controller.is_rightly_filled(
+  self,
+  at: Int,
+  placements: [Placement],
+  all_counts: [Counts],
+) -> Bool {
+  waiting = placements[at..]
+  slots = @attention.first_items(placements.size)[min(at, @attention.size)..]
+  counts = all_counts[min(at, all_counts.size)..]
+  every first in waiting {
+    if every other in waiting { first.plain_position <= other.plain_position } {
+      chosen = placements[at]
+      amounts = @owed_in_reach(first, placements[..at], waiting)
+      @is_in_reach(chosen, first)
+        and not @is_held(chosen, first, placements)
+        and every other in waiting {
+          if @is_in_reach(other, first) and not @is_held(other, first, placements) {
+            best =
+              ordering.priority(@still_owed(chosen.item, placements[..at]), amounts, slots, counts)
+            rival =
+              ordering.priority(@still_owed(other.item, placements[..at]), amounts, slots, counts)
+            rival < best or (rival == best and chosen.plain_position <= other.plain_position)
+          }
+        }
+    }
+  }
+}
+
+// What's still owed to the group of each item that's waiting in reach of `first`.
+spec fn Controller.owed_in_reach(
+  self,
+  first: Placement,
+  above: [Placement],
+  waiting: [Placement],
+) -> [Int] {
+  waiting.filter(other => @is_in_reach(other, first)).map(other => @still_owed(other.item, above))
+}
+
+spec fn Controller.is_in_reach(self, placement: Placement, first: Placement) -> Bool {
+  first.item.score - placement.item.score <= @margin
+    and (placement.plain_position == first.plain_position or not placement.item.no_boost)
+}
+
+// What the item's group would still be owed, if all the positions above were seen.
+spec fn Controller.still_owed(self, item: Item, above: [Placement]) -> Int {
+  all_seen = range_list(0, above.size)
+  max(@shortfall_of(item) - earned_by(item.group, above, @attention, all_seen), 0)
+}
+
+spec fn items_of(placements: [Placement]) -> [Item] { placements.map(placement => placement.item) }
+
+spec fn scores_of(placements: [Placement]) -> [Score] {
+  placements.map(placement => placement.item.score)
+}

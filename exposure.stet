@@ -9,7 +9,9 @@ pub module
 must not panic
 must terminate
 
-// The terms that the claims use are in definitions/, and the lemmas that prove them are in proofs/.
+// The calls' private steps are in steps/. The terms that their claims use are in definitions/, and
+// the lemmas that prove them are in proofs/.
+part steps/ranking
 part definitions/accounts, definitions/marks, definitions/order
 part proofs/exposure
 
@@ -368,99 +370,15 @@ pub fn Controller.rank(self, items: [Item]) -> Ranking fails Problem {
   claim if succeeds and adjustments.never_rises(@attention) { result.relevance_lost >= 0 }
 
   by_score = in_plain_order(items)
-  contenders = by_score.map(item => {
-    Contender { group: @find_group(item.group), score: item.score, no_boost: item.no_boost }
-  })
-
-  proof ledger.shortfalls_fit(@ledger)
-  shortfalls = @ledger.accounts.map((_, account) => account.shortfall())
+  contenders = @contenders_for(by_score)
+  shortfalls = @ledger.shortfalls()
   order = serving.choose_order(contenders, shortfalls, @attention, @counts, @margin)
-
-  // These steps carry what `choose_order` claims of the contenders back to the items.
-  prove every at, item in by_score {
-    contenders[at].score == item.score
-      and contenders[at].no_boost == item.no_boost
-      and shortfalls[contenders[at].group].units == @shortfall_of(item)
-  }
-
   placements = place(by_score, order)
+  relevance_lost = @relevance_lost(by_score, order)
+
   proof order_carries_over(self, items, by_score, placements, order, contenders, shortfalls)
-
-  plain_scores = by_score.map(item => item.score)
-  shown_scores = order.map(index => by_score[index].score)
-  prove identical(shown_scores, scores_of(placements))
-  prove every at, placement in placements {
-    if placement.item.no_boost {
-      adjustments.is_best_from(at, placement.item.score.units, shown_scores)
-    }
-  }
-
-  prove is_permutation(shown_scores, plain_scores) by {
-    permutation_map(placements.map(placement => placement.item), by_score, item => item.score)
-    prove identical(
-      placements.map(placement => placement.item).map(item => item.score),
-      shown_scores,
-    )
-  }
-
-  proof adjustments.stays_near(plain_scores, shown_scores, @margin.units)
-  relevance_lost = adjustments.relevance_lost(plain_scores, shown_scores, @attention)
-  proof adjustments.mean_is_near(
-    relevance_lost.units,
-    plain_scores,
-    shown_scores,
-    @attention.first_items(items.size),
-    @margin.units,
-  )
-
-  proof adjustments.plain_is_best(plain_scores, shown_scores, @attention.first_items(items.size))
-
+  prove identical(scores_in(order, by_score), scores_of(placements))
   Ranking { placements, relevance_lost, accounts: @accounts(), period: @period() }
-}
-
-// Returns the items with the best first. Equal scores stay in the order supplied.
-fn in_plain_order(items: [Item]) -> List<Item> {
-  claim is_permutation(result, items)
-  claim every j, lower in result {
-    every upper in result[..j] { upper.score >= lower.score }
-  }
-
-  claim keeps_ties(result, items, (a, b) => a.score > b.score)
-
-  var by_score = copy items
-  by_score.sort_with((a, b) => a.score > b.score)
-  by_score
-}
-
-// Lays the items out in the given order, each with its adjustment.
-fn place(by_score: [Item], order: [Size]) -> List<Placement> {
-  proved require is_permutation(order, range_list(0, by_score.size))
-  proved require every index in order { index < by_score.size }
-
-  proved require every j in 0..order.size {
-    every i in 0..j {
-      by_score[order[j]].score.units - by_score[order[i]].score.units <= Int.max_value()
-    }
-  }
-
-  claim result.size == order.size
-  claim every at, placement in result { identical(placement.item, by_score[order[at]]) }
-  claim identical(result.map(placement => placement.plain_position), order)
-  claim every at, placement in result {
-    boosted = placement.item.score.units + placement.boost.units
-    adjustments.is_best_from(at, boosted, scores_of(result))
-  }
-
-  claim is_permutation(result.map(placement => placement.item), by_score) by {
-    permutation_map(order, range_list(0, by_score.size), index => by_score[index])
-    prove identical(range_list(0, by_score.size).map(index => by_score[index]), by_score)
-    prove identical(order.map(index => by_score[index]), result.map(placement => placement.item))
-  }
-
-  boosts = adjustments.boosts(order.map(index => by_score[index].score))
-  List.filled_by(order.size, at => {
-    Placement { item: by_score[order[at]], plain_position: order[at], boost: boosts[at] }
-  })
 }
 
 // Enters one showing of a ranking, of which the positions in `seen` were seen. A position that's

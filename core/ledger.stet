@@ -117,6 +117,15 @@ pub fn Ledger.new(
   Ledger { shares, accounts, period, total, carried }
 }
 
+// Returns each group's shortfall, in the order of the accounts.
+pub fn Ledger.shortfalls(self) -> List<Balance> {
+  claim result.size == @accounts.size
+  claim every at, account in @accounts.values() { result[at].units == account.exact_shortfall() }
+
+  proof shortfalls_fit(self)
+  @accounts.map((_, account) => account.shortfall())
+}
+
 // Enters one round. `earned` has the attention that each eligible group received, even if that's 0.
 // The other groups are neither owed nor credited anything.
 pub fn Ledger.settle(edit self, earned: Map<Text, Attention>) fails Full {

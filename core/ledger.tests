@@ -2,8 +2,6 @@ fn ledger_of(shares: List<(Text, Share)>) -> Ledger { Ledger.new(Map.of_pairs(sh
 
 fn Ledger.enter(edit self, earned: List<(Text, Attention)>) { @settle(Map.of_pairs(earned)) }
 
-fn Ledger.shortfalls(self) -> List<Balance> { @accounts.map((_, account) => account.shortfall()) }
-
 test "each group is due its share of what was seen" {
   var ledger = ledger_of([("a", 0.75), ("b", 0.25)])
   ledger.enter([("a", 1), ("b", 1)])

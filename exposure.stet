@@ -11,7 +11,7 @@ must terminate
 
 // The calls' private steps are in steps/. The terms that their claims use are in definitions/, and
 // the lemmas that prove them are in proofs/.
-part steps/ranking
+part steps/ranking, steps/recording
 part definitions/accounts, definitions/marks, definitions/order
 part proofs/exposure
 
@@ -459,40 +459,9 @@ pub fn Controller.record(edit self, ranking: Ranking, seen: [Int]) fails Problem
   }
 
   if not (1 <= ranking.period <= @period()) { fail :no_such_period(ranking.period) }
-
-  var was_seen = List.filled(ranking.placements.size, false)
-  for at, position in seen {
-    invariant was_seen.size == ranking.placements.size
-    invariant every other, is_seen in was_seen { is_seen == seen[..at].has(other) }
-
-    if not (0 <= position < was_seen.size) { fail :no_such_position(position) }
-    was_seen[position] = true
-  }
-
-  var earned = Map<Text, Attention>()
-  for position, placement in ranking.placements {
-    invariant earned.values().sum() <= @attention.first_items(position).sum()
-    invariant earned.values().sum(got => got.units)
-      == seen_attention(ranking.placements[..position], @ledger.shares, @attention, seen)
-    invariant every group, _ in earned { @ledger.shares.has(group) }
-    invariant earned.keys().sum(group => @ledger.shares[group].units)
-      == promised_to(ranking.placements[..position], @ledger.shares)
-    invariant every group: Text {
-      earned.has(group)
-        == (@ledger.shares.has(group)
-          and ranking.placements[..position].any(done => done.item.group == group))
-    }
-
-    invariant every group, _ in @ledger.shares {
-      (earned.get(group) else 0).units
-        == earned_by(group, ranking.placements[..position], @attention, seen)
-    }
-
-    if ranking.period < @period() and not @ledger.shares.has(placement.item.group) { continue }
-    _ = @find_group(placement.item.group)
-    edit sum = earned.get_or_insert(placement.item.group, 0)
-    if was_seen[position] and position < @attention.size { sum += @attention[position] }
-  }
+  was_seen = check_positions(seen, ranking.placements.size)
+  earned = @total_by_group(ranking, was_seen, proof_only(seen))
+  for group, _ in earned { @refuse_if_unknown(group) }
 
   @ledger.settle(earned) catch ledger.Full(_) { fail :too_much_attention }
 
@@ -554,13 +523,13 @@ pub fn Controller.close(edit self, limit: Attention? = none, retire: [Text] = []
     result.groups.values().sum(line => line.written_off.units) == 0
   }
 
-  for group in retire { _ = @find_group(group) }
+  for group in retire { @refuse_if_unknown(group) }
   if @period() == Int.max_value() { fail :too_many_periods }
   @ledger.close(limit, retire)
 }
 
-// Returns the place of a group's account. An unknown group is refused, since a misspelled one would
-// otherwise take attention that appears in no account.
-fn Controller.find_group(self, group: Str) -> Size fails Problem {
-  @ledger.accounts.position(group) else fail :unknown_group(group)
+// Refuses a group that has no share. A misspelled one would otherwise take attention that appears
+// in no account, or leave the real one unretired.
+fn Controller.refuse_if_unknown(self, group: Str) fails Problem {
+  if not @ledger.accounts.has(group) { fail :unknown_group(group) }
 }

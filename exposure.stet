@@ -12,7 +12,7 @@ must terminate
 // The calls' private steps are in steps/. The terms that their claims use are in definitions/, and
 // the lemmas that prove them are in proofs/.
 part steps/ranking, steps/recording
-part definitions/accounts, definitions/marks, definitions/order
+part definitions/accounts, definitions/adjustments, definitions/marks, definitions/order
 part proofs/exposure
 
 import json { Json }
@@ -186,6 +186,7 @@ pub fn Controller.resume(
   claim if fails :no_such_period(given) { given == period and period < 1 }
   claim never fails :no_such_position(_) | :too_many_periods
 
+  // What was saved is kept as it was, and anything else starts at zero.
   claim if succeeds {
     result.has_settings(old settings) and result.period() == period
   }
@@ -244,6 +245,8 @@ pub fn Controller.counts(self) -> read List<Counts> { @counts }
 // ranking that's never shown costs nothing.
 pub fn Controller.rank(self, items: [Item]) -> Ranking fails Problem {
   claim never panics
+
+  // It's only refused for an item whose group has no share.
   claim fails == items.any(item => not @accounts().has(item.group))
   claim if fails {
     fails :unknown_group(group)
@@ -251,122 +254,61 @@ pub fn Controller.rank(self, items: [Item]) -> Ranking fails Problem {
       and not @accounts().has(group)
   }
 
+  // The ranking has exactly the items supplied, and the accounts and the period as they stand.
+  claim if succeeds { is_permutation(items_of(result.placements), items) }
   claim if succeeds {
     identical(result.accounts, @accounts()) and result.period == @period()
   }
 
-  claim if succeeds {
-    is_permutation(result.placements.map(placement => placement.item), items)
-  }
-
-  // An item is only above a better one if that's in another group and within the margin, and it's
-  // for the sake of a group that's behind.
-  claim if succeeds {
-    every j, lower in result.placements {
-      every i, upper in result.placements[..j] {
-        if upper.item.score < lower.item.score {
-          upper.item.group != lower.item.group
-            and lower.item.score - upper.item.score <= @margin
-            and @has_reason_to_pass(i, items.size, upper.item, lower.item)
-        }
-      }
-    }
-  }
-
-  // The same goes for equal scores, which otherwise stay in the order supplied.
-  claim if succeeds {
-    every j, lower in result.placements {
-      every i, upper in result.placements[..j] {
-        if upper.plain_position > lower.plain_position {
-          upper.item.group != lower.item.group
-            and @has_reason_to_pass(i, items.size, upper.item, lower.item)
-        }
-      }
-    }
-  }
+  // An item only passes a better one, or an equal one that was supplied first, if that's in another
+  // group and within the margin, and it's for the sake of a group that's behind.
+  claim if succeeds { @passes_better_only_with_reason(result.placements) }
+  claim if succeeds { @leaves_plain_order_only_with_reason(result.placements) }
 
   // A marked item passes nothing, so it has no boost and never rises.
-  claim if succeeds {
-    every j, lower in result.placements {
-      every upper in result.placements[..j] {
-        if upper.item.no_boost {
-          upper.item.score >= lower.item.score and upper.plain_position < lower.plain_position
-        }
-      }
-    }
-  }
+  claim if succeeds { marked_items_pass_nothing(result.placements) }
+  claim if succeeds { marked_items_never_rise(result.placements) }
 
-  claim if succeeds {
-    every at, placement in result.placements {
-      if placement.item.no_boost { placement.boost == 0 and at >= placement.plain_position }
-    }
-  }
-
-  // Boosts do happen: the top goes to the group that's furthest behind, of those that can reach it.
+  // Boosts do happen: the top goes to the group that's furthest behind, of those that can reach it,
+  // and every position goes to the item that README.md's "The order" says it should.
+  spec slots = @attention.first_items(items.size)
   claim if succeeds and not @tries_other_orders(items) {
-    if ordering.top_is_best(@attention.first_items(items.size), @counts) {
-      @is_neediest(result.placements[0].item, items)
-    }
+    if ordering.top_is_best(slots, @counts) { @is_neediest(result.placements[0].item, items) }
   }
 
-  // Every position goes to the item that README.md says it should.
   claim if succeeds and not @tries_other_orders(items) {
     every at in 0..items.size { @is_rightly_filled(at, result.placements, @counts) }
   }
 
-  // Where a simpler order may serve better, the right one is taken.
+  // Where a simpler order may serve better, the right one is taken. Whatever the attention, plain
+  // order never serves a list with a mark better.
+  spec plain = in_plain_order(items)
   claim if succeeds and @tries_other_orders(items) {
-    @is_best_served(items_of(result.placements), in_plain_order(items))
+    @is_best_served(items_of(result.placements), plain)
   }
 
-  // Whatever the attention, plain order never serves a list with a mark better.
   claim if succeeds and items.any(item => item.no_boost) {
-    not @serves_better(in_plain_order(items), items_of(result.placements))
+    not @serves_better(plain, items_of(result.placements))
   }
 
-  // Each item's plain position is its own place in score order.
+  // Each plain position and boost is true of the ranking, and the loss is to the nearest billionth.
+  spec best = plain.map(item => item.score)
+  claim if succeeds { has_true_plain_positions(result.placements, plain) }
+  claim if succeeds { has_true_boosts(result.placements) }
   claim if succeeds {
-    is_permutation(
-      result.placements.map(placement => placement.plain_position),
-      range_list(0, items.size),
-    )
+    adjustments.is_mean_loss(result.relevance_lost.units, best, scores_of(result.placements), slots)
   }
 
-  claim if succeeds {
-    every placement in result.placements {
-      identical(in_plain_order(items)[placement.plain_position], placement.item)
-    }
-  }
-
-  // A boost lifts a score to the best that's at or below its position, and is within the margin.
-  claim if succeeds {
-    every at, placement in result.placements {
-      boosted = placement.item.score.units + placement.boost.units
-      adjustments.is_best_from(at, boosted, scores_of(result.placements))
-    }
-  }
-
+  // No boost is more than the margin, nor is what any one position or the whole list loses.
   claim if succeeds {
     every placement in result.placements { placement.boost <= @margin }
   }
 
-  // The loss is reported to the nearest billionth. Neither the list nor any one position loses more
-  // than the margin.
-  spec plain = in_plain_order(items).map(item => item.score)
   claim if succeeds {
-    adjustments.is_mean_loss(
-      result.relevance_lost.units,
-      plain,
-      scores_of(result.placements),
-      @attention.first_items(items.size),
-    )
+    adjustments.is_near(best, scores_of(result.placements), @margin.units)
   }
 
   claim if succeeds { result.relevance_lost <= @margin }
-  claim if succeeds {
-    adjustments.is_near(plain, scores_of(result.placements), @margin.units)
-  }
-
   claim if succeeds and adjustments.never_rises(@attention) { result.relevance_lost >= 0 }
 
   by_score = in_plain_order(items)
@@ -376,6 +318,7 @@ pub fn Controller.rank(self, items: [Item]) -> Ranking fails Problem {
   placements = place(by_score, order)
   relevance_lost = @relevance_lost(by_score, order)
 
+  proof passing_carries_over(self, placements, order, contenders, shortfalls)
   proof order_carries_over(self, items, by_score, placements, order, contenders, shortfalls)
   prove identical(scores_in(order, by_score), scores_of(placements))
   Ranking { placements, relevance_lost, accounts: @accounts(), period: @period() }
@@ -413,6 +356,7 @@ pub fn Controller.record(edit self, ranking: Ranking, seen: [Int]) fails Problem
 
   claim never fails :unbalanced_accounts | :unbalanced_brought_forward | :too_many_periods
 
+  // A refused report changes nothing, and no report changes the period.
   claim if fails { identical(self, old self) }
   claim @period() == (old self).period()
 
@@ -421,6 +365,7 @@ pub fn Controller.record(edit self, ranking: Ranking, seen: [Int]) fails Problem
     ranking.has_group(group) or @accounts().get(group) == (old self).accounts().get(group)
   }
 
+  // A group is credited with its positions that were seen, and what it brought forward stays.
   claim if succeeds {
     every group, account in @accounts() {
       account.received.units
@@ -433,7 +378,7 @@ pub fn Controller.record(edit self, ranking: Ranking, seen: [Int]) fails Problem
     account.brought_forward == (old self).accounts()[group].brought_forward
   }
 
-  // A group in the list is due its share of what was seen.
+  // A group in the list is due its share of what was seen, so as much is due as was received.
   claim if succeeds {
     every group, account in @accounts() {
       before = (old self).accounts()[group]
@@ -486,6 +431,7 @@ pub fn Controller.close(edit self, limit: Attention? = none, retire: [Text] = []
       or (fails :too_many_periods and is_last)
   }
 
+  // A refused close changes nothing, and no close changes the counts.
   claim if fails { identical(self, old self) }
   claim identical(@counts, old @counts)
 
@@ -494,6 +440,7 @@ pub fn Controller.close(edit self, limit: Attention? = none, retire: [Text] = []
     before.closes_with(result, limit, retire) and @ledger.follows(result)
   }
 
+  // Only the retired groups lose their shares.
   claim if succeeds {
     identical(
       @ledger.shares.entry_list(),

@@ -2,6 +2,24 @@
 // list with one gets.
 part of exposure
 
+// Whether no marked item is above a better one, or above one that's before it in plain order.
+spec fn marked_items_pass_nothing(placements: [Placement]) -> Bool {
+  every j, lower in placements {
+    every upper in placements[..j] {
+      if upper.item.no_boost {
+        upper.item.score >= lower.item.score and upper.plain_position < lower.plain_position
+      }
+    }
+  }
+}
+
+// Whether each marked item has no boost, and is no higher than its plain position.
+spec fn marked_items_never_rise(placements: [Placement]) -> Bool {
+  every at, placement in placements {
+    if placement.item.no_boost { placement.boost == 0 and at >= placement.plain_position }
+  }
+}
+
 // Whether an item of the same group that's at least as good is marked. It may be the item itself.
 spec fn is_under_mark(item: Item, items: [Item]) -> Bool {
   any other in items {

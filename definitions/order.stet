@@ -4,6 +4,32 @@
 // of indexes. They're kept apart, so that one slip can't change both.
 part of exposure
 
+// Whether an item is only above a better one if that's in another group and within the margin, and
+// it's for the sake of a group that's behind.
+spec fn Controller.passes_better_only_with_reason(self, placements: [Placement]) -> Bool {
+  every j, lower in placements {
+    every i, upper in placements[..j] {
+      if upper.item.score < lower.item.score {
+        upper.item.group != lower.item.group
+          and lower.item.score - upper.item.score <= @margin
+          and @has_reason_to_pass(i, placements.size, upper.item, lower.item)
+      }
+    }
+  }
+}
+
+// The same goes for equal scores, which otherwise stay in the order supplied.
+spec fn Controller.leaves_plain_order_only_with_reason(self, placements: [Placement]) -> Bool {
+  every j, lower in placements {
+    every i, upper in placements[..j] {
+      if upper.plain_position > lower.plain_position {
+        upper.item.group != lower.item.group
+          and @has_reason_to_pass(i, placements.size, upper.item, lower.item)
+      }
+    }
+  }
+}
+
 // Whether `upper`, at position `at` in a list of `size` items, is in a group that's behind, or else
 // `lower` is and the list has a better position further down.
 spec fn Controller.has_reason_to_pass(self, at: Int, size: Int, upper: Item, lower: Item) -> Bool {
@@ -91,7 +117,3 @@ spec fn Controller.still_owed(self, item: Item, above: [Placement]) -> Int {
 }
 
 spec fn items_of(placements: [Placement]) -> [Item] { placements.map(placement => placement.item) }
-
-spec fn scores_of(placements: [Placement]) -> [Score] {
-  placements.map(placement => placement.item.score)
-}

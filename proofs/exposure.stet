@@ -52,6 +52,41 @@ spec fn in_order(order: [Size], by_score: [Item]) -> [Item] {
   order.map(index => by_score[index])
 }
 
+// If each index only passes those that it may, so does each placement.
+proof fn passing_carries_over(
+  controller: Controller,
+  placements: [Placement],
+  order: [Size],
+  contenders: [Contender],
+  shortfalls: [Balance],
+) {
+  spec slots = controller.attention.first_items(placements.size)
+
+  require describes(controller, placements, order, contenders, shortfalls)
+  require ordering.is_best_first(contenders), has_true_boosts(placements)
+  require every j in 0..order.size {
+    every i in 0..j {
+      may_wait = ordering.improves_after(i, slots, controller.counts)
+      ordering.may_precede(order[i], order[j], may_wait, contenders, shortfalls, controller.margin)
+    }
+  }
+
+  require every at, index in order {
+    if contenders[index].no_boost { index <= at }
+  }
+
+  claim controller.passes_better_only_with_reason(placements)
+  claim controller.leaves_plain_order_only_with_reason(placements)
+  claim marked_items_pass_nothing(placements)
+  claim marked_items_never_rise(placements)
+
+  prove every at, placement in placements {
+    if placement.item.no_boost {
+      adjustments.is_best_from(at, placement.item.score.units, scores_of(placements))
+    }
+  }
+}
+
 // If the indexes are in the order that the list should get, so are the placements.
 proof fn order_carries_over(
   controller: Controller,

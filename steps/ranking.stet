@@ -38,11 +38,7 @@ fn place(by_score: [Item], order: [Size]) -> List<Placement> {
   claim result.size == order.size
   claim every at, placement in result { identical(placement.item, by_score[order[at]]) }
   claim identical(result.map(placement => placement.plain_position), order)
-  claim every at, placement in result {
-    boosted = placement.item.score.units + placement.boost.units
-    adjustments.is_best_from(at, boosted, scores_of(result))
-  }
-
+  claim has_true_boosts(result)
   claim is_permutation(result.map(placement => placement.item), by_score) by {
     permutation_map(order, range_list(0, by_score.size), index => by_score[index])
     prove identical(range_list(0, by_score.size).map(index => by_score[index]), by_score)

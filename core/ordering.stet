@@ -1,9 +1,9 @@
-// Reorders one list in favor of the groups that are behind.
+// Reorders one list in favor of the groups that are behind, as README.md's "The order" says.
 //
 // The positions are filled from the top. Each goes to the group that's owed the most, among those
 // with an item within the margin of the best item that's left. What a group is given comes off what
 // it's owed, so its boost ends as soon as this list would pay it back. Where later positions are
-// better, the neediest items are kept for those, and this one goes to the next in line. A better
+// better, the neediest items wait for those, and this one goes to the next in line. A better
 // position earns more when it's seen, and is worth more given how often that is.
 //
 // An item that's marked `no_boost` is out of reach until it's the first that's left. Others pass it
@@ -21,7 +21,7 @@ pub data Contender { group: Size, score: Score, no_boost: Bool }
 
 // Returns the indexes of `by_score`, which has the best first, in the order to show them. `counts`
 // has an entry for each position in `attention`.
-pub fn balance(
+pub fn fill_positions(
   by_score: [Contender],
   shortfalls: [Balance],
   attention: [Attention],
@@ -63,7 +63,7 @@ pub fn balance(
 
   slots = attention.first_items(order.size)
   for position, earns in slots {
-    // The items from `position` on are still waiting for a place, and stay in score order.
+    // The items from `position` on aren't placed yet, and stay in score order.
     invariant every j in position..order.size {
       every i in position..j { order[i] < order[j] }
     }
@@ -88,7 +88,7 @@ pub fn balance(
         == max(shortfalls[group].units - given_to(group, order[..position], by_score, slots), 0)
     }
 
-    // The positions above are settled, however the waiting items are moved.
+    // The positions above are settled, however the unplaced items are moved.
     invariant every at in 0..position {
       is_rightly_filled(at, order, by_score, shortfalls, slots, counts, margin)
     }
@@ -96,14 +96,14 @@ pub fn balance(
     spec before = order
     spec amounts = owed_after(order[..position], by_score, shortfalls, slots)
 
-    waiting = order[position..]
-    in_reach = waiting[..count_in_reach(waiting, by_score, margin)]
-    chosen = choose(in_reach, by_score, barriers, owed, slots[position..], counts[position..])
+    unplaced = order[position..]
+    in_margin = unplaced[..count_in_margin(unplaced, by_score, margin)]
+    chosen = choose(in_margin, by_score, barriers, owed, slots[position..], counts[position..])
 
-    proof choice_in_reach(
+    proof pick_is_choice(
       chosen,
-      waiting,
-      in_reach.size,
+      unplaced,
+      in_margin.size,
       by_score,
       shortfalls,
       barriers,
@@ -116,8 +116,8 @@ pub fn balance(
 
     prove every at in 0..chosen {
       may_precede(
-        waiting[chosen],
-        waiting[at],
+        unplaced[chosen],
+        unplaced[at],
         improves_after(position, slots, counts),
         by_score,
         shortfalls,
@@ -125,7 +125,7 @@ pub fn balance(
       )
     }
 
-    group = by_score[waiting[chosen]].group
+    group = by_score[unplaced[chosen]].group
     owed[group] = max(owed[group] - earns, 0)
     order[position..position + chosen + 1].rotate_right(1)
 
@@ -193,80 +193,80 @@ fn find_barriers(by_score: [Contender], shortfalls: [Balance]) -> List<Size> {
   barriers
 }
 
-// Returns how many of the waiting items are within the margin of the first.
-fn count_in_reach(waiting: [Size], by_score: [Contender], margin: Margin) -> Size {
-  proved require waiting.size > 0 and every index in waiting { index < by_score.size }
-  proved require every j in 0..waiting.size {
-    every i in 0..j { by_score[waiting[i]].score >= by_score[waiting[j]].score }
+// Returns how many of the unplaced items are within the margin of the first.
+fn count_in_margin(unplaced: [Size], by_score: [Contender], margin: Margin) -> Size {
+  proved require unplaced.size > 0 and every index in unplaced { index < by_score.size }
+  proved require every j in 0..unplaced.size {
+    every i in 0..j { by_score[unplaced[i]].score >= by_score[unplaced[j]].score }
   }
 
-  claim 1 <= result <= waiting.size
-  claim every at, index in waiting {
-    (at < result) == (by_score[waiting[0]].score - by_score[index].score <= margin)
+  claim 1 <= result <= unplaced.size
+  claim every at, index in unplaced {
+    (at < result) == (by_score[unplaced[0]].score - by_score[index].score <= margin)
   }
 
-  best = by_score[waiting[0]].score
-  waiting.partition_point(index => is_within(margin, best, by_score[index].score))
+  best = by_score[unplaced[0]].score
+  unplaced.partition_point(index => is_within(margin, best, by_score[index].score))
 }
 
-// Returns which of the items in reach gets the first of `slots`, given what each group is owed. The
-// earliest wins a tie, which is what keeps each group in score order.
+// Returns which of the items within the margin gets the first of `slots`, given what each group is
+// owed. The earliest wins a tie, which is what keeps each group in score order.
 fn choose(
-  in_reach: [Size],
+  in_margin: [Size],
   by_score: [Contender],
   barriers: [Size],
   owed: [Balance],
   slots: [Attention],
   counts: [Counts],
 ) -> Size {
-  proved require can_choose(in_reach, by_score, owed, slots, counts)
-  proved require barriers.size == by_score.size and barriers[in_reach[0]] <= in_reach[0]
-  proved require every index in in_reach {
+  proved require can_choose(in_margin, by_score, owed, slots, counts)
+  proved require barriers.size == by_score.size and barriers[in_margin[0]] <= in_margin[0]
+  proved require every index in in_margin {
     if by_score[index].no_boost { barriers[index] >= index }
   }
 
-  proved require every index in in_reach { index >= in_reach[0] }
+  proved require every index in in_margin { index >= in_margin[0] }
 
-  claim is_pick(result, in_reach, by_score, barriers, owed, slots, counts)
+  claim is_pick(result, in_margin, by_score, barriers, owed, slots, counts)
 
-  spec won = owed[by_score[in_reach[result]].group]
-  claim every index in in_reach[..result] {
-    barriers[index] > in_reach[0] or owed[by_score[index].group] != won
+  spec won = owed[by_score[in_margin[result]].group]
+  claim every index in in_margin[..result] {
+    barriers[index] > in_margin[0] or owed[by_score[index].group] != won
   }
 
   claim if not improves_after(0, slots, counts) {
     (result == 0 or won > 0)
       and if slots[0] > 0 {
-        every index in in_reach {
-          barriers[index] > in_reach[0] or owed[by_score[index].group] <= won
+        every index in in_margin {
+          barriers[index] > in_margin[0] or owed[by_score[index].group] <= won
         }
       }
   }
 
-  cutoff = find_cutoff(in_reach, by_score, owed, slots, counts)
+  cutoff = find_cutoff(in_margin, by_score, owed, slots, counts)
 
   var chosen: Size = 0, best: Balance = -1
-  for at, index in in_reach {
+  for at, index in in_margin {
     invariant if best < 0 {
       chosen == 0 and best == -1
     } else {
       chosen < at
         and slots[0] > 0
         and best < cutoff
-        and best == owed[by_score[in_reach[chosen]].group]
-        and barriers[in_reach[chosen]] <= in_reach[0]
+        and best == owed[by_score[in_margin[chosen]].group]
+        and barriers[in_margin[chosen]] <= in_margin[0]
     }
 
-    invariant every done, other in in_reach[..at] {
+    invariant every done, other in in_margin[..at] {
       bid = owed[by_score[other].group]
-      barriers[other] > in_reach[0]
+      barriers[other] > in_margin[0]
         or bid > cutoff
         or bid < best
         or (bid == best and chosen <= done)
     }
 
     amount = owed[by_score[index].group]
-    if amount <= best or amount > cutoff or barriers[index] > in_reach[0] { continue }
+    if amount <= best or amount > cutoff or barriers[index] > in_margin[0] { continue }
     if slots[0] == 0 or amount == cutoff { return at }
     chosen = at
     best = amount
@@ -277,45 +277,45 @@ fn choose(
 
 // Returns the most that an item's group can be owed without its being kept for a better position.
 fn find_cutoff(
-  in_reach: [Size],
+  in_margin: [Size],
   by_score: [Contender],
   owed: [Balance],
   slots: [Attention],
   counts: [Counts],
 ) -> Balance {
-  proved require can_choose(in_reach, by_score, owed, slots, counts)
+  proved require can_choose(in_margin, by_score, owed, slots, counts)
 
-  spec rivals = owed_to_rivals(in_reach, by_score, owed)
-  claim every index in in_reach {
+  spec rivals = owed_to_rivals(in_margin, by_score, owed)
+  claim every index in in_margin {
     own = owed[by_score[index].group]
-    if is_rival(index, in_reach[0], by_score) {
+    if is_rival(index, in_margin[0], by_score) {
       priority(own.units, rivals, slots, counts)
         == if own > result { -1 } else if slots[0] > 0 { own.units } else { 0 }
     }
   }
 
-  claim every index in in_reach {
-    if is_rival(index, in_reach[0], by_score) and not improves_after(0, slots, counts) {
+  claim every index in in_margin {
+    if is_rival(index, in_margin[0], by_score) and not improves_after(0, slots, counts) {
       owed[by_score[index].group] <= result
     }
   }
 
   // Attention seldom rises, and this pass is quicker than comparing worths.
-  if slots.first_items(in_reach.size).count(earns => earns > slots[0]) == 0 {
+  if slots.first_items(in_margin.size).count(earns => earns > slots[0]) == 0 {
     return Balance.units(Int.max_value())
   }
 
   var amounts = List<Balance>()
-  amounts.reserve(in_reach.size)
-  for at, index in in_reach {
+  amounts.reserve(in_margin.size)
+  for at, index in in_margin {
     invariant identical(
       amounts,
-      in_reach[..at]
-        .filter(other => is_rival(other, in_reach[0], by_score))
+      in_margin[..at]
+        .filter(other => is_rival(other, in_margin[0], by_score))
         .map(other => owed[by_score[other].group]),
     )
 
-    if index == in_reach[0] or not by_score[index].no_boost {
+    if index == in_margin[0] or not by_score[index].no_boost {
       amounts.push(owed[by_score[index].group])
     }
   }
@@ -487,10 +487,10 @@ pub spec fn is_rightly_filled(
   is_choice(order[at], order[at..], by_score, shortfalls, owed, slots[at..], counts[at..], margin)
 }
 
-// Whether `chosen` is the waiting item that should get the first of `slots`.
+// Whether `chosen` is the unplaced item that should get the first of `slots`.
 pub spec fn is_choice(
   chosen: Int,
-  waiting: [Size],
+  unplaced: [Size],
   by_score: [Contender],
   shortfalls: [Balance],
   owed: [Int],
@@ -499,13 +499,13 @@ pub spec fn is_choice(
   margin: Margin,
 ) -> Bool {
   opaque
-  every first in waiting {
-    if every other in waiting { first <= other } {
-      amounts = owed_in_reach(first, waiting, by_score, owed, margin)
-      waiting.has(chosen)
+  every first in unplaced {
+    if every other in unplaced { first <= other } {
+      amounts = owed_in_reach(first, unplaced, by_score, owed, margin)
+      unplaced.has(chosen)
         and by_score[first].score - by_score[chosen].score <= margin
         and not is_held(chosen, first, by_score, shortfalls)
-        and every other in waiting {
+        and every other in unplaced {
           if by_score[first].score - by_score[other].score <= margin
               and not is_held(other, first, by_score, shortfalls) {
             best = priority(owed[by_score[chosen].group], amounts, slots, counts)
@@ -517,15 +517,15 @@ pub spec fn is_choice(
   }
 }
 
-// What's owed to the group of each rival that's waiting within the margin of `first`.
+// What's owed to the group of each unplaced item that's in reach of `first`.
 pub spec fn owed_in_reach(
   first: Int,
-  waiting: [Size],
+  unplaced: [Size],
   by_score: [Contender],
   owed: [Int],
   margin: Margin,
 ) -> [Int] {
-  waiting
+  unplaced
     .filter(other => by_score[first].score - by_score[other].score <= margin)
     .filter(other => is_rival(other, first, by_score))
     .map(other => owed[by_score[other].group])
@@ -562,22 +562,22 @@ pub spec fn given_to(group: Int, above: [Size], by_score: [Contender], slots: [A
 
 // Whether there's a slot to fill and an item for it, and every item's group has an amount owed.
 spec fn can_choose(
-  in_reach: [Size],
+  in_margin: [Size],
   by_score: [Contender],
   owed: [Balance],
   slots: [Attention],
   counts: [Counts],
 ) -> Bool {
-  in_reach.size > 0
+  in_margin.size > 0
     and 0 < slots.size <= counts.size
-    and (every index in in_reach { index < by_score.size })
+    and (every index in in_margin { index < by_score.size })
     and (every contender in by_score { contender.group < owed.size })
     and every amount in owed { amount >= 0 }
 }
 
-spec fn owed_to_rivals(in_reach: [Size], by_score: [Contender], owed: [Balance]) -> [Int] {
-  in_reach
-    .filter(other => is_rival(other, in_reach[0], by_score))
+spec fn owed_to_rivals(in_margin: [Size], by_score: [Contender], owed: [Balance]) -> [Int] {
+  in_margin
+    .filter(other => is_rival(other, in_margin[0], by_score))
     .map(other => owed[by_score[other].group].units)
 }
 
@@ -585,19 +585,19 @@ spec fn owed_to_rivals(in_reach: [Size], by_score: [Contender], owed: [Balance])
 // held back.
 spec fn is_pick(
   chosen: Int,
-  in_reach: [Size],
+  in_margin: [Size],
   by_score: [Contender],
   barriers: [Size],
   owed: [Balance],
   slots: [Attention],
   counts: [Counts],
 ) -> Bool {
-  amounts = owed_to_rivals(in_reach, by_score, owed)
-  0 <= chosen < in_reach.size
-    and barriers[in_reach[chosen]] <= in_reach[0]
-    and every at, index in in_reach {
+  amounts = owed_to_rivals(in_margin, by_score, owed)
+  0 <= chosen < in_margin.size
+    and barriers[in_margin[chosen]] <= in_margin[0]
+    and every at, index in in_margin {
       rival = priority(owed[by_score[index].group].units, amounts, slots, counts)
-      best = priority(owed[by_score[in_reach[chosen]].group].units, amounts, slots, counts)
-      barriers[index] > in_reach[0] or rival < best or (rival == best and chosen <= at)
+      best = priority(owed[by_score[in_margin[chosen]].group].units, amounts, slots, counts)
+      barriers[index] > in_margin[0] or rival < best or (rival == best and chosen <= at)
     }
 }

@@ -1,8 +1,8 @@
 // Keeps a mark from turning a list's order against the groups that are behind.
 //
-// `ordering.balance` fills each position without looking ahead. Where attention rises, a mark can
-// then keep an item from the position that it waited for, or get it lifted out of a better one. So
-// the finished order is compared with two simpler ones, by what each gives those groups.
+// `ordering.fill_positions` fills each position without looking ahead. Where attention rises, a
+// mark can then keep an item from the position that it waited for, or get it lifted out of a better
+// one. So the finished order is compared with two simpler ones, by what each gives those groups.
 part proofs/serving
 
 import ./adjustments
@@ -45,7 +45,7 @@ pub fn choose_order(
   claim if adjustments.never_rises(filled) { lifts_only_behind(result, by_score, shortfalls) }
   claim is_right_order(result, by_score, shortfalls, filled, counts, margin)
 
-  var order = ordering.balance(by_score, shortfalls, attention, counts, margin)
+  var order = ordering.fill_positions(by_score, shortfalls, attention, counts, margin)
   spec usual = order
 
   // Unless attention rises, no item waits, and plain order can't serve better.
@@ -62,7 +62,7 @@ pub fn choose_order(
 
   // No item waits for a position that's never seen.
   unseen = counts.map(_ => showings.never_seen)
-  no_wait = ordering.balance(by_score, shortfalls, attention, unseen, margin)
+  no_wait = ordering.fill_positions(by_score, shortfalls, attention, unseen, margin)
   spec last_tried = no_wait
   if serves_better(no_wait, order, by_score, shortfalls, slots, worths) { order = no_wait }
 

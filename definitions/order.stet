@@ -73,16 +73,16 @@ spec fn Controller.is_rightly_filled(
   placements: [Placement],
   all_counts: [Counts],
 ) -> Bool {
-  waiting = placements[at..]
+  unplaced = placements[at..]
   slots = @attention.first_items(placements.size)[min(at, @attention.size)..]
   counts = all_counts[min(at, all_counts.size)..]
-  every first in waiting {
-    if every other in waiting { first.plain_position <= other.plain_position } {
+  every first in unplaced {
+    if every other in unplaced { first.plain_position <= other.plain_position } {
       chosen = placements[at]
-      amounts = @owed_in_reach(first, placements[..at], waiting)
+      amounts = @owed_in_reach(first, placements[..at], unplaced)
       @is_in_reach(chosen, first)
         and not @is_held(chosen, first, placements)
-        and every other in waiting {
+        and every other in unplaced {
           if @is_in_reach(other, first) and not @is_held(other, first, placements) {
             best =
               ordering.priority(@still_owed(chosen.item, placements[..at]), amounts, slots, counts)
@@ -95,14 +95,14 @@ spec fn Controller.is_rightly_filled(
   }
 }
 
-// What's still owed to the group of each item that's waiting in reach of `first`.
+// What's still owed to the group of each unplaced item that's in reach of `first`.
 spec fn Controller.owed_in_reach(
   self,
   first: Placement,
   above: [Placement],
-  waiting: [Placement],
+  unplaced: [Placement],
 ) -> [Int] {
-  waiting.filter(other => @is_in_reach(other, first)).map(other => @still_owed(other.item, above))
+  unplaced.filter(other => @is_in_reach(other, first)).map(other => @still_owed(other.item, above))
 }
 
 spec fn Controller.is_in_reach(self, placement: Placement, first: Placement) -> Bool {

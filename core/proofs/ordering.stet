@@ -1,7 +1,7 @@
 // Lemmas for the claims about who gets each position.
 part of ordering
 
-// Who gets a position doesn't depend on the order of the items that are waiting for it.
+// Who gets a position doesn't depend on the order of the unplaced items.
 proof fn choice_ignores_order(
   chosen: Int,
   before: [Size],
@@ -39,7 +39,7 @@ proof fn choice_ignores_order(
   }
 }
 
-// Moving a waiting item up leaves the positions above it rightly filled.
+// Moving an unplaced item up leaves the positions above it rightly filled.
 proof fn earlier_choices_stand(
   position: Int,
   before: [Size],
@@ -79,11 +79,11 @@ proof fn earlier_choices_stand(
   }
 }
 
-// The waiting items are in score order, so those in reach are the first `reach` of them.
-proof fn choice_in_reach(
+// The unplaced items are in score order, so those within the margin are the first `near` of them.
+proof fn pick_is_choice(
   chosen: Int,
-  waiting: [Size],
-  reach: Int,
+  unplaced: [Size],
+  near: Int,
   by_score: [Contender],
   shortfalls: [Balance],
   barriers: [Size],
@@ -93,46 +93,46 @@ proof fn choice_in_reach(
   counts: [Counts],
   margin: Margin,
 ) {
-  require 0 <= chosen < reach <= waiting.size,
+  require 0 <= chosen < near <= unplaced.size,
     0 < slots.size <= counts.size,
     amounts.size == owed.size,
     shortfalls.size == owed.size
-  require every index in waiting { index < by_score.size }
+  require every index in unplaced { index < by_score.size }
   require every contender in by_score { contender.group < owed.size }
   require every group, amount in owed { amounts[group] == amount.units }
-  require every j in 0..waiting.size {
-    every i in 0..j { waiting[i] < waiting[j] }
+  require every j in 0..unplaced.size {
+    every i in 0..j { unplaced[i] < unplaced[j] }
   }
 
-  require every at, index in waiting {
-    (at < reach) == (by_score[waiting[0]].score - by_score[index].score <= margin)
+  require every at, index in unplaced {
+    (at < near) == (by_score[unplaced[0]].score - by_score[index].score <= margin)
   }
 
   require are_barriers(barriers, by_score, shortfalls)
-  require is_pick(chosen, waiting[..reach], by_score, barriers, owed, slots, counts)
+  require is_pick(chosen, unplaced[..near], by_score, barriers, owed, slots, counts)
 
-  claim is_choice(waiting[chosen], waiting, by_score, shortfalls, amounts, slots, counts, margin)
+  claim is_choice(unplaced[chosen], unplaced, by_score, shortfalls, amounts, slots, counts, margin)
 
   filter_all(
-    waiting[..reach],
-    other => by_score[waiting[0]].score - by_score[other].score <= margin,
+    unplaced[..near],
+    other => by_score[unplaced[0]].score - by_score[other].score <= margin,
   )
   filter_none(
-    waiting[reach..],
-    other => by_score[waiting[0]].score - by_score[other].score <= margin,
+    unplaced[near..],
+    other => by_score[unplaced[0]].score - by_score[other].score <= margin,
   )
   filter_join(
-    waiting[..reach],
-    waiting[reach..],
-    other => by_score[waiting[0]].score - by_score[other].score <= margin,
+    unplaced[..near],
+    unplaced[near..],
+    other => by_score[unplaced[0]].score - by_score[other].score <= margin,
   )
-  prove identical(waiting[..reach] + waiting[reach..], waiting)
+  prove identical(unplaced[..near] + unplaced[near..], unplaced)
   prove identical(
-    owed_in_reach(waiting[0], waiting, by_score, amounts, margin),
-    owed_to_rivals(waiting[..reach], by_score, owed),
+    owed_in_reach(unplaced[0], unplaced, by_score, amounts, margin),
+    owed_to_rivals(unplaced[..near], by_score, owed),
   )
 
-  prove every index in waiting {
-    is_held(index, waiting[0], by_score, shortfalls) == (barriers[index] > waiting[0])
+  prove every index in unplaced {
+    is_held(index, unplaced[0], by_score, shortfalls) == (barriers[index] > unplaced[0])
   }
 }

@@ -7,7 +7,8 @@
 // position earns more when it's seen, and is worth more given how often that is.
 //
 // An item that's marked `no_boost` is out of reach until it's the first that's left. Others pass it
-// only as they could pass any item: from another group, and if one of the two groups is behind.
+// only as they could pass any item: from another group, and if one of the two groups is behind. Any
+// other item below it is held back, which leaves it in reach but stops it from being chosen.
 part proofs/ordering
 
 import ./ledger { Attention, Balance }
@@ -18,6 +19,15 @@ pub type Margin = Score where it >= 0
 
 // An item, as far as ordering cares. `group` is an index into the shortfalls.
 pub data Contender { group: Size, score: Score, no_boost: Bool }
+
+// The priority of an item that waits, which is below that of any other.
+const waits = -1
+
+// The best amount owed before any item has been chosen. Every real amount beats it.
+const nobody_yet: Balance = -1
+
+// The cutoff when no item waits, since no group can be owed more.
+const nothing_waits = Balance.units(Int.max_value())
 
 // Returns the indexes of `by_score`, which has the best first, in the order to show them. `counts`
 // has an entry for each position in `attention`.
@@ -153,9 +163,8 @@ pub fn fill_positions(
   order
 }
 
-// Returns, for each item, the index of the last marked item that it can't pass, or 0 if there's
-// none. A marked item is its own barrier. An item is held back while any item before its barrier is
-// left.
+// Returns each item's barrier: the index of the last marked item before it that it can't pass, or 0
+// if there's none. The item at 0 is never out of reach, so it holds nothing back.
 fn find_barriers(by_score: [Contender], shortfalls: [Balance]) -> List<Size> {
   proved require every contender in by_score { contender.group < shortfalls.size }
 
@@ -182,11 +191,11 @@ fn find_barriers(by_score: [Contender], shortfalls: [Balance]) -> List<Size> {
     }
 
     if shortfalls[contender.group] > 0 {
-      if contender.no_boost { own_mark[contender.group] = index }
       barriers[index] = own_mark[contender.group]
+      if contender.no_boost { own_mark[contender.group] = index }
     } else {
-      if contender.no_boost { shared_mark = index }
       barriers[index] = shared_mark
+      if contender.no_boost { shared_mark = index }
     }
   }
 
@@ -219,54 +228,56 @@ fn choose(
   slots: [Attention],
   counts: [Counts],
 ) -> Size {
-  proved require can_choose(in_margin, by_score, owed, slots, counts)
-  proved require barriers.size == by_score.size and barriers[in_margin[0]] <= in_margin[0]
-  proved require every index in in_margin {
-    if by_score[index].no_boost { barriers[index] >= index }
-  }
-
+  proved require has_slot_and_item(in_margin, by_score, owed, slots, counts)
+  proved require barriers.size == by_score.size
+  proved require not is_held_back(in_margin[0], in_margin[0], barriers)
   proved require every index in in_margin { index >= in_margin[0] }
 
   claim is_pick(result, in_margin, by_score, barriers, owed, slots, counts)
 
   spec won = owed[by_score[in_margin[result]].group]
   claim every index in in_margin[..result] {
-    barriers[index] > in_margin[0] or owed[by_score[index].group] != won
+    if can_be_chosen(index, in_margin[0], by_score, barriers) { owed[by_score[index].group] != won }
   }
 
   claim if not improves_after(0, slots, counts) {
     (result == 0 or won > 0)
       and if slots[0] > 0 {
         every index in in_margin {
-          barriers[index] > in_margin[0] or owed[by_score[index].group] <= won
+          if can_be_chosen(index, in_margin[0], by_score, barriers) {
+            owed[by_score[index].group] <= won
+          }
         }
       }
   }
 
+  first = in_margin[0]
   cutoff = find_cutoff(in_margin, by_score, owed, slots, counts)
 
-  var chosen: Size = 0, best: Balance = -1
+  // If every item either waits or is held back, the first gets the position.
+  var chosen: Size = 0, best = nobody_yet
   for at, index in in_margin {
     invariant if best < 0 {
-      chosen == 0 and best == -1
+      chosen == 0 and best == nobody_yet
     } else {
       chosen < at
         and slots[0] > 0
         and best < cutoff
         and best == owed[by_score[in_margin[chosen]].group]
-        and barriers[in_margin[chosen]] <= in_margin[0]
+        and can_be_chosen(in_margin[chosen], first, by_score, barriers)
     }
 
     invariant every done, other in in_margin[..at] {
       bid = owed[by_score[other].group]
-      barriers[other] > in_margin[0]
+      not can_be_chosen(other, first, by_score, barriers)
         or bid > cutoff
         or bid < best
         or (bid == best and chosen <= done)
     }
 
     amount = owed[by_score[index].group]
-    if amount <= best or amount > cutoff or barriers[index] > in_margin[0] { continue }
+    if amount <= best or amount > cutoff { continue }
+    if not can_be_chosen(index, first, by_score, barriers) { continue }
     if slots[0] == 0 or amount == cutoff { return at }
     chosen = at
     best = amount
@@ -275,7 +286,28 @@ fn choose(
   chosen
 }
 
-// Returns the most that an item's group can be owed without its being kept for a better position.
+// These three are about an item that's within the margin of `first`, the first that's left.
+fn can_be_chosen(index: Size, first: Size, by_score: [Contender], barriers: [Size]) -> Bool {
+  proved require index < by_score.size and index < barriers.size
+
+  not is_held_back(index, first, barriers) and not is_out_of_reach(index, first, by_score)
+}
+
+// A marked item is out of reach until it's the first that's left.
+fn is_out_of_reach(index: Size, first: Size, by_score: [Contender]) -> Bool {
+  proved require index < by_score.size
+
+  by_score[index].no_boost and index != first
+}
+
+// An item is held back for as long as its barrier is out of reach.
+fn is_held_back(index: Size, first: Size, barriers: [Size]) -> Bool {
+  proved require index < barriers.size
+
+  barriers[index] > first
+}
+
+// Returns the most that a group can be owed without its items waiting for a better position.
 fn find_cutoff(
   in_margin: [Size],
   by_score: [Contender],
@@ -283,26 +315,26 @@ fn find_cutoff(
   slots: [Attention],
   counts: [Counts],
 ) -> Balance {
-  proved require can_choose(in_margin, by_score, owed, slots, counts)
+  proved require has_slot_and_item(in_margin, by_score, owed, slots, counts)
 
-  spec rivals = owed_to_rivals(in_margin, by_score, owed)
+  spec in_reach = amounts_in_reach(in_margin, by_score, owed)
   claim every index in in_margin {
     own = owed[by_score[index].group]
-    if is_rival(index, in_margin[0], by_score) {
-      priority(own.units, rivals, slots, counts)
-        == if own > result { -1 } else if slots[0] > 0 { own.units } else { 0 }
+    if not is_out_of_reach(index, in_margin[0], by_score) {
+      priority(own.units, in_reach, slots, counts)
+        == if own > result { waits } else if slots[0] > 0 { own.units } else { 0 }
     }
   }
 
   claim every index in in_margin {
-    if is_rival(index, in_margin[0], by_score) and not improves_after(0, slots, counts) {
+    if not is_out_of_reach(index, in_margin[0], by_score) and not improves_after(0, slots, counts) {
       owed[by_score[index].group] <= result
     }
   }
 
   // Attention seldom rises, and this pass is quicker than comparing worths.
   if slots.first_items(in_margin.size).count(earns => earns > slots[0]) == 0 {
-    return Balance.units(Int.max_value())
+    return nothing_waits
   }
 
   var amounts = List<Balance>()
@@ -311,16 +343,16 @@ fn find_cutoff(
     invariant identical(
       amounts,
       in_margin[..at]
-        .filter(other => is_rival(other, in_margin[0], by_score))
+        .filter(other => not is_out_of_reach(other, in_margin[0], by_score))
         .map(other => owed[by_score[other].group]),
     )
 
-    if index == in_margin[0] or not by_score[index].no_boost {
+    if not is_out_of_reach(index, in_margin[0], by_score) {
       amounts.push(owed[by_score[index].group])
     }
   }
 
-  prove identical(amounts.map(amount => amount.units), rivals)
+  prove identical(amounts.map(amount => amount.units), in_reach)
 
   // An item is only sure to stay in reach for as long as the others can be put ahead of it.
   nth_largest(amounts, count_better(min(amounts.size, slots.size), slots, counts))
@@ -388,29 +420,34 @@ pub spec fn may_precede(
         or (may_wait and shortfalls[by_score[lower].group] > 0)))
 }
 
-// Whether the item at `index` counts as one of those in reach, if it's within the margin of
-// `first`.
-pub spec fn is_rival(index: Int, first: Int, by_score: [Contender]) -> Bool {
-  index == first or not by_score[index].no_boost
+// Whether the item at `index` is within the margin of `first`, the first that's left, and is either
+// unmarked or that very item.
+pub spec fn is_in_reach(index: Int, first: Int, by_score: [Contender], margin: Margin) -> Bool {
+  by_score[first].score - by_score[index].score <= margin
+    and (index == first or not by_score[index].no_boost)
 }
 
-// Whether the item at `mark` is marked, and the one at `index` has no right to pass it. That's so
-// if they're the same item.
+// Whether the item at `mark` is marked, and the one at `index` has no right to pass it.
 pub spec fn bars(mark: Int, index: Int, by_score: [Contender], shortfalls: [Balance]) -> Bool {
   by_score[mark].no_boost
     and (by_score[mark].group == by_score[index].group
       or (shortfalls[by_score[mark].group] <= 0 and shortfalls[by_score[index].group] <= 0))
 }
 
-// Whether a mark holds the item at `index` back, while `first` is the first that's left.
-pub spec fn is_held(index: Int, first: Int, by_score: [Contender], shortfalls: [Balance]) -> Bool {
-  any mark in first + 1..index + 1 { bars(mark, index, by_score, shortfalls) }
+// Whether another item's mark holds the one at `index` back, while `first` is the first that's
+// left.
+pub spec fn is_held_by_mark(
+  index: Int,
+  first: Int,
+  by_score: [Contender],
+  shortfalls: [Balance],
+) -> Bool {
+  any mark in first + 1..index { bars(mark, index, by_score, shortfalls) }
 }
 
 spec fn is_barrier(barrier: Int, index: Int, by_score: [Contender], shortfalls: [Balance]) -> Bool {
-  0 <= barrier <= index
-    and (barrier == 0 or bars(barrier, index, by_score, shortfalls))
-    and not is_held(index, barrier, by_score, shortfalls)
+  (barrier == 0 or (0 < barrier < index and bars(barrier, index, by_score, shortfalls)))
+    and not is_held_by_mark(index, barrier, by_score, shortfalls)
 }
 
 spec fn are_barriers(barriers: [Size], by_score: [Contender], shortfalls: [Balance]) -> Bool {
@@ -445,7 +482,8 @@ pub spec fn is_neediest(
   margin: Margin,
 ) -> Bool {
   every index, rival in by_score {
-    if by_score[0].score - rival.score <= margin and not is_held(index, 0, by_score, shortfalls) {
+    if is_in_reach(index, 0, by_score, margin)
+        and not is_held_by_mark(index, 0, by_score, shortfalls) {
       shortfalls[rival.group] <= max(shortfalls[by_score[top].group], 0)
     }
   }
@@ -503,11 +541,11 @@ pub spec fn is_choice(
     if every other in unplaced { first <= other } {
       amounts = owed_in_reach(first, unplaced, by_score, owed, margin)
       unplaced.has(chosen)
-        and by_score[first].score - by_score[chosen].score <= margin
-        and not is_held(chosen, first, by_score, shortfalls)
+        and is_in_reach(chosen, first, by_score, margin)
+        and not is_held_by_mark(chosen, first, by_score, shortfalls)
         and every other in unplaced {
-          if by_score[first].score - by_score[other].score <= margin
-              and not is_held(other, first, by_score, shortfalls) {
+          if is_in_reach(other, first, by_score, margin)
+              and not is_held_by_mark(other, first, by_score, shortfalls) {
             best = priority(owed[by_score[chosen].group], amounts, slots, counts)
             rival = priority(owed[by_score[other].group], amounts, slots, counts)
             rival < best or (rival == best and chosen <= other)
@@ -526,18 +564,17 @@ pub spec fn owed_in_reach(
   margin: Margin,
 ) -> [Int] {
   unplaced
-    .filter(other => by_score[first].score - by_score[other].score <= margin)
-    .filter(other => is_rival(other, first, by_score))
+    .filter(other => is_in_reach(other, first, by_score, margin))
     .map(other => owed[by_score[other].group])
 }
 
 // How strong a claim an item has on the first of `slots`, if its group is owed `own`. `amounts` has
-// the same for every item in reach. An item that's kept for a better position comes last.
+// the same for every item in reach. An item that waits for a better position comes last.
 pub spec fn priority(own: Int, amounts: [Int], slots: [Attention], counts: [Counts]) -> Int {
   opaque
   earns = slots.first() else return 0
   better = better_than_first(min(amounts.size, slots.size), slots, counts)
-  if amounts.count(amount => amount >= own) <= better { return -1 }
+  if amounts.count(amount => amount >= own) <= better { return waits }
   if earns > 0 { own } else { 0 }
 }
 
@@ -561,7 +598,7 @@ pub spec fn given_to(group: Int, above: [Size], by_score: [Contender], slots: [A
 }
 
 // Whether there's a slot to fill and an item for it, and every item's group has an amount owed.
-spec fn can_choose(
+spec fn has_slot_and_item(
   in_margin: [Size],
   by_score: [Contender],
   owed: [Balance],
@@ -575,9 +612,10 @@ spec fn can_choose(
     and every amount in owed { amount >= 0 }
 }
 
-spec fn owed_to_rivals(in_margin: [Size], by_score: [Contender], owed: [Balance]) -> [Int] {
+// What's owed to the group of each item in reach.
+spec fn amounts_in_reach(in_margin: [Size], by_score: [Contender], owed: [Balance]) -> [Int] {
   in_margin
-    .filter(other => is_rival(other, in_margin[0], by_score))
+    .filter(other => not is_out_of_reach(other, in_margin[0], by_score))
     .map(other => owed[by_score[other].group].units)
 }
 
@@ -592,12 +630,14 @@ spec fn is_pick(
   slots: [Attention],
   counts: [Counts],
 ) -> Bool {
-  amounts = owed_to_rivals(in_margin, by_score, owed)
+  amounts = amounts_in_reach(in_margin, by_score, owed)
   0 <= chosen < in_margin.size
-    and barriers[in_margin[chosen]] <= in_margin[0]
+    and can_be_chosen(in_margin[chosen], in_margin[0], by_score, barriers)
     and every at, index in in_margin {
       rival = priority(owed[by_score[index].group].units, amounts, slots, counts)
       best = priority(owed[by_score[in_margin[chosen]].group].units, amounts, slots, counts)
-      barriers[index] > in_margin[0] or rival < best or (rival == best and chosen <= at)
+      not can_be_chosen(index, in_margin[0], by_score, barriers)
+        or rival < best
+        or (rival == best and chosen <= at)
     }
 }

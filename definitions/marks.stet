@@ -29,7 +29,7 @@ spec fn is_under_mark(item: Item, items: [Item]) -> Bool {
 
 // Whether the item would have to pass a marked one that's out of reach, when they're in the same
 // group or neither's group is behind.
-spec fn Controller.is_held(
+spec fn Controller.is_held_by_mark(
   self,
   placement: Placement,
   first: Placement,

@@ -81,9 +81,9 @@ spec fn Controller.is_rightly_filled(
       chosen = placements[at]
       amounts = @owed_in_reach(first, placements[..at], unplaced)
       @is_in_reach(chosen, first)
-        and not @is_held(chosen, first, placements)
+        and not @is_held_by_mark(chosen, first, placements)
         and every other in unplaced {
-          if @is_in_reach(other, first) and not @is_held(other, first, placements) {
+          if @is_in_reach(other, first) and not @is_held_by_mark(other, first, placements) {
             best =
               ordering.priority(@still_owed(chosen.item, placements[..at]), amounts, slots, counts)
             rival =

@@ -400,9 +400,8 @@ proof fn slot_carries_over(
   prove every f in at..placements.size {
     every j in at..placements.size {
       if order[f] <= order[j] {
-        ordering.is_held(order[j], order[f], contenders, shortfalls)
-          == (controller.is_held(placements[j], placements[f], placements)
-            or (order[j] != order[f] and placements[j].item.no_boost))
+        ordering.is_held_by_mark(order[j], order[f], contenders, shortfalls)
+          == controller.is_held_by_mark(placements[j], placements[f], placements)
       }
     }
   }
@@ -503,7 +502,8 @@ proof fn top_carries_over(
 
   // Only a mark in its own group keeps an item from the top, if that group is behind.
   prove every at, item in by_score {
-    if shortfalls[contenders[at].group] > 0 and ordering.is_held(at, 0, contenders, shortfalls) {
+    if shortfalls[contenders[at].group] > 0
+        and ordering.is_held_by_mark(at, 0, contenders, shortfalls) {
       is_under_mark(item, items)
     }
   }

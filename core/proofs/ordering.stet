@@ -26,16 +26,7 @@ proof fn choice_ignores_order(
         == priority(own, owed_in_reach(first, before, by_score, owed, margin), slots, counts)
     }
   } by {
-    permutation_filter(
-      after,
-      before,
-      other => by_score[first].score - by_score[other].score <= margin,
-    )
-    permutation_filter(
-      after.filter(other => by_score[first].score - by_score[other].score <= margin),
-      before.filter(other => by_score[first].score - by_score[other].score <= margin),
-      other => is_rival(other, first, by_score),
-    )
+    permutation_filter(after, before, other => is_in_reach(other, first, by_score, margin))
   }
 }
 
@@ -113,26 +104,24 @@ proof fn pick_is_choice(
 
   claim is_choice(unplaced[chosen], unplaced, by_score, shortfalls, amounts, slots, counts, margin)
 
-  filter_all(
-    unplaced[..near],
-    other => by_score[unplaced[0]].score - by_score[other].score <= margin,
-  )
-  filter_none(
-    unplaced[near..],
-    other => by_score[unplaced[0]].score - by_score[other].score <= margin,
-  )
+  first = unplaced[0]
+  filter_none(unplaced[near..], other => is_in_reach(other, first, by_score, margin))
   filter_join(
     unplaced[..near],
     unplaced[near..],
-    other => by_score[unplaced[0]].score - by_score[other].score <= margin,
+    other => is_in_reach(other, first, by_score, margin),
+  )
+  prove identical(
+    unplaced[..near].filter(other => is_in_reach(other, first, by_score, margin)),
+    unplaced[..near].filter(other => not is_out_of_reach(other, first, by_score)),
   )
   prove identical(unplaced[..near] + unplaced[near..], unplaced)
   prove identical(
-    owed_in_reach(unplaced[0], unplaced, by_score, amounts, margin),
-    owed_to_rivals(unplaced[..near], by_score, owed),
+    owed_in_reach(first, unplaced, by_score, amounts, margin),
+    amounts_in_reach(unplaced[..near], by_score, owed),
   )
 
   prove every index in unplaced {
-    is_held(index, unplaced[0], by_score, shortfalls) == (barriers[index] > unplaced[0])
+    is_held_by_mark(index, first, by_score, shortfalls) == is_held_back(index, first, barriers)
   }
 }

@@ -284,7 +284,7 @@ pub fn Controller.rank(self, items: [Item]) -> Ranking fails Problem {
   // order never serves a list with a mark better.
   spec plain = in_plain_order(items)
   claim if succeeds and @tries_other_orders(items) {
-    @is_best_served(items_of(result.placements), plain)
+    @is_kept_of_three_orders(items_of(result.placements), plain)
   }
 
   claim if succeeds and items.any(item => item.no_boost) {

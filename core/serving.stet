@@ -43,7 +43,7 @@ pub fn choose_order(
   }
 
   claim if adjustments.never_rises(filled) { lifts_only_behind(result, by_score, shortfalls) }
-  claim is_right_order(result, by_score, shortfalls, filled, counts, margin)
+  claim is_order_to_show(result, by_score, shortfalls, filled, counts, margin)
 
   var order = ordering.fill_positions(by_score, shortfalls, attention, counts, margin)
   spec usual = order
@@ -60,13 +60,14 @@ pub fn choose_order(
   prove identical(plain, plain_order(by_score.size))
   if serves_better(plain, order, by_score, shortfalls, slots, worths) { order = plain }
 
-  // No item waits for a position that's never seen.
-  unseen = counts.map(_ => showings.never_seen)
-  no_wait = ordering.fill_positions(by_score, shortfalls, attention, unseen, margin)
-  spec last_tried = no_wait
+  no_wait_counts = showings.counts_without_waiting(counts)
+  no_wait = ordering.fill_positions(by_score, shortfalls, attention, no_wait_counts, margin)
+
+  // The next line may move `no_wait` into `order`, so the proof needs its own name for the list.
+  spec no_wait_as_tried = no_wait
   if serves_better(no_wait, order, by_score, shortfalls, slots, worths) { order = no_wait }
 
-  prove is_best_of(order, usual, last_tried, by_score, shortfalls, slots, counts, margin)
+  prove wins_comparison(order, usual, no_wait_as_tried, by_score, shortfalls, slots, counts, margin)
   order
 }
 
@@ -141,8 +142,8 @@ fn gains(
   gained
 }
 
-// Whether `order` is the one that README.md says a list should get.
-pub spec fn is_right_order(
+// Whether `order` is the one that README.md says a list should get, whether or not it has a mark.
+pub spec fn is_order_to_show(
   order: [Size],
   by_score: [Contender],
   shortfalls: [Balance],
@@ -152,8 +153,9 @@ pub spec fn is_right_order(
 ) -> Bool {
   opaque
 
-  require is_order(order, by_score.size),
-    slots.size <= order.size <= 1 << 56,
+  require is_real_list(by_score),
+    is_order(order, by_score.size),
+    slots.size <= order.size,
     slots.size <= counts.size
   require every contender in by_score { contender.group < shortfalls.size }
 
@@ -165,15 +167,15 @@ pub spec fn is_right_order(
   } else {
     any usual: [Size] {
       any no_wait: [Size] {
-        is_best_of(order, usual, no_wait, by_score, shortfalls, slots, counts, margin)
+        wins_comparison(order, usual, no_wait, by_score, shortfalls, slots, counts, margin)
       }
     }
   }
 }
 
 // Whether `usual` and `no_wait` follow the rule with and without waiting, and `order` is the one to
-// keep of those and plain order.
-pub spec fn is_best_of(
+// keep of those and plain order. Without waiting, it's the same rule under made-up counts.
+pub spec fn wins_comparison(
   order: [Size],
   usual: [Size],
   no_wait: [Size],
@@ -185,12 +187,12 @@ pub spec fn is_best_of(
 ) -> Bool {
   opaque
 
-  require slots.size <= by_score.size <= 1 << 56, slots.size <= counts.size
+  require is_real_list(by_score), slots.size <= by_score.size, slots.size <= counts.size
   require every contender in by_score { contender.group < shortfalls.size }
 
   plain = plain_order(by_score.size)
   worths = worths_of(slots, counts)
-  unseen = counts.map(_ => showings.never_seen)
+  no_wait_counts = showings.counts_without_waiting(counts)
   in_hand = if is_better_service(plain, usual, by_score, shortfalls, slots, worths) {
     plain
   } else {
@@ -201,7 +203,7 @@ pub spec fn is_best_of(
   is_order(usual, by_score.size)
     and is_order(no_wait, by_score.size)
     and ordering.follows_rule(usual, by_score, shortfalls, slots, counts, margin)
-    and ordering.follows_rule(no_wait, by_score, shortfalls, slots, unseen, margin)
+    and ordering.follows_rule(no_wait, by_score, shortfalls, slots, no_wait_counts, margin)
     and identical(order, if takes_no_wait { no_wait } else { in_hand })
 }
 
@@ -219,6 +221,11 @@ pub spec fn lifts_only_behind(order: [Size], by_score: [Contender], shortfalls: 
   }
 }
 
+// Whether a program could hold this many items. A proof's lists may be of any length, but an order
+// needs each index to be a Size.
+pub spec fn is_real_list(by_score: [Contender]) -> Bool { by_score.size <= Size.max_items() }
+
+// Whether `order` has each index below `size` once.
 pub spec fn is_order(order: [Size], size: Int) -> Bool {
   is_permutation(order, range_list(0, size))
     and order.size == size

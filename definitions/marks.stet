@@ -50,13 +50,14 @@ spec fn Controller.tries_other_orders(self, items: [Item]) -> Bool {
 }
 
 // Whether `shown` is the order to keep, of the usual one, plain order and the one in which no item
-// waits, and that last one serves no better.
-spec fn Controller.is_best_served(self, shown: [Item], plain: [Item]) -> Bool {
+// waits, and that last one serves no better. That one follows the same rule as the usual one, under
+// made-up counts by which no position is worth waiting for.
+spec fn Controller.is_kept_of_three_orders(self, shown: [Item], plain: [Item]) -> Bool {
   opaque
   any usual: [Placement] {
     any no_wait: [Placement] {
-      @is_rightly_ordered(usual, plain, @counts)
-        and @is_rightly_ordered(no_wait, plain, @counts.map(_ => showings.never_seen))
+      @fills_every_position_by_rule(usual, plain, @counts)
+        and @fills_every_position_by_rule(no_wait, plain, showings.counts_without_waiting(@counts))
         and identical(shown, @better_of(@better_of(items_of(usual), plain), items_of(no_wait)))
         and not @serves_better(items_of(no_wait), shown)
     }

@@ -47,8 +47,9 @@ spec fn Controller.is_neediest(self, top: Item, items: [Item]) -> Bool {
   }
 }
 
-// Whether the placements have each item of `plain` once, and every position is rightly filled.
-spec fn Controller.is_rightly_ordered(
+// Whether the placements have each item of `plain` once, and every position is filled as "The
+// order" says, going by these counts.
+spec fn Controller.fills_every_position_by_rule(
   self,
   placements: [Placement],
   plain: [Item],

@@ -32,7 +32,7 @@ spec fn stands_for(
 ) -> Bool {
   accounts = controller.accounts()
   contenders.size == by_score.size
-    and by_score.size <= 1 << 56
+    and serving.is_real_list(contenders)
     and shortfalls.size == accounts.size
     and (every at, account in accounts.values() {
       shortfalls[at].units == account.exact_shortfall()
@@ -107,7 +107,7 @@ proof fn order_carries_over(
   require serving.is_order(order, items.size),
     identical(items_of(placements), in_order(order, by_score))
   require identical(placements.map(placement => placement.plain_position), order)
-  require serving.is_right_order(order, contenders, shortfalls, slots, counts, margin)
+  require serving.is_order_to_show(order, contenders, shortfalls, slots, counts, margin)
   require if adjustments.never_rises(slots) {
     serving.lifts_only_behind(order, contenders, shortfalls)
   }
@@ -121,7 +121,7 @@ proof fn order_carries_over(
   }
 
   claim if controller.tries_other_orders(items) {
-    controller.is_best_served(items_of(placements), by_score)
+    controller.is_kept_of_three_orders(items_of(placements), by_score)
   }
 
   claim if items.any(item => item.no_boost) {
@@ -133,10 +133,10 @@ proof fn order_carries_over(
   if controller.tries_other_orders(items) {
     prove every usual: [Size] {
       every no_wait: [Size] {
-        if serving.is_best_of(
+        if serving.wins_comparison(
           order, usual, no_wait, contenders, shortfalls, slots, counts, margin,
         ) {
-          controller.is_best_served(items_of(placements), by_score)
+          controller.is_kept_of_three_orders(items_of(placements), by_score)
             and not controller.serves_better(by_score, items_of(placements))
         }
       }
@@ -185,12 +185,13 @@ proof fn best_carries_over(
 
   require stands_for(controller, by_score, contenders, shortfalls),
     serving.is_order(order, by_score.size)
-  require serving.is_best_of(
+  require serving.wins_comparison(
     order, usual, no_wait, contenders, shortfalls, slots, counts, controller.margin,
   )
 
   spec shown = in_order(order, by_score)
-  claim controller.is_best_served(shown, by_score) and not controller.serves_better(by_score, shown)
+  claim controller.is_kept_of_three_orders(shown, by_score)
+    and not controller.serves_better(by_score, shown)
 
   plain = serving.plain_order(by_score.size)
   prove identical(in_order(plain, by_score), by_score)
@@ -204,7 +205,7 @@ proof fn best_carries_over(
     no_wait,
     contenders,
     shortfalls,
-    counts.map(_ => showings.never_seen),
+    showings.counts_without_waiting(counts),
   )
 
   usual_items = items_of(laid_out(usual, by_score))
@@ -251,7 +252,7 @@ proof fn laid_out_rightly(
   require ordering.follows_rule(order, contenders, shortfalls, slots, counts, controller.margin)
 
   spec placements = laid_out(order, by_score)
-  claim controller.is_rightly_ordered(placements, by_score, counts)
+  claim controller.fills_every_position_by_rule(placements, by_score, counts)
   claim identical(items_of(placements), in_order(order, by_score))
 
   rule_carries_over(controller, placements, order, contenders, shortfalls, counts)

@@ -21,7 +21,7 @@ pub proof fn plain_is_no_better(
   slots: [Attention],
   worths: [Attention],
 ) {
-  require is_order(order, by_score.size), slots.size <= order.size <= 1 << 56
+  require is_real_list(by_score), is_order(order, by_score.size), slots.size <= order.size
   require adjustments.never_rises(slots)
   require every contender in by_score { contender.group < shortfalls.size }
   require lifts_only_behind(order, by_score, shortfalls)

@@ -167,8 +167,8 @@ pub fn Controller.resume(
 
   spec knows_groups = every group, _ in accounts { (old settings).shares.has(group) }
   spec received = accounts.values().sum(account => account.received.units)
-  spec has_room =
-    fits((old settings).attention) and received + ledger.carried_in(accounts) <= Int.max_value()
+  spec has_room = fits((old settings).attention)
+    and received + ledger.brought_behind_in(accounts) <= Int.max_value()
 
   spec brought_forward = accounts.values().sum(account => account.brought_forward.units)
   spec is_balanced = accounts.values().sum(account => account.due.units) == received
@@ -216,7 +216,7 @@ pub fn Controller.resume(
     match e {
       ledger.Full(_) => fail :too_much_attention
       ledger.Unbalanced(_) => fail :unbalanced_accounts
-      ledger.UnbalancedCarry(_) => fail :unbalanced_brought_forward
+      ledger.UnbalancedBroughtForward(_) => fail :unbalanced_brought_forward
     }
   }
 
@@ -273,7 +273,9 @@ pub fn Controller.rank(self, items: [Item]) -> Ranking fails Problem {
   // and every position goes to the item that README.md's "The order" says it should.
   spec slots = @attention.first_items(items.size)
   claim if succeeds and not @tries_other_orders(items) {
-    if ordering.top_is_best(slots, @counts) { @is_neediest(result.placements[0].item, items) }
+    if ordering.top_position_is_best(slots, @counts) {
+      @is_neediest(result.placements[0].item, items)
+    }
   }
 
   claim if succeeds and not @tries_other_orders(items) {

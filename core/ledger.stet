@@ -51,39 +51,39 @@ pub type Ledger {
   // The open period's attention, and the sum of the positive amounts brought forward. While the two
   // together fit in an Attention, so does every account and shortfall.
   pub readonly total: Attention,
-  pub readonly carried: Attention,
+  pub readonly brought_behind: Attention,
 }
   claim every group: Text { @shares.has(group) == @accounts.has(group) }
   claim identical(@accounts.keys(), @shares.keys())
   claim @accounts.values().sum(account => account.received) == @total
   claim @accounts.values().sum(account => account.due) == @total
   claim @accounts.values().sum(account => account.brought_forward.units) == 0
-  claim carried_in(@accounts) == @carried.units
-  claim @total.units + @carried.units <= Int.max_value()
+  claim brought_behind_in(@accounts) == @brought_behind.units
+  claim @total.units + @brought_behind.units <= Int.max_value()
 
-// The total, with what was carried, would be more than an Attention can hold.
+// The total, with the positive amounts brought forward, would be more than an Attention can hold.
 pub data Full {}
 
 // Accounts in which the attention that was due isn't the attention that was received.
 pub data Unbalanced {}
 
 // Accounts whose amounts brought forward don't add up to zero.
-pub data UnbalancedCarry {}
+pub data UnbalancedBroughtForward {}
 
 // Opens an account for each share. A group that's in `saved` carries on from there.
 pub fn Ledger.new(
   take shares: Map<Text, Share>,
   saved: Map<Text, Account>,
   period: Period = 1,
-) -> Ledger fails Full | Unbalanced | UnbalancedCarry {
+) -> Ledger fails Full | Unbalanced | UnbalancedBroughtForward {
   require every group, _ in saved { shares.has(group) }
 
   spec received = saved.values().sum(account => account.received.units)
   spec due = saved.values().sum(account => account.due.units)
   spec brought_forward = saved.values().sum(account => account.brought_forward.units)
-  spec has_room = received + carried_in(saved) <= Int.max_value()
+  spec has_room = received + brought_behind_in(saved) <= Int.max_value()
   claim (fails Full) == not has_room
-  claim (fails UnbalancedCarry) == (has_room and brought_forward != 0)
+  claim (fails UnbalancedBroughtForward) == (has_room and brought_forward != 0)
   claim succeeds == (has_room and brought_forward == 0 and due == received)
 
   claim if succeeds {
@@ -101,20 +101,21 @@ pub fn Ledger.new(
     accounts[group] = saved.get(group) else Account { due: 0, received: 0 }
   }
 
-  proof carried_sum(accounts, saved, account => account.received.units)
-  proof carried_sum(accounts, saved, account => account.due.units)
-  proof carried_sum(accounts, saved, account => account.brought_forward.units)
-  proof carried_sum(accounts, saved, account => max(account.brought_forward.units, 0))
+  proof saved_column_sum(accounts, saved, account => account.received.units)
+  proof saved_column_sum(accounts, saved, account => account.due.units)
+  proof saved_column_sum(accounts, saved, account => account.brought_forward.units)
+  proof saved_column_sum(accounts, saved, account => max(account.brought_forward.units, 0))
 
   total = add_up(accounts.values().map(account => account.received)) else fail Full {}
-  carried = add_up(accounts.values().map(account => account.brought_behind())) else fail Full {}
-  if total.checked_add(carried) is none { fail Full {} }
+  brought_behind = add_up(accounts.values().map(account => account.brought_behind()))
+    else fail Full {}
+  if total.checked_add(brought_behind) is none { fail Full {} }
   if accounts.values().sum(account => i128(account.brought_forward.units)) != 0 {
-    fail UnbalancedCarry {}
+    fail UnbalancedBroughtForward {}
   }
 
   if add_up(accounts.values().map(account => account.due)) != total { fail Unbalanced {} }
-  Ledger { shares, accounts, period, total, carried }
+  Ledger { shares, accounts, period, total, brought_behind }
 }
 
 // Returns each group's shortfall, in the order of the accounts.
@@ -165,7 +166,7 @@ pub fn Ledger.settle(edit self, earned: Map<Text, Attention>) fails Full {
 
   round = add_up(earned.values()) else fail Full {}
   total = @total.checked_add(round) else fail Full {}
-  if total.checked_add(@carried) is none { fail Full {} }
+  if total.checked_add(@brought_behind) is none { fail Full {} }
 
   prove every at in 0..earned.size { @shares.has(earned.key_at(at)) }
 
@@ -190,9 +191,9 @@ pub fn Ledger.settle(edit self, earned: Map<Text, Attention>) fails Full {
 
   for at, due in dues {
     invariant identical(@shares, old @shares) and @period == old @period
-    invariant @total == old @total and @carried == old @carried
+    invariant @total == old @total and @brought_behind == old @brought_behind
     invariant @accounts.values().sum(account => account.brought_forward.units) == 0
-    invariant carried_in(@accounts) == @carried.units
+    invariant brought_behind_in(@accounts) == @brought_behind.units
     invariant every group: Text { @accounts.has(group) == (old @accounts).has(group) }
     invariant identical(@accounts.keys(), (old @accounts).keys())
     invariant @accounts.values().sum(account => account.due) == @total + dues[..at].sum()
@@ -320,8 +321,8 @@ fn Ledger.open_after(statement: Statement, take shares: Map<Text, Share>) -> Led
   proof brought_sum(accounts, statement.groups, amount => amount)
   proof brought_sum(accounts, statement.groups, amount => max(amount, 0))
 
-  carried = accounts.values().sum(account => account.brought_behind())
-  Ledger { shares, accounts, period: statement.period + 1, total: 0, carried }
+  brought_behind = accounts.values().sum(account => account.brought_behind())
+  Ledger { shares, accounts, period: statement.period + 1, total: 0, brought_behind }
 }
 
 // Returns none if the sum is more than an Attention can hold.
@@ -345,12 +346,12 @@ pub spec fn Account.has_shortfall_in_range(self) -> Bool {
 pub spec fn Account.is_zero(self) -> Bool { @brought_forward == 0 and @due == 0 and @received == 0 }
 
 // The sum of the positive amounts brought forward.
-pub spec fn carried_in(accounts: Map<Text, Account>) -> Int {
+pub spec fn brought_behind_in(accounts: Map<Text, Account>) -> Int {
   accounts.values().sum(account => max(account.brought_forward.units, 0))
 }
 
 // How much more attention the open period can take.
-pub spec fn Ledger.room(self) -> Int { Int.max_value() - @total.units - @carried.units }
+pub spec fn Ledger.room(self) -> Int { Int.max_value() - @total.units - @brought_behind.units }
 
 // Whether this is the statement of the ledger's open period.
 pub spec fn Ledger.closes_with(

@@ -61,7 +61,7 @@ pub fn fill_positions(
     if by_score[index].no_boost { index <= at }
   }
 
-  claim if result.size > 0 and top_is_best(filled, counts) {
+  claim if result.size > 0 and top_position_is_best(filled, counts) {
     is_neediest(result[0], by_score, shortfalls, margin)
   }
 
@@ -88,7 +88,7 @@ pub fn fill_positions(
     invariant if position == 0 {
       (every at, index in order { index == at })
         and every group, amount in owed { amount == max(shortfalls[group], 0) }
-    } else if top_is_best(filled, counts) {
+    } else if top_position_is_best(filled, counts) {
       is_neediest(order[0], by_score, shortfalls, margin)
     }
 
@@ -469,7 +469,7 @@ spec fn better_than_first(size: Int, slots: [Attention], counts: [Counts]) -> In
 }
 
 // Whether the top position earns attention, and no other is better.
-pub spec fn top_is_best(slots: [Attention], counts: [Counts]) -> Bool {
+pub spec fn top_position_is_best(slots: [Attention], counts: [Counts]) -> Bool {
   slots.size > 0 and slots[0] > 0 and not improves_after(0, slots, counts)
 }
 

@@ -161,7 +161,7 @@ pub spec fn is_order_to_show(
 
   if adjustments.never_rises(slots) or not by_score.any(contender => contender.no_boost) {
     ordering.follows_rule(order, by_score, shortfalls, slots, counts, margin)
-      and if order.size > 0 and ordering.top_is_best(slots, counts) {
+      and if order.size > 0 and ordering.top_position_is_best(slots, counts) {
         ordering.is_neediest(order[0], by_score, shortfalls, margin)
       }
   } else {

@@ -32,9 +32,9 @@ spec fn seen_attention(
 ) -> Int {
   last = placements.last() else return 0
   at = placements.size - 1
-  counts = shares.has(last.item.group) and seen.has(at) and at < attention.size
+  is_earned = shares.has(last.item.group) and seen.has(at) and at < attention.size
   seen_attention(placements[..at], shares, attention, seen)
-    + if counts { attention[at].units } else { 0 }
+    + if is_earned { attention[at].units } else { 0 }
 }
 
 // The attention of the positions that were seen and that held one of the group's items.
@@ -46,8 +46,9 @@ spec fn earned_by(
 ) -> Int {
   last = placements.last() else return 0
   at = placements.size - 1
-  counts = last.item.group == group and seen.has(at) and at < attention.size
-  earned_by(group, placements[..at], attention, seen) + if counts { attention[at].units } else { 0 }
+  is_earned = last.item.group == group and seen.has(at) and at < attention.size
+  earned_by(group, placements[..at], attention, seen)
+    + if is_earned { attention[at].units } else { 0 }
 }
 
 // The sum of the shares of the groups that have an item in the list.

@@ -112,7 +112,8 @@ proof fn order_carries_over(
     serving.lifts_only_behind(order, contenders, shortfalls)
   }
 
-  claim if not controller.tries_other_orders(items) and ordering.top_is_best(slots, counts) {
+  claim if not controller.tries_other_orders(items)
+      and ordering.top_position_is_best(slots, counts) {
     controller.is_neediest(placements[0].item, items)
   }
 
@@ -150,7 +151,7 @@ proof fn order_carries_over(
 
     prove ordering.follows_rule(order, contenders, shortfalls, slots, counts, margin)
     rule_carries_over(controller, placements, order, contenders, shortfalls, counts)
-    if ordering.top_is_best(slots, counts) {
+    if ordering.top_position_is_best(slots, counts) {
       top_carries_over(controller, items, by_score, order[0], contenders, shortfalls)
     }
 

@@ -92,7 +92,7 @@ pub proof fn plain_is_best(plain: [Score], shown: [Score], slots: [Attention]) {
   if slots.size > 0 and never_rises(slots) {
     at = slots.size - 1
     plain_is_best(plain, shown, slots[..at])
-    top_is_best(plain, shown, at)
+    plain_top_adds_up_to_most(plain, shown, at)
   }
 }
 
@@ -104,7 +104,7 @@ spec fn top_gap(plain: [Score], shown: [Score], count: Int) -> Int {
 }
 
 // No `count` of the scores add up to more than the best `count` do.
-proof fn top_is_best(plain: [Score], shown: [Score], count: Int) {
+proof fn plain_top_adds_up_to_most(plain: [Score], shown: [Score], count: Int) {
   require is_permutation(shown, plain), 0 <= count <= shown.size, shown.size == plain.size
   require every j in 0..plain.size {
     every i in 0..j { plain[i] >= plain[j] }

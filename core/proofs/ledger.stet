@@ -14,8 +14,9 @@ proof fn sum_by_keys<V: Copy>(keys: [Text], saved: Map<Text, V>, amount: fn(V) -
   }
 }
 
-// Listing the saved accounts in another order, with empty ones among them, keeps their sum.
-proof fn carried_sum(
+// Listing the saved accounts in another order, with empty ones among them, keeps the sum of any
+// column.
+proof fn saved_column_sum(
   accounts: Map<Text, Account>,
   saved: Map<Text, Account>,
   amount: fn(Account) -> Int,
@@ -85,7 +86,8 @@ pub proof fn shortfalls_fit(ledger: Ledger) {
   claim accounts.sum(account => account.exact_shortfall()) == 0
   claim accounts.sum(account => max(account.exact_shortfall(), 0)) <= Int.max_value()
 
-  prove accounts.sum(account => max(-account.brought_forward.units, 0)) == ledger.carried.units
+  prove accounts.sum(account => max(-account.brought_forward.units, 0))
+    == ledger.brought_behind.units
   prove accounts.sum(account => max(account.brought_forward.units, 0) + account.due.units)
     <= Int.max_value()
   prove accounts.sum(account => max(-account.brought_forward.units, 0) + account.received.units)

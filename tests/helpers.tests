@@ -15,8 +15,8 @@ pub fn settings_of(
 const letters: List<Text> = ["a", "b", "c", "d", "e", "f"]
 
 // Gives equal shares to this many groups, named a, b and so on.
-pub fn equal_shares(groups: Size, attention: [Attention]) -> Settings {
-  settings_of(letters[..groups].map(group => (group, Share(1))), attention, margin: 0.05)
+pub fn equal_shares(groups: Size, attention: [Attention], margin: Margin = 0.05) -> Settings {
+  settings_of(letters[..groups].map(group => (group, Share(1))), attention, margin)
 }
 
 // Makes accounts for a, b and so on, from each one's brought forward, due and received.
@@ -33,6 +33,17 @@ pub fn four_accounts() -> Controller {
     equal_shares(4, [1]),
     accounts_of([(0, 50, 110), (0, 30, 50), (0, 70, 0), (0, 20, 10)]),
   )
+}
+
+// Returns a controller in which b and c are this far behind, and a is ahead by their sum.
+pub fn behind(
+  b: Balance,
+  c: Balance = 0,
+  attention: [Attention] = [1, 0.5, 0.25],
+  counts: [Counts] = [],
+) -> Controller {
+  accounts = accounts_of([(-b - c, 0, 0), (b, 0, 0), (c, 0, 0)])
+  Controller.resume(equal_shares(3, attention), accounts, counts)
 }
 
 // Reads items written as "a1=0.9 b1=0.8(m)". The first letter of an item's id is its group, and
@@ -53,6 +64,14 @@ pub fn ids(ranking: Ranking) -> Text {
   ranking.placements.map(placement => placement.item.id).join(" ")
 }
 
+pub fn order_of(controller: Controller, items: Str) -> Text {
+  ids(controller.rank(items_of(items)))
+}
+
+pub fn boosts(ranking: Ranking) -> List<Margin> {
+  ranking.placements.map(placement => placement.boost)
+}
+
 pub fn shortfalls(controller: Controller) -> List<Balance> {
   controller.accounts().map((_, account) => account.shortfall())
 }
@@ -69,11 +88,21 @@ pub fn counts_of(controller: Controller) -> Text {
   controller.counts().map(counts => "{counts}").join(", ")
 }
 
-// Shows the list once, to a viewer who sees all of it.
-pub fn show(edit controller: Controller, items: Str) -> Ranking {
+// Shows the list once, to a viewer who sees the positions in `seen`, or else all of it.
+pub fn show(edit controller: Controller, items: Str, seen: [Int]? = none) -> Ranking {
   ranking = controller.rank(items_of(items))
-  controller.record(ranking, seen: List.filled_by(ranking.placements.size, position => position))
+  all = List.filled_by(ranking.placements.size, position => position)
+  controller.record(ranking, seen else all)
   ranking
+}
+
+pub fn after_1000_rounds(
+  take controller: Controller,
+  items: Str,
+  seen: [Int]? = none,
+) -> Controller {
+  for _ in 0..1000 { _ = show(edit controller, items, seen) }
+  controller
 }
 
 // Saves all of the controller as JSON, and resumes from that.

@@ -1,11 +1,8 @@
 // An item that's marked as not to be boosted never passes another.
-import exposure { Account, Attention, Controller, Item, Margin, Ranking }
+import exposure { Account, Controller, Item, Ranking }
 import json
-import ./helpers { accounts_of, counts_of, equal_shares, ids, items_of, shortfalls, show }
-
-// Returns a controller in which b and c are this far behind, and a is ahead by their sum.
-fn behind(b: Attention, c: Attention = 0, attention: [Attention] = [1, 0.5, 0.25]) -> Controller {
-  Controller.resume(equal_shares(3, attention), accounts_of([(0, 0, b + c), (0, b, 0), (0, c, 0)]))
+import ./helpers {
+  behind, boosts, counts_of, equal_shares, ids, items_of, order_of, shortfalls, show,
 }
 
 fn marked_in(ranking: Ranking) -> List<Text> {
@@ -13,10 +10,6 @@ fn marked_in(ranking: Ranking) -> List<Text> {
     .filter(placement => placement.item.no_boost)
     .map(placement => placement.item.id)
 }
-
-fn boosts(ranking: Ranking) -> List<Margin> { ranking.placements.map(placement => placement.boost) }
-
-fn order_of(controller: Controller, items: Str) -> Text { ids(controller.rank(items_of(items))) }
 
 test "a marked item isn't lifted for its group" {
   marked = behind(b: 2).rank(items_of("a1=0.9 b1=0.88(m)"))

@@ -1,17 +1,17 @@
 import exposure { Account, Attention, Controller, Item, Problem, Share }
 import ./helpers { equal_shares, ids, items_of, settings_of, shortfalls }
 
-fn even_pair() -> Controller {
+fn half_each() -> Controller {
   Controller(settings_of([("a", 0.5), ("b", 0.5)], [1, 0.5, 0.25]))
 }
 
 test "the first ranking is by score, and ties stay as they were supplied" {
-  ranking = even_pair().rank(items_of("b1=-2 b2=0.5 a1=0.9 a2=0.5 b3=0.5"))
+  ranking = half_each().rank(items_of("b1=-2 b2=0.5 a1=0.9 a2=0.5 b3=0.5"))
   expect ids(ranking) == "a1 b2 a2 b3 b1"
 }
 
 test "only the positions that were seen count, and each counts once" {
-  var controller = even_pair()
+  var controller = half_each()
   ranking = controller.rank(items_of("a1=4 a2=3 b1=2 b2=1"))
   expect shortfalls(controller) == [0, 0]
 
@@ -22,7 +22,7 @@ test "only the positions that were seen count, and each counts once" {
 }
 
 test "a ranking comes with every group's account" {
-  var controller = even_pair()
+  var controller = half_each()
   controller.record(controller.rank(items_of("a1=2 b1=1")), seen: [0])
   ranking = controller.rank(items_of("a1=2"))
   expect ranking.accounts.map((group, account) => (group, account.shortfall()))
@@ -30,7 +30,7 @@ test "a ranking comes with every group's account" {
 }
 
 test "a group with nothing eligible keeps its claim, and builds no more" {
-  var controller = even_pair()
+  var controller = half_each()
   controller.record(controller.rank(items_of("a1=2 b1=1")), seen: [0])
   for _ in 0..10 {
     controller.record(controller.rank(items_of("a1=2 a2=1")), seen: [0, 1])
@@ -40,14 +40,14 @@ test "a group with nothing eligible keeps its claim, and builds no more" {
 }
 
 test "an empty list, or one that nobody looked at, changes nothing" {
-  var controller = even_pair()
+  var controller = half_each()
   controller.record(controller.rank([]), seen: [])
   controller.record(controller.rank(items_of("a1=2 b1=1")), seen: [])
-  expect controller.accounts() == even_pair().accounts()
+  expect controller.accounts() == half_each().accounts()
 }
 
 test "rankings may be recorded in any order, and for several viewers" {
-  var forward = even_pair(), backward = even_pair()
+  var forward = half_each(), backward = half_each()
   first = forward.rank(items_of("a1=2 b1=1"))
   second = forward.rank(items_of("b1=3 b2=2 a1=1"))
   for ranking in [first, first, second] { forward.record(ranking, seen: [0, 1]) }
@@ -57,20 +57,20 @@ test "rankings may be recorded in any order, and for several viewers" {
 }
 
 test "an unknown group is refused" {
-  var controller = even_pair()
+  var controller = half_each()
   expect controller.rank(items_of("a1=2 z1=1")) fails :unknown_group("z")
 
   foreign = Controller(settings_of([("a", 1), ("z", 1)], [1])).rank(items_of("a1=2 z1=1"))
   expect controller.record(foreign, seen: [0]) fails :unknown_group("z")
-  expect controller.accounts() == even_pair().accounts()
+  expect controller.accounts() == half_each().accounts()
 }
 
 test "a position outside the ranking is refused" {
-  var controller = even_pair()
+  var controller = half_each()
   position = each(-1, 2, Int.max_value())
   ranking = controller.rank(items_of("a1=2 b1=1"))
   expect controller.record(ranking, seen: [0, position]) fails :no_such_position(position)
-  expect controller.accounts() == even_pair().accounts()
+  expect controller.accounts() == half_each().accounts()
 }
 
 test "a report is refused for its period, then its first bad position, then its first bad group" {

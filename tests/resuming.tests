@@ -2,10 +2,10 @@ import exposure { Account, Attention, Controller, Item, Ranking, Settings }
 import json
 import ./helpers { accounts_of, equal_shares, items_of, settings_of, shortfalls, show }
 
-fn even_shares() -> Settings { settings_of([("a", 1), ("b", 1)], [1, 0.5]) }
+const first_settings = equal_shares(2, [1, 0.5], margin: 0.1)
 
 fn after_one_round() -> Controller {
-  var controller = Controller(even_shares())
+  var controller = Controller(first_settings)
   _ = show(edit controller, "a1=0.9 b1=0.85")
   controller
 }
@@ -15,7 +15,7 @@ test "a restart loses nothing, even between a ranking and its feedback" {
   items = items_of("a1=0.9 b1=0.85")
   ranking = running.rank(items)
 
-  settings = json.decode<Settings>(json.encode(even_shares()))
+  settings = json.decode<Settings>(json.encode(first_settings))
   accounts = json.decode<Map<Text, Account>>(json.encode(running.accounts()))
   var restarted = Controller.resume(settings, accounts)
   expect restarted.rank(items) == ranking
@@ -41,10 +41,10 @@ test "a group's account can't be dropped" {
 test "accounts that no controller could have kept are refused" {
   var accounts = copy after_one_round().accounts()
   accounts["b"].due += 1
-  expect Controller.resume(even_shares(), accounts) fails :unbalanced_accounts
+  expect Controller.resume(first_settings, accounts) fails :unbalanced_accounts
 
   accounts["b"].received = Attention.units(Int.max_value())
-  expect Controller.resume(even_shares(), accounts) fails :too_much_attention
+  expect Controller.resume(first_settings, accounts) fails :too_much_attention
 }
 
 test "resuming is refused for the period, then an unknown group, then what's brought forward" {
@@ -88,7 +88,7 @@ test "a controller with no groups and no positions is accepted" {
 }
 
 test "a ranking that's recorded after the settings changed is valued by the new ones" {
-  before = Controller(even_shares())
+  before = Controller(first_settings)
   ranking = before.rank(items_of("a1=0.9 b1=0.8 b2=0.7"))
 
   // The last position earned nothing when the ranking was made.
@@ -138,7 +138,7 @@ test "what was saved before there were periods can be resumed and recorded" {
     `}`,
   ])
 
-  var controller = Controller.resume(even_shares(), json.decode<Map<Text, Account>>(accounts))
+  var controller = Controller.resume(first_settings, json.decode<Map<Text, Account>>(accounts))
   controller.record(json.decode<Ranking>(ranking), seen: [0])
   expect controller.period() == 1
   expect controller.accounts() == accounts_of([(0, 0.75, 1), (0, 1.75, 1.5)])

@@ -1,19 +1,8 @@
 // A list with a marked item gets plain order, or the one in which no item waits, if that serves the
 // groups that are behind better.
-import exposure { Account, Attention, Balance, Controller, Counts, Settings }
-import ./helpers { accounts_of, equal_shares, ids, items_of, settings_of, show }
-
-// Returns a controller in which b and c are this far behind, and a is ahead by their sum.
-fn behind(attention: [Attention], b: Balance, c: Balance = 0, counts: [Counts] = []) -> Controller {
-  accounts = accounts_of([(-b - c, 0, 0), (b, 0, 0), (c, 0, 0)])
-  Controller.resume(equal_shares(3, attention), accounts, counts)
-}
-
-fn order_of(controller: Controller, items: Str) -> Text { ids(controller.rank(items_of(items))) }
-
-fn b_after_1000_rounds(take controller: Controller, items: Str) -> Account {
-  for _ in 0..1000 { _ = show(edit controller, items) }
-  controller.accounts()["b"]
+import exposure { Account, Controller, Counts }
+import ./helpers {
+  accounts_of, after_1000_rounds, behind, boosts, ids, items_of, order_of, settings_of,
 }
 
 fn out_of(shown: Int, seen: [Int]) -> List<Counts> {
@@ -21,29 +10,30 @@ fn out_of(shown: Int, seen: [Int]) -> List<Counts> {
 }
 
 test "an item doesn't give up the top for a position that a mark keeps it from" {
-  controller = behind([0.5, 0.1, 1, 0.1], b: 2)
+  controller = behind(b: 2, attention: [0.5, 0.1, 1, 0.1])
   items = "b1=0.9 a1=0.89 a2=0.88(m) a3=0.87"
   ranking = controller.rank(items_of(items))
   expect ids(ranking) == "b1 a1 a2 a3" and ranking.relevance_lost == 0
   expect ranking.placements.all(placement => placement.boost == 0)
-  expect b_after_1000_rounds(controller, items)
+  expect after_1000_rounds(controller, items).accounts()["b"]
     == Account { brought_forward: 2, due: 850, received: 500 }
 
   expect order_of(controller, "b1=0.9 a1=0.89 c1=0.88(m) a2=0.87") == "b1 a1 c1 a2"
 }
 
 test "an item is lifted to the top, if a mark keeps it from a better position" {
-  ranking = behind([0.5, 0.1, 1, 0.1], b: 2).rank(items_of("a1=0.9 b1=0.89 a2=0.88(m) a3=0.87"))
+  ranking =
+    behind(b: 2, attention: [0.5, 0.1, 1, 0.1]).rank(items_of("a1=0.9 b1=0.89 a2=0.88(m) a3=0.87"))
   expect ids(ranking) == "b1 a1 a2 a3" and ranking.relevance_lost == 0.002352941
-  expect ranking.placements.map(placement => placement.boost) == [0.01, 0, 0, 0]
+  expect boosts(ranking) == [0.01, 0, 0, 0]
   expect ranking.placements.map(placement => placement.plain_position) == [1, 0, 2, 3]
 }
 
 test "an item isn't lifted out of a better position" {
-  controller = behind([0.6, 0.3, 1], b: 2)
+  controller = behind(b: 2, attention: [0.6, 0.3, 1])
   items = "a1=0.9 a2=0.89(m) b1=0.88"
   expect order_of(controller, items) == "a1 a2 b1"
-  expect b_after_1000_rounds(controller, items)
+  expect after_1000_rounds(controller, items).accounts()["b"]
     == Account { brought_forward: 2, due: 950, received: 952.4 }
 }
 
@@ -52,7 +42,7 @@ test "an item doesn't wait, if that costs the rest of its group more" {
   controller = Controller.resume(settings, accounts_of([(-2, 0, 0), (2, 0, 0)]))
   items = "b1=0.9 b2=0.89(m) a1=0.88"
   expect order_of(controller, items) == "b1 b2 a1"
-  expect b_after_1000_rounds(controller, items)
+  expect after_1000_rounds(controller, items).accounts()["b"]
     == Account { brought_forward: 2, due: 1275, received: 1276.8 }
 }
 
@@ -60,50 +50,51 @@ test "the order in which no item waits has to serve better than the one in hand"
   items = "a1=0.9 b1=0.89 b2=0.88(m) c1=0.87"
 
   // Plain order gives b 0.7 in place of 0.6, and not waiting gives it no more.
-  expect order_of(behind([0.2, 0.2, 0.5, 0.1], b: 2), items) == "a1 b1 b2 c1"
+  expect order_of(behind(b: 2, attention: [0.2, 0.2, 0.5, 0.1]), items) == "a1 b1 b2 c1"
 
   // Plain order gives b 1.2 in place of 1.1, and not waiting gives it 1.5.
-  expect order_of(behind([0.5, 0.2, 1, 0.1], b: 2), items) == "b1 a1 b2 c1"
+  expect order_of(behind(b: 2, attention: [0.5, 0.2, 1, 0.1]), items) == "b1 a1 b2 c1"
 }
 
 test "another order has to be worth more, as well as earn more" {
-  items = "a1=0.9 a2=0.89(m) b1=0.88"
-  expect order_of(behind([0.6, 0.3, 1], b: 2, counts: out_of(10, [10, 10, 7])), items) == "a1 a2 b1"
-  expect order_of(behind([0.6, 0.3, 1], b: 2, counts: out_of(10, [10, 10, 6])), items) == "b1 a1 a2"
+  for (seen, order) in [(7, "a1 a2 b1"), (6, "b1 a1 a2")] {
+    controller = behind(b: 2, attention: [0.6, 0.3, 1], counts: out_of(10, [10, 10, seen]))
+    expect order_of(controller, "a1=0.9 a2=0.89(m) b1=0.88") == order
+  }
 }
 
 test "a worth is rounded down to a millionth, however large its counts" {
-  items = "a1=0.9 a2=0.89(m) b1=0.88"
   all = 9_000_000_000_000_000_000
   enough = all / 1_000_000 * 600_001
   for (seen, order) in [(enough, "a1 a2 b1"), (enough - 1, "b1 a1 a2")] {
-    expect order_of(behind([0.6, 0.3, 1], b: 2, counts: out_of(all, [all, all, seen])), items)
-      == order
+    controller = behind(b: 2, attention: [0.6, 0.3, 1], counts: out_of(all, [all, all, seen]))
+    expect order_of(controller, "a1=0.9 a2=0.89(m) b1=0.88") == order
   }
 }
 
 test "another order isn't taken if it gives any group that's behind less" {
-  controller = behind([0.6, 0.3, 1, 0.1], b: 1, c: 2)
+  controller = behind(b: 1, c: 2, attention: [0.6, 0.3, 1, 0.1])
   expect order_of(controller, "a1=0.9 a2=0.89(m) b1=0.88 c1=0.87") == "b1 a1 c1 a2"
 }
 
 test "an item still waits where that pays, and a mark still holds others back" {
-  expect order_of(behind([0.5, 1, 0.2], b: 2), "b1=0.9 a1=0.89 a2=0.88(m)") == "a1 b1 a2"
-  expect order_of(behind([0.3, 0.7, 0.7], b: 2), "b1=0.9 c1=0.89(m) a1=0.88") == "b1 c1 a1"
+  expect order_of(behind(b: 2, attention: [0.5, 1, 0.2]), "b1=0.9 a1=0.89 a2=0.88(m)") == "a1 b1 a2"
+  expect order_of(behind(b: 2, attention: [0.3, 0.7, 0.7]), "b1=0.9 c1=0.89(m) a1=0.88")
+    == "b1 c1 a1"
 }
 
 test "a mark can still cost another group its share" {
   settings = settings_of([("a", 3), ("b", 7), ("c", 7)], [0.3, 0.7, 0.7], margin: 0.05)
-  expect b_after_1000_rounds(Controller(settings), "b1=0.9 c1=0.89(m) a1=0.88")
+  expect after_1000_rounds(Controller(settings), "b1=0.9 c1=0.89(m) a1=0.88").accounts()["b"]
     == Account { due: 700, received: 300 }
 }
 
 test "a list with no mark keeps its order, even where a boost costs its group for a round" {
-  expect order_of(behind([0.1, 1], b: 0.05), "a1=0.9 b1=0.89 b2=0.88") == "b1 a1 b2"
+  expect order_of(behind(b: 0.05, attention: [0.1, 1]), "a1=0.9 b1=0.89 b2=0.88") == "b1 a1 b2"
 }
 
 test "any mark gets the orders compared, even one that's outside the margin and earns nothing" {
-  controller = behind([0.1, 1], b: 0.05)
+  controller = behind(b: 0.05, attention: [0.1, 1])
   expect order_of(controller, "a1=0.9 b1=0.89 b2=0.88 a2=0.1") == "b1 a1 b2 a2"
   expect order_of(controller, "a1=0.9 b1=0.89 b2=0.88 a2=0.1(m)") == "a1 b1 b2 a2"
 }

@@ -52,7 +52,7 @@ fn Traffic.in_flight(self) -> Balance { whole_list * ((@delay + 1) * @viewers) }
 
 // Returns the furthest that any of four groups was ever behind. The run grows with the delay, so
 // that a steady drift passes the limit whatever the traffic.
-fn worst_shortfall(
+fn peak_shortfall(
   weights: [Weight; 4],
   traffic: Traffic,
   seed: u8,
@@ -96,7 +96,7 @@ test "with late feedback, nobody falls behind by twice what's in flight" (
   seed: u8,
 ) {
   traffic = Traffic { delay }
-  expect worst_shortfall(weights, traffic, seed) < traffic.in_flight() * 2
+  expect peak_shortfall(weights, traffic, seed) < traffic.in_flight() * 2
 }
 
 test "with several viewers of each list, nobody falls behind by twice what's in flight" (
@@ -105,7 +105,7 @@ test "with several viewers of each list, nobody falls behind by twice what's in 
   seed: u8,
 ) {
   traffic = Traffic { viewers }
-  expect worst_shortfall(weights, traffic, seed) < traffic.in_flight() * 2
+  expect peak_shortfall(weights, traffic, seed) < traffic.in_flight() * 2
 }
 
 // The limit is wider, since a group can keep meeting a rival who's owed even more.
@@ -114,7 +114,7 @@ test "with four groups that come and go, nobody falls three lists behind" (
   stay: Stay,
   seed: u8,
 ) {
-  expect worst_shortfall(weights, Traffic { stay }, seed, rounds: 400) < whole_list * 3
+  expect peak_shortfall(weights, Traffic { stay }, seed, rounds: 400) < whole_list * 3
 }
 
 test "with attention that rises or has gaps, nobody falls two lists behind" (
@@ -122,13 +122,13 @@ test "with attention that rises or has gaps, nobody falls two lists behind" (
   seed: u8,
 ) {
   attention: [Attention; 4] = each([0.2, 0.3, 0.5, 1], [0.7, 0.3, 0.2, 0.8], [0, 1, 0, 1])
-  expect worst_shortfall(weights, Traffic {}, seed, attention) < whole_list * 2
+  expect peak_shortfall(weights, Traffic {}, seed, attention) < whole_list * 2
 }
 
 test "nobody drifts behind in a long run with delays, crowds and absences" {
   traffic = Traffic { delay: 2, viewers: 3, stay: each(2, 50) }
   weights: [Weight; 4] = each([1, 1, 1, 1], [0, 1, 3, 9], [9, 3, 1, 0])
-  expect worst_shortfall(weights, traffic, seed: 1, rounds: 10_000) < traffic.in_flight() * 3
+  expect peak_shortfall(weights, traffic, seed: 1, rounds: 10_000) < traffic.in_flight() * 3
 }
 
 test "a group that's out of reach doesn't stop the others from getting their shares" {

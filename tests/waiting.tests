@@ -1,31 +1,21 @@
 // An item only waits for a later position that earns more, and is worth more by the reports.
-import exposure { Account, Attention, Controller, Counts, Settings, Share }
+import exposure { Account, Attention, Controller, Counts }
 import json
-import ./helpers { counts_of, ids, items_of, settings_of, shortfalls, show }
+import ./helpers { counts_of, equal_shares, ids, items_of, order_of, shortfalls, show }
 
 const close = "a1=0.9 b1=0.89"
 const far = "a1=0.9 a2=0.8 b1=0.1"
 
-fn even_pair(attention: [Attention]) -> Settings {
-  settings_of([("a", 1), ("b", 1)], attention, margin: 0.05)
-}
-
-fn report(edit controller: Controller, items: Str, seen: [Int]) {
-  controller.record(controller.rank(items_of(items)), seen)
-}
-
-fn close_order(controller: Controller) -> Text { ids(controller.rank(items_of(close))) }
-
 // Returns a controller in which b is 1 behind, and both positions are worth 0.5.
 fn with_equal_worths() -> Controller {
-  var controller = Controller(even_pair([0.5, 1]))
-  report(edit controller, far, seen: [0, 1, 1])
-  report(edit controller, far, seen: [0])
+  var controller = Controller(equal_shares(2, [0.5, 1]))
+  _ = show(edit controller, far, seen: [0, 1, 1])
+  _ = show(edit controller, far, seen: [0])
   controller
 }
 
 test "two close rivals take turns at the only position that's seen" {
-  var controller = Controller(even_pair([0.9, 1]))
+  var controller = Controller(equal_shares(2, [0.9, 1]))
   for round in 0..1000 {
     ranking = controller.rank(items_of(close))
     expect ids(ranking) == if round % 2 == 0 { "a1 b1" } else { "b1 a1" }
@@ -36,8 +26,7 @@ test "two close rivals take turns at the only position that's seen" {
 }
 
 test "three close rivals share a carousel whose viewers stop early" {
-  shares: List<(Text, Share)> = [("a", 1), ("b", 1), ("c", 1)]
-  var controller = Controller(settings_of(shares, [0.8, 0.9, 1], margin: 0.05))
+  var controller = Controller(equal_shares(3, [0.8, 0.9, 1]))
   for round in 0..1000 {
     ranking = controller.rank(items_of("a1=0.9 b1=0.89 c1=0.88"))
     depth = [1, 2, 1, 3][round % 4]
@@ -51,58 +40,58 @@ test "three close rivals share a carousel whose viewers stop early" {
 test "a position has to be worth strictly more" {
   var controller = with_equal_worths()
   expect shortfalls(controller) == [-1, 1]
-  expect close_order(controller) == "b1 a1"
-  report(edit controller, far, seen: [0, 1])
-  expect close_order(controller) == "a1 b1"
+  expect order_of(controller, close) == "b1 a1"
+  _ = show(edit controller, far, seen: [0, 1])
+  expect order_of(controller, close) == "a1 b1"
 }
 
 test "a list that's too short to have a position doesn't lower its worth" {
-  var controller = Controller(even_pair([0.5, 1]))
-  report(edit controller, far, seen: [0, 1])
-  report(edit controller, "a1=0.9", seen: [0])
-  report(edit controller, "a1=0.9", seen: [0])
-  report(edit controller, "a1=0.9", seen: [])
+  var controller = Controller(equal_shares(2, [0.5, 1]))
+  _ = show(edit controller, far, seen: [0, 1])
+  _ = show(edit controller, "a1=0.9", seen: [0])
+  _ = show(edit controller, "a1=0.9", seen: [0])
+  _ = show(edit controller, "a1=0.9", seen: [])
   expect counts_of(controller) == "3 of 4, 1 of 1"
   expect shortfalls(controller) == [-0.75, 0.75]
-  expect close_order(controller) == "a1 b1"
+  expect order_of(controller, close) == "a1 b1"
 }
 
 test "a refused report changes no worth" {
   var controller = with_equal_worths()
-  expect report(edit controller, far, seen: [1, 3]) fails :no_such_position(3)
+  expect show(edit controller, far, seen: [1, 3]) fails :no_such_position(3)
   expect counts_of(controller) == "2 of 2, 1 of 2"
-  expect close_order(controller) == "b1 a1"
+  expect order_of(controller, close) == "b1 a1"
 }
 
 test "a resumed controller goes by the saved counts and the new attention" {
   before = with_equal_worths()
   accounts = json.decode<Map<Text, Account>>(json.encode(before.accounts()))
   counts = json.decode<List<Counts>>(json.encode(before.counts()))
-  expect close_order(Controller.resume(even_pair([0.5, 1]), accounts, counts)) == "b1 a1"
-  expect close_order(Controller.resume(even_pair([0.5, 1]), accounts)) == "a1 b1"
+  expect order_of(Controller.resume(equal_shares(2, [0.5, 1]), accounts, counts), close) == "b1 a1"
+  expect order_of(Controller.resume(equal_shares(2, [0.5, 1]), accounts), close) == "a1 b1"
 
-  longer = Controller.resume(even_pair([0.4, 1, 0.2]), accounts, counts)
-  expect close_order(longer) == "a1 b1"
+  longer = Controller.resume(equal_shares(2, [0.4, 1, 0.2]), accounts, counts)
+  expect order_of(longer, close) == "a1 b1"
   expect counts_of(longer) == "2 of 2, 1 of 2, 0 of 0"
   expect json.try_decode<List<Counts>>(`[{"seen":3,"shown":2}]`) is none
 }
 
 test "a position that earns less isn't waited for, however often it's seen" {
-  var controller = Controller(even_pair([1, 0.5]))
-  for _ in 0..2 { report(edit controller, far, seen: [1]) }
+  var controller = Controller(equal_shares(2, [1, 0.5]))
+  for _ in 0..2 { _ = show(edit controller, far, seen: [1]) }
   expect shortfalls(controller) == [-0.5, 0.5]
-  expect close_order(controller) == "b1 a1"
+  expect order_of(controller, close) == "b1 a1"
 }
 
 // This pins a limit that README.md gives.
 test "a waiting item stops at a skipped position, if no later one earns more" {
-  var controller = Controller(even_pair([0.5, 1, 0.8]))
-  report(edit controller, "a1=9 b1=5 a2=1", seen: [0, 2])
-  expect ids(controller.rank(items_of("a1=0.9 a2=0.9 b1=0.89"))) == "a1 b1 a2"
+  var controller = Controller(equal_shares(2, [0.5, 1, 0.8]))
+  _ = show(edit controller, "a1=9 b1=5 a2=1", seen: [0, 2])
+  expect order_of(controller, "a1=0.9 a2=0.9 b1=0.89") == "a1 b1 a2"
 }
 
 test "a position that earns more and is always seen is waited for" {
-  var controller = Controller(even_pair([0.1, 1]))
+  var controller = Controller(equal_shares(2, [0.1, 1]))
   rounds = List.filled_by(4, _ => ids(show(edit controller, close)))
   expect rounds == ["a1 b1", "b1 a1", "a1 b1", "b1 a1"]
   expect shortfalls(controller) == [0, 0]
@@ -111,8 +100,8 @@ test "a position that earns more and is always seen is waited for" {
 // Returns whether b, which is behind, waits for position 1. Each pair is seen and shown.
 fn b_waits(attention: [Attention], pairs: [(Int, Int)]) -> Bool {
   counts = pairs.map(((seen, shown)) => Counts.of(seen, shown) else panic("impossible counts"))
-  controller = Controller.resume(even_pair(attention), with_equal_worths().accounts(), counts)
-  close_order(controller) == "a1 b1"
+  controller = Controller.resume(equal_shares(2, attention), with_equal_worths().accounts(), counts)
+  order_of(controller, close) == "a1 b1"
 }
 
 test "a position that has never been shown is worth its attention" {

@@ -1,3 +1,4 @@
+// A group that's behind is lifted, as far as the margin allows and until it's paid back.
 import exposure { Controller, Item, Margin, Score }
 import ./helpers { ids, items_of, order_of, settings_of, shortfalls, show }
 
@@ -62,31 +63,4 @@ test "nobody is boosted into a position that earns nothing" {
   var controller = Controller(settings_of([("a", 1), ("b", 1)], [1, 0, 0]))
   for _ in 0..4 { _ = show(edit controller, "a1=9 b1=1") }
   expect order_of(controller, "a1=0.99 a2=0.98 b1=0.97 b2=0.96") == "b1 a1 a2 b2"
-}
-
-test "a group's only item is kept for a later position that earns more" {
-  var controller = Controller(settings_of([("a", 1), ("b", 1)], [0.1, 1]))
-  _ = show(edit controller, "a1=9 a2=8 b1=1")
-  expect order_of(controller, "a1=0.99 b1=0.97") == "a1 b1"
-  expect order_of(controller, "a1=0.99 a2=0.98 b1=0.97") == "a1 b1 a2"
-}
-
-test "a group with an item to spare takes the lesser position too" {
-  var controller = Controller(settings_of([("a", 1), ("b", 1)], [0.9, 1]))
-  _ = show(edit controller, "a1=9 a2=8 b1=1")
-  expect order_of(controller, "a1=0.99 b1=0.98 b2=0.97") == "b1 b2 a1"
-  expect order_of(controller, "a1=0.99 b1=0.98 b2=0.1") == "a1 b1 b2"
-}
-
-test "a position that one group waits out goes to the next that's behind" {
-  var controller = Controller(settings_of([("a", 1), ("b", 1), ("c", 1)], [0.8, 1]))
-  _ = show(edit controller, "a1=9 a2=8 b1=2 c1=1")
-  expect order_of(controller, "a1=0.99 b1=0.98 c1=0.97") == "b1 c1 a1"
-}
-
-test "the best item waits for a position that earns more, if its group is behind" {
-  var controller = Controller(settings_of([("a", 1), ("b", 1)], [each(0, 0.1), 1]))
-  rounds = List.filled_by(4, _ => ids(show(edit controller, "a1=0.9 b1=0.89")))
-  expect rounds == ["a1 b1", "b1 a1", "a1 b1", "b1 a1"]
-  expect shortfalls(controller) == [0, 0]
 }

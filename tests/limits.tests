@@ -30,7 +30,9 @@ test "so can a position that's skipped, and giving it no attention mends that" {
 
 test "so can a mark, and taking it off mends that" {
   controller = Controller(settings_of([("a", 3), ("b", 7), ("c", 7)], [0.3, 0.7, 0.7], 0.05))
-  expect final_shortfall(controller, "b1=0.9 c1=0.89(m) a1=0.88", seen: [0, 1, 2]) == 400
+  marked = after_1000_rounds(controller, "b1=0.9 c1=0.89(m) a1=0.88")
+  expect marked.accounts()["b"] == Account { due: 700, received: 300 }
+  expect shortfalls(marked).max() == 400
   expect final_shortfall(controller, "b1=0.9 c1=0.89 a1=0.88", seen: [0, 1, 2]) < 1
 }
 

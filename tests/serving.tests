@@ -83,12 +83,6 @@ test "an item still waits where that pays, and a mark still holds others back" {
     == "b1 c1 a1"
 }
 
-test "a mark can still cost another group its share" {
-  settings = settings_of([("a", 3), ("b", 7), ("c", 7)], [0.3, 0.7, 0.7], margin: 0.05)
-  expect after_1000_rounds(Controller(settings), "b1=0.9 c1=0.89(m) a1=0.88").accounts()["b"]
-    == Account { due: 700, received: 300 }
-}
-
 test "a list with no mark keeps its order, even where a boost costs its group for a round" {
   expect order_of(behind(b: 0.05, attention: [0.1, 1]), "a1=0.9 b1=0.89 b2=0.88") == "b1 a1 b2"
 }

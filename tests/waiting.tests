@@ -1,7 +1,7 @@
 // An item only waits for a later position that earns more, and is worth more by the reports.
 import exposure { Account, Attention, Controller, Counts }
 import json
-import ./helpers { counts_of, equal_shares, ids, items_of, order_of, shortfalls, show }
+import ./helpers { counts_of, equal_shares, ids, items_of, order_of, settings_of, shortfalls, show }
 
 const close = "a1=0.9 b1=0.89"
 const far = "a1=0.9 a2=0.8 b1=0.1"
@@ -12,6 +12,33 @@ fn with_equal_worths() -> Controller {
   _ = show(edit controller, far, seen: [0, 1, 1])
   _ = show(edit controller, far, seen: [0])
   controller
+}
+
+test "the best item waits for a position that earns more, if its group is behind" {
+  var controller = Controller(equal_shares(2, [each(0, 0.1), 1]))
+  rounds = List.filled_by(4, _ => ids(show(edit controller, close)))
+  expect rounds == ["a1 b1", "b1 a1", "a1 b1", "b1 a1"]
+  expect shortfalls(controller) == [0, 0]
+}
+
+test "a group's only item is kept for a later position that earns more" {
+  var controller = Controller(settings_of([("a", 1), ("b", 1)], [0.1, 1]))
+  _ = show(edit controller, "a1=9 a2=8 b1=1")
+  expect order_of(controller, "a1=0.99 b1=0.97") == "a1 b1"
+  expect order_of(controller, "a1=0.99 a2=0.98 b1=0.97") == "a1 b1 a2"
+}
+
+test "a group with an item to spare takes the lesser position too" {
+  var controller = Controller(settings_of([("a", 1), ("b", 1)], [0.9, 1]))
+  _ = show(edit controller, "a1=9 a2=8 b1=1")
+  expect order_of(controller, "a1=0.99 b1=0.98 b2=0.97") == "b1 b2 a1"
+  expect order_of(controller, "a1=0.99 b1=0.98 b2=0.1") == "a1 b1 b2"
+}
+
+test "a position that one group waits out goes to the next that's behind" {
+  var controller = Controller(settings_of([("a", 1), ("b", 1), ("c", 1)], [0.8, 1]))
+  _ = show(edit controller, "a1=9 a2=8 b1=2 c1=1")
+  expect order_of(controller, "a1=0.99 b1=0.98 c1=0.97") == "b1 c1 a1"
 }
 
 test "two close rivals take turns at the only position that's seen" {
@@ -88,13 +115,6 @@ test "a waiting item stops at a skipped position, if no later one earns more" {
   var controller = Controller(equal_shares(2, [0.5, 1, 0.8]))
   _ = show(edit controller, "a1=9 b1=5 a2=1", seen: [0, 2])
   expect order_of(controller, "a1=0.9 a2=0.9 b1=0.89") == "a1 b1 a2"
-}
-
-test "a position that earns more and is always seen is waited for" {
-  var controller = Controller(equal_shares(2, [0.1, 1]))
-  rounds = List.filled_by(4, _ => ids(show(edit controller, close)))
-  expect rounds == ["a1 b1", "b1 a1", "a1 b1", "b1 a1"]
-  expect shortfalls(controller) == [0, 0]
 }
 
 // Returns whether b, which is behind, waits for position 1. Each pair is seen and shown.

@@ -332,8 +332,17 @@ fn find_cutoff(
     }
   }
 
+  // The steps here keep the search short, since a caller's build may have to repeat it.
+  prove every index in in_margin {
+    if not is_out_of_reach(index, in_margin[0], by_score) {
+      in_reach.has(owed[by_score[index].group].units)
+    }
+  }
+
   // Attention seldom rises, and this pass is quicker than comparing worths.
   if slots.first_items(in_margin.size).count(earns => earns > slots[0]) == 0 {
+    // No slot that's compared earns more, so none is better.
+    proof none_waits(in_reach, in_margin.size, slots, counts)
     return nothing_waits
   }
 
@@ -395,6 +404,10 @@ fn nth_largest(amounts: [Balance], n: Size) -> Balance {
 fn is_within(margin: Margin, higher: Score, lower: Score) -> Bool {
   i128(higher.units) - lower.units <= margin.units
 }
+
+// Whether a program could hold this many items. A proof's lists may be of any length, but an
+// order's indexes have to be Sizes, and ordinary code can only be given a list of a real length.
+pub spec fn is_real_list(by_score: [Contender]) -> Bool { by_score.size <= Size.max_items() }
 
 pub spec fn is_best_first(by_score: [Contender]) -> Bool {
   every j in 0..by_score.size {
@@ -614,6 +627,8 @@ spec fn has_slot_and_item(
 
 // What's owed to the group of each item in reach.
 spec fn amounts_in_reach(in_margin: [Size], by_score: [Contender], owed: [Balance]) -> [Int] {
+  require is_real_list(by_score)
+
   in_margin
     .filter(other => not is_out_of_reach(other, in_margin[0], by_score))
     .map(other => owed[by_score[other].group].units)
@@ -630,6 +645,8 @@ spec fn is_pick(
   slots: [Attention],
   counts: [Counts],
 ) -> Bool {
+  require is_real_list(by_score), barriers.size == by_score.size
+
   amounts = amounts_in_reach(in_margin, by_score, owed)
   0 <= chosen < in_margin.size
     and can_be_chosen(in_margin[chosen], in_margin[0], by_score, barriers)

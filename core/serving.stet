@@ -60,7 +60,8 @@ pub fn choose_order(
   prove identical(plain, plain_order(by_score.size))
   if serves_better(plain, order, by_score, shortfalls, slots, worths) { order = plain }
 
-  no_wait_counts = showings.counts_without_waiting(counts)
+  // No item waits for a position that's never seen, so these made-up counts turn waiting off.
+  no_wait_counts = counts.map(_ => showings.never_seen)
   no_wait = ordering.fill_positions(by_score, shortfalls, attention, no_wait_counts, margin)
 
   // The next line may move `no_wait` into `order`, so the proof needs its own name for the list.
@@ -153,7 +154,7 @@ pub spec fn is_order_to_show(
 ) -> Bool {
   opaque
 
-  require is_real_list(by_score),
+  require ordering.is_real_list(by_score),
     is_order(order, by_score.size),
     slots.size <= order.size,
     slots.size <= counts.size
@@ -187,7 +188,7 @@ pub spec fn wins_comparison(
 ) -> Bool {
   opaque
 
-  require is_real_list(by_score), slots.size <= by_score.size, slots.size <= counts.size
+  require ordering.is_real_list(by_score), slots.size <= by_score.size, slots.size <= counts.size
   require every contender in by_score { contender.group < shortfalls.size }
 
   plain = plain_order(by_score.size)
@@ -220,10 +221,6 @@ pub spec fn lifts_only_behind(order: [Size], by_score: [Contender], shortfalls: 
     }
   }
 }
-
-// Whether a program could hold this many items. A proof's lists may be of any length, but an order
-// needs each index to be a Size.
-pub spec fn is_real_list(by_score: [Contender]) -> Bool { by_score.size <= Size.max_items() }
 
 // Whether `order` has each index below `size` once.
 pub spec fn is_order(order: [Size], size: Int) -> Bool {

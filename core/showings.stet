@@ -22,20 +22,11 @@ pub fn Counts.of(seen: Int, shown: Int) -> Counts? {
 }
 
 pub const never_shown = Counts { seen: 0, shown: 0 }
-const never_seen = Counts { seen: 0, shown: 1 }
+pub const never_seen = Counts { seen: 0, shown: 1 }
 
 // Among positions that are never seen, none is better than another.
 claim every earns: Attention {
   every other_earns: Attention { not is_better(earns, never_seen, other_earns, never_seen) }
-}
-
-// Returns made-up counts, for as many positions, under which no item waits. An item only waits for
-// a position that's worth more, and one that's never seen is worth nothing. So the usual rule gives
-// the order in which no item waits, if it's given these in place of the real counts.
-pub fn counts_without_waiting(counts: [Counts]) -> List<Counts> {
-  claim result.size == counts.size and every own in result { own == never_seen }
-
-  counts.map(_ => never_seen)
 }
 
 // Enters one showing of a list, which has an entry in `was_seen` for each of its positions.
@@ -99,6 +90,11 @@ fn product(wide: i128, factor: Int) -> (i128, i128) {
   low = wide % base * factor
   (high + low / base, low % base)
 }
+
+// Made-up counts, for as many positions, under which no item waits. An item only waits for a
+// position that's worth more, and one that's never seen is worth nothing. So the usual rule gives
+// the order in which no item waits, if it's given these in place of the real counts.
+pub spec fn counts_without_waiting(counts: [Counts]) -> [Counts] { counts.map(_ => never_seen) }
 
 // Whether `after` is right for a position that had the counts `before` one showing.
 pub spec fn is_counted(before: Counts, after: Counts, was_shown: Bool, was_seen: Bool) -> Bool {

@@ -32,7 +32,7 @@ spec fn stands_for(
 ) -> Bool {
   accounts = controller.accounts()
   contenders.size == by_score.size
-    and serving.is_real_list(contenders)
+    and ordering.is_real_list(contenders)
     and shortfalls.size == accounts.size
     and (every at, account in accounts.values() {
       shortfalls[at].units == account.exact_shortfall()

@@ -70,6 +70,21 @@ proof fn earlier_choices_stand(
   }
 }
 
+// No item waits, if none of the first `size` slots earns more than the first.
+proof fn none_waits(in_reach: [Int], size: Int, slots: [Attention], counts: [Counts]) {
+  require in_reach.size <= size, 0 < slots.size <= counts.size
+  require slots.first_items(size).count(earns => earns > slots[0]) == 0
+
+  claim every own in in_reach {
+    priority(own, in_reach, slots, counts) == if slots[0] > 0 { own } else { 0 }
+  }
+
+  // These steps spare a long search.
+  prove every later in 0..min(size, slots.size) { slots.first_items(size)[later] <= slots[0] }
+  prove better_than_first(min(in_reach.size, slots.size), slots, counts) == 0
+  prove every own in in_reach { in_reach.count(amount => amount >= own) > 0 }
+}
+
 // The unplaced items are in score order, so those within the margin are the first `near` of them.
 proof fn pick_is_choice(
   chosen: Int,
@@ -99,7 +114,7 @@ proof fn pick_is_choice(
     (at < near) == (by_score[unplaced[0]].score - by_score[index].score <= margin)
   }
 
-  require are_barriers(barriers, by_score, shortfalls)
+  require is_real_list(by_score), are_barriers(barriers, by_score, shortfalls)
   require is_pick(chosen, unplaced[..near], by_score, barriers, owed, slots, counts)
 
   claim is_choice(unplaced[chosen], unplaced, by_score, shortfalls, amounts, slots, counts, margin)

@@ -21,7 +21,7 @@ pub proof fn plain_is_no_better(
   slots: [Attention],
   worths: [Attention],
 ) {
-  require is_real_list(by_score), is_order(order, by_score.size), slots.size <= order.size
+  require ordering.is_real_list(by_score), is_order(order, by_score.size), slots.size <= order.size
   require adjustments.never_rises(slots)
   require every contender in by_score { contender.group < shortfalls.size }
   require lifts_only_behind(order, by_score, shortfalls)
@@ -51,8 +51,31 @@ pub proof fn plain_is_no_better(
 
   all_is_earned(order, order.size, by_score, shortfalls, slots)
   all_is_earned(plain, order.size, by_score, shortfalls, slots)
-  prove range_list(0, shortfalls.size).sum(group => {
-    if shortfalls[group] > 0 { gain(group, plain, order, by_score, slots) } else { 0 }
+  gain_for_none(plain, order, by_score, shortfalls, slots, worths)
+}
+
+// If the groups that are behind earn no more in all, one can only gain at another's cost.
+proof fn gain_for_none(
+  order: [Size],
+  other: [Size],
+  by_score: [Contender],
+  shortfalls: [Balance],
+  slots: [Attention],
+  worths: [Attention],
+) {
+  spec groups = range_list(0, shortfalls.size)
+
+  require slots.size <= order.size, slots.size <= other.size
+  require groups.sum(
+    group => given_if_behind(group, order[..slots.size], by_score, shortfalls, slots)
+  ) <= groups.sum(group => given_if_behind(group, other[..slots.size], by_score, shortfalls, slots))
+
+  claim not is_better_service(order, other, by_score, shortfalls, slots, worths)
+
+  // This spares a long search.
+  prove groups.sum(group => {
+    given_if_behind(group, order[..slots.size], by_score, shortfalls, slots)
+      - given_if_behind(group, other[..slots.size], by_score, shortfalls, slots)
   }) <= 0
 }
 

@@ -13,7 +13,7 @@ README.md defines the words that these use.
 3. No item is above one whose score is higher by more than my margin. So no list gives up more relevance than that, at any one position or as a mean weighted by attention.
 4. An item is only moved above a better one for the sake of a group that has fallen behind: its own, or the better item's, which is waiting for a later position in that list that both earns more and is worth strictly more, going by what I've reported.
 5. A marked item is never above a better one, nor above an equal one that was supplied before it. So its boost is 0, and it's never higher than its plain position. Rules 2 and 4 hold around it: it holds back the rest of its group, equal items included, and nothing passes it for a third group's sake.
-6. Every position is filled as README.md's "The order" says, so a group that's behind does get its boost. The one exception is a list that has both a mark and rising attention, which is compared with plain order and the order in which no item waits, as README.md says. No other list spends time on those two. Neither of them serves any list with a mark better than the order that I get, and every other rule holds of that order.
+6. Every position is filled as README.md's "The order" says, so a group that's behind does get its boost. The one exception is a list that has both a mark and rising attention, which takes plain order or the order in which no item waits if that serves better, as "Comparing orders" says. No other list spends time on those two. Neither of them serves any list with a mark better than the order that I get, and every other rule holds of that order.
 7. Its `boost`, `plain_position` and `relevance_lost` are true of that ranking.
 
 **The accounts and the counts**

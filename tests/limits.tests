@@ -1,4 +1,4 @@
-// Each limit that README.md's "What to expect" gives is as it says, and so is what to do about it.
+// Each limit that README.md's "Known limits" gives is as it says, and so is what to do about it.
 import exposure { Account, Balance, Controller, Counts, Margin }
 import ./helpers { after_1000_rounds, equal_shares, settings_of, shortfalls, show }
 

@@ -18,8 +18,8 @@ must only panic explicitly
 import local/exposure { Controller, Item, Settings }
 
 fn main() {
-  shares = Map.of_pairs([("north", exposure.Share(1))])
-  var controller = Controller(Settings { shares, attention: [1], margin: 0.05 })
+  settings = Settings { shares: Map.of_pairs([("north", 1)]), attention: [1], margin: 0.05 }
+  var controller = Controller(settings)
   ranking = controller.rank([Item { id: "kettle", group: "north", score: 0.92 }])
   controller.record(ranking, seen: [0])
   Console.print("{controller.close(limit: 1).period}")

@@ -123,6 +123,7 @@ pub fn Ledger.shortfalls(self) -> List<Balance> {
   claim result.size == @accounts.size
   claim every at, account in @accounts.values() { result[at].units == account.exact_shortfall() }
 
+  // The ceiling keeps each shortfall in range, so none is cut off.
   proof shortfalls_fit(self)
   @accounts.map((_, account) => account.shortfall())
 }

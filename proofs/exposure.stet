@@ -79,12 +79,6 @@ proof fn passing_carries_over(
   claim controller.leaves_plain_order_only_with_reason(placements)
   claim marked_items_pass_nothing(placements)
   claim marked_items_never_rise(placements)
-
-  prove every at, placement in placements {
-    if placement.item.no_boost {
-      adjustments.is_best_from(at, placement.item.score.units, scores_of(placements))
-    }
-  }
 }
 
 // If the indexes are in the order that the list should get, so are the placements.
@@ -130,7 +124,6 @@ proof fn order_carries_over(
   }
 
   prove contenders.any(contender => contender.no_boost) == by_score.any(item => item.no_boost)
-  prove by_score.any(item => item.no_boost) == items.any(item => item.no_boost)
   if controller.tries_other_orders(items) {
     prove every usual: [Size] {
       every no_wait: [Size] {
@@ -145,11 +138,6 @@ proof fn order_carries_over(
       best_carries_over(controller, by_score, order, usual, no_wait, contenders, shortfalls)
     }
   } else {
-    prove every at, placement in placements {
-      identical(placement.item, by_score[order[at]]) and placement.plain_position == order[at]
-    }
-
-    prove ordering.follows_rule(order, contenders, shortfalls, slots, counts, margin)
     rule_carries_over(controller, placements, order, contenders, shortfalls, counts)
     if ordering.top_position_is_best(slots, counts) {
       top_carries_over(controller, items, by_score, order[0], contenders, shortfalls)

@@ -75,7 +75,6 @@ fn Controller.relevance_lost(self, by_score: [Item], order: [Size]) -> Score {
   plain_scores = by_score.map(item => item.score)
   shown_scores = order.map(index => by_score[index].score)
   prove is_permutation(shown_scores, plain_scores) by {
-    permutation_map(order, range_list(0, by_score.size), index => by_score[index].score)
     prove identical(range_list(0, by_score.size).map(index => by_score[index].score), plain_scores)
   }
 

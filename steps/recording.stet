@@ -14,10 +14,7 @@ fn check_positions(seen: [Int], size: Size) -> List<Bool> fails Problem {
   }
 
   var was_seen = List.filled(size, false)
-  for at, position in seen {
-    invariant was_seen.size == size
-    invariant every other, is_seen in was_seen { is_seen == seen[..at].has(other) }
-
+  for position in seen {
     if not (0 <= position < size) { fail :no_such_position(position) }
     was_seen[position] = true
   }

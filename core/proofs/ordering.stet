@@ -79,10 +79,8 @@ proof fn none_waits(in_reach: [Int], size: Int, slots: [Attention], counts: [Cou
     priority(own, in_reach, slots, counts) == if slots[0] > 0 { own } else { 0 }
   }
 
-  // These steps spare a long search.
+  // This spares a long search.
   prove every later in 0..min(size, slots.size) { slots.first_items(size)[later] <= slots[0] }
-  prove better_than_first(min(in_reach.size, slots.size), slots, counts) == 0
-  prove every own in in_reach { in_reach.count(amount => amount >= own) > 0 }
 }
 
 // The unplaced items are in score order, so those within the margin are the first `near` of them.

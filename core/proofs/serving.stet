@@ -46,6 +46,7 @@ pub proof fn plain_is_no_better(
     earns_at(index, slots)
   })
 
+  // So together they earn no more than in plain order, and the rest goes to those that are behind.
   prove earned_by_others(order, order.size, by_score, shortfalls, slots)
     <= earned_by_others(plain, order.size, by_score, shortfalls, slots)
 
